@@ -1,0 +1,69 @@
+// A calendar for something that can only do one thing at a time, as a car or a charger does.
+import server/store
+
+// A span includes its start and not its end, so one may begin just as another finishes.
+pub data Span { starts: Moment, ends: Moment } where starts < ends
+
+// Returns none if there's no time between the two.
+pub fn Span.between(starts: Moment, ends: Moment) -> Span? {
+  if starts < ends { Span { starts, ends } } else { none }
+}
+
+pub fn Span.overlaps(self, other: Span) -> Bool { @starts < other.ends and other.starts < @ends }
+
+pub data Entry<T> { span: Span, what: T }
+
+pub type Timeline<T> { pub readonly entries: List<Entry<T>> = [] }
+  // Each entry ends before any later one starts.
+  // allow(slow-guard): only a car's timeline is saved, and a quota on its trips keeps it short.
+  claim every later in 0..@entries.size {
+    every earlier in 0..later { @entries[earlier].span.ends <= @entries[later].span.starts }
+  }
+
+pub Timeline<T: store.Row> is store.Row
+pub Timeline is Equal
+
+pub fn Timeline.new<T>() -> Timeline<T> { Timeline<T> {} }
+
+// Returns the position of the first entry that ends after `moment`.
+pub fn Timeline.first_after(self, moment: Moment) -> Size {
+  claim result <= @entries.size
+  claim every i in 0..@entries.size { (i < result) == (@entries[i].span.ends <= moment) }
+
+  @entries.partition_point(entry => entry.span.ends <= moment)
+}
+
+pub fn Timeline.is_free(self, span: Span) -> Bool {
+  claim result == every entry in @entries {
+    entry.span.ends <= span.starts or span.ends <= entry.span.starts
+  }
+
+  next = @entries.get(@first_after(span.starts)) else return true
+  span.ends <= next.span.starts
+}
+
+pub fn Timeline.add(edit self, span: Span, take what: T) {
+  require @is_free(span)
+
+  @entries.insert(@first_after(span.starts), Entry { span, what })
+}
+
+pub fn Timeline.remove(edit self, at: Int) -> Entry<T> {
+  require 0 <= at < @entries.size
+
+  @entries.remove(at)
+}
+
+// Calls `visit` with each stretch of `window` that's free, in order. Entries for which `is_ignored`
+// returns true count as free time.
+pub fn Timeline.each_gap(self, window: Span, is_ignored: fn(T) -> Bool, visit: fn(Span)) {
+  var from = window.starts
+  for entry in @entries[@first_after(from)..] {
+    if entry.span.starts >= window.ends { break }
+    if is_ignored(entry.what) { continue }
+    if Span.between(from, entry.span.starts) is some(gap) { visit(gap) }
+    from = entry.span.ends
+  }
+
+  if Span.between(from, window.ends) is some(gap) { visit(gap) }
+}
