@@ -1,0 +1,148 @@
+// Projects a car's battery through its schedule, and decides which of its trips are confirmed.
+// Every status that a caller sees comes from here, whatever the planner has done.
+import ./battery { WattHours }
+import ./car { Car, Trip, charge_after }
+import ./timeline { Span }
+
+// The charge after a car's first `count` steps, in the spec's words. It calls none of the code's
+// arithmetic, so that a slip there can't change both.
+pub spec fn projected_wh(car: Car, count: Int) -> Int {
+  if count <= 0 or count > car.steps.entries.size { return car.charge_wh }
+  before = projected_wh(car, count - 1)
+  step = car.steps.entries[count - 1]
+  match step.what {
+    :trip(trip) => max(before - trip.distance_km * car.battery.wh_per_km, 0)
+    :session(session) => {
+      seconds = (step.span.ends - step.span.starts).seconds()
+      min(before + session.power_w * seconds / 3600, car.battery.capacity_wh)
+    }
+  }
+}
+
+// Whether each trip from step `first` on ends above the reserve.
+pub spec fn stays_above_reserve(car: Car, first: Int) -> Bool {
+  every at in 0..car.steps.entries.size {
+    if at >= first and car.steps.entries[at].what is :trip(_) {
+      projected_wh(car, at + 1) > car.battery.reserve_wh
+    }
+  }
+}
+
+// Returns the charge before each step, followed by the charge after the last.
+pub fn levels(car: Car) -> List<WattHours> {
+  claim result.size == car.steps.entries.size + 1
+  claim every count in 0..result.size { result[count] == projected_wh(car, count) }
+  claim every level in result { level <= car.battery.capacity_wh }
+
+  var charges: List<WattHours> = [car.charge_wh]
+  for at, step in car.steps.entries {
+    invariant charges.size == at + 1
+    invariant every count in 0..charges.size { charges[count] == projected_wh(car, count) }
+    invariant every level in charges { level <= car.battery.capacity_wh }
+
+    charges.push(charge_after(car.battery, charges[at], step))
+  }
+
+  charges
+}
+
+// Returns the first step from which every trip ends above the reserve.
+fn first_covered(car: Car, charges: [WattHours]) -> Int {
+  proved require charges.size == car.steps.entries.size + 1
+  proved require every count in 0..charges.size { charges[count] == projected_wh(car, count) }
+  claim every at in 0..car.steps.entries.size { (at >= result) == stays_above_reserve(car, at) }
+
+  for at, step in reverse car.steps.entries {
+    if step.what is :trip(_) and charges[at + 1] <= car.battery.reserve_wh { return at + 1 }
+  }
+
+  0
+}
+
+pub type Risk = low_charge | later_trip_short | car_not_back | car_out_of_service
+pub type Standing = confirmed | at_risk(Risk) | under_way
+
+// Once a car is overdue, its trips that leave within this time are at risk.
+const overdue_warning = 1h
+
+fn standing(
+  car: Car,
+  span: Span,
+  trip: Trip,
+  shortfall_wh: Int,
+  is_covered: Bool,
+  now: Moment,
+) -> Standing {
+  if trip.has_left { return :under_way }
+  if not car.in_service { return :at_risk(:car_out_of_service) }
+  if car.is_overdue(now) and span.starts < now + overdue_warning { return :at_risk(:car_not_back) }
+  if is_covered { return :confirmed }
+  :at_risk(if shortfall_wh > 0 { :low_charge } else { :later_trip_short })
+}
+
+// Returns how much more charge a trip needs at its departure, to end above the reserve.
+pub fn shortfall(car: Car, trip: Trip, departure_wh: WattHours) -> Int {
+  max(car.battery.needed_wh(trip.distance_km) - departure_wh, 0)
+}
+
+// What's expected of one trip. `step` is its position in the car's schedule.
+pub data Outlook {
+  step: Size,
+  trip: Trip,
+  span: Span,
+  departure_wh: WattHours,
+  return_wh: WattHours,
+  shortfall_wh: Int,
+  standing: Standing,
+}
+
+// Returns the outlook for each of a car's trips, in order.
+pub fn outlooks(car: Car, now: Moment) -> List<Outlook> {
+  claim result.size == car.steps.entries.count(step => step.what is :trip(_))
+  claim every outlook in result { is_true_of(car, outlook, now) }
+
+  charges = levels(car)
+  covered_from = first_covered(car, charges)
+  var found = List<Outlook>()
+  for at, step in car.steps.entries {
+    invariant found.size == car.steps.entries[..at].count(done => done.what is :trip(_))
+    invariant every outlook in found { is_true_of(car, outlook, now) }
+
+    :trip(trip) = step.what else continue
+    shortfall_wh = shortfall(car, trip, charges[at])
+    found.push(Outlook {
+      step: at,
+      trip,
+      span: step.span,
+      departure_wh: charges[at],
+      return_wh: charges[at + 1],
+      shortfall_wh,
+      standing: standing(car, step.span, trip, shortfall_wh, at >= covered_from, now),
+    })
+  }
+
+  found
+}
+
+spec fn is_true_of(car: Car, outlook: Outlook, now: Moment) -> Bool {
+  is_confirmed = outlook.standing is :confirmed
+  is_covered = stays_above_reserve(car, outlook.step)
+  is_waiting = car.in_service and not car.is_overdue(now) and not outlook.trip.has_left
+  trip_wh = outlook.trip.distance_km * car.battery.wh_per_km
+
+  outlook.step < car.steps.entries.size
+    and car.steps.entries[outlook.step].what == :trip(outlook.trip)
+    and outlook.departure_wh == projected_wh(car, outlook.step)
+    and outlook.return_wh == projected_wh(car, outlook.step + 1)
+    and outlook.return_wh <= outlook.departure_wh <= car.battery.capacity_wh
+    // A trip is confirmed only if it and all the later ones end above the reserve.
+    and (not is_confirmed or is_covered)
+    // And then it is confirmed, unless the car itself can't be had.
+    and (is_confirmed or not is_covered or not is_waiting)
+    // Nobody is promised a car that's off the road, or that would run flat on the way.
+    and (not is_confirmed or (car.in_service and outlook.departure_wh > trip_wh))
+}
+
+pub fn outlook_of(car: Car, trip_id: Str, now: Moment) -> Outlook? {
+  outlooks(car, now).first_where(outlook => outlook.trip.id == trip_id)
+}
