@@ -37,3 +37,63 @@ pub fn charge_after(battery: Battery, before_wh: WattHours, step: Entry<Step>) -
     }
   }
 }
+
+// Adds a session, as part of any that it runs on from or into at the same charger.
+pub fn Car.add_session(edit self, span: Span, session: Session) {
+  var starts = span.starts, ends = span.ends
+  at = @steps.first_after(starts)
+  if @steps.entries.get(at) is some(next)
+      and next.span.starts == ends
+      and next.what == :session(session) {
+    ends = @steps.remove(at).span.ends
+  }
+
+  if @is_plugged_until(starts, session) { starts = @steps.remove(at - 1).span.starts }
+  @steps.add(Span { starts, ends }, :session(session))
+}
+
+// Whether the car has this session right up to `moment`, so that its cable could stay where it is.
+pub fn Car.is_plugged_until(self, moment: Moment, session: Session) -> Bool {
+  previous = @steps.entries.get(@steps.first_after(moment) - 1) else return false
+  previous.span.ends == moment and previous.what == :session(session)
+}
+
+// Gives up all the charger time within `span`, and keeps the parts of sessions that are outside it.
+pub fn Car.stop_charging(edit self, span: Span) {
+  var at = @steps.first_after(span.starts)
+  while @steps.entries.get(at) is some(step) and step.span.starts < span.ends {
+    if step.what is :trip(_) {
+      at += 1
+      continue
+    }
+
+    Entry { span: whole, what } = @steps.remove(at)
+    if Span.between(span.ends, whole.ends) is some(rest) { @steps.add(rest, what) }
+    if Span.between(whole.starts, span.starts) is some(start) {
+      @steps.add(start, what)
+      at += 1
+    }
+  }
+}
+
+// Brings the schedule up to `now`. Finished sessions are added to the charge, and a trip that never
+// left is dropped once its return time comes. A session that's in progress is kept whole, since
+// splitting it would round away a watt-hour that a trip may depend on.
+pub fn Car.advance(edit self, now: Moment) {
+  // A car that isn't back can't have been charging.
+  if @away() is not none { @stop_charging(Span.until(now)) }
+
+  first = if @away() is not none { 1 } else { 0 }
+  while @steps.entries.get(first) is some(step) and step.span.ends <= now {
+    if step.what is :session(_) { @charge_wh = charge_after(@battery, @charge_wh, step) }
+    _ = @steps.remove(first)
+  }
+}
+
+// Replaces the projection up to `now` with what the car's display says.
+pub fn Car.record_reading(edit self, charge_wh: WattHours, now: Moment) {
+  require charge_wh <= @battery.capacity_wh
+
+  @stop_charging(Span.until(now))
+  @charge_wh = charge_wh
+}
