@@ -1,0 +1,121 @@
+// Chooses the charger time for one car, around what the other cars have reserved.
+import ./battery { WattHours, delivered_wh, enough_of }
+import ./car { Car, Session }
+import ./depot { Depot }
+import ./forecast { levels, shortfall }
+import ./timeline { Span }
+
+// `fewest_moves` takes one session if one will do. That can leave a car on a slow charger when a
+// later trip needs that time on a fast one, so `fastest` always takes the most power that's free.
+pub type Style = fewest_moves | fastest
+
+// Where, and from when, a car may look for charger time.
+pub data Search { depot: read Depot, car_name: Str, now: Moment, style: Style = :fewest_moves }
+
+// An opening that's shorter than this isn't worth moving a cable for.
+const shortest_opening = 1m
+
+// The lowest rank is the best.
+data Slot { span: Span, session: Session, rank: (Bool, Int, Bool, Moment, Int) }
+
+// Returns the best session in `window`, which delivers `wanted_wh` or as much of it as fits.
+fn best_slot(car: Car, window: Span, wanted_wh: Int, search: Search) -> Slot? {
+  var best: Slot? = none
+  car.steps.each_gap(
+    window,
+    _ => false,
+    idle => {
+      search.depot.each_opening(search.car_name, idle, (charger, charger_w, opening) => {
+        power_w = min(charger_w, car.battery.max_charge_w)
+        span = enough_of(opening, power_w, wanted_wh)
+        gain_wh = delivered_wh(power_w, span)
+        if opening.ends - opening.starts < shortest_opening or gain_wh == 0 { return }
+
+        session = Session { charger, power_w }
+        is_enough = search.style is :fewest_moves and gain_wh >= wanted_wh
+        moves_cable = not car.is_plugged_until(span.starts, session)
+
+        // The charger's own power comes last, to leave a strong one for a car that can use it.
+        rank = if is_enough {
+          (false, 0, moves_cable, span.ends, Int(charger_w))
+        } else {
+          (true, -power_w, moves_cable, span.starts, Int(charger_w))
+        }
+
+        if best is some(found) and found.rank <= rank { return }
+        best = Slot { span, session, rank }
+      })
+    },
+  )
+
+  best
+}
+
+// Finds a session that adds to the charge for the trip at `trip_step`. It looks just before that
+// trip first, and then before each earlier one, for as long as the battery has room to carry it.
+fn find_slot(
+  car: Car,
+  charges: [WattHours],
+  trip_step: Int,
+  wanted_wh: Int,
+  search: Search,
+) -> Slot? {
+  steps = car.steps.entries
+  var next_trip = trip_step, useful_wh = wanted_wh
+  loop {
+    useful_wh = min(useful_wh, car.battery.capacity_wh - charges[next_trip])
+    if useful_wh == 0 { return none }
+
+    previous_trip = steps[..next_trip].find_last_where(step => step.what is :trip(_))
+    parked = max(search.now, previous_trip.map(at => steps[at].span.ends) else search.now)
+    if Span.between(parked, steps[next_trip].span.starts) is some(window)
+        and best_slot(car, window, useful_wh, search) is some(slot) {
+      return slot
+    }
+
+    next_trip = try previous_trip
+    if charges[next_trip + 1] == 0 { return none }  // It runs flat, so it would use up any more.
+  }
+}
+
+// Adds sessions until the trip that leaves at `departs` is short by no more than `allowed_wh`, or
+// no free charger time would help. Returns whether it got there.
+pub fn top_up(edit car: Car, departs: Moment, allowed_wh: Int, search: Search) -> Bool {
+  loop {
+    at = car.steps.first_after(departs)
+    :trip(trip) = car.steps.entries[at].what else panic("a trip leaves then")
+    charges = levels(car)
+    wanted_wh = shortfall(car, trip, charges[at]) - allowed_wh
+    if wanted_wh <= 0 { return true }
+
+    slot = find_slot(car, charges, at, wanted_wh, search) else return false
+    car.add_session(slot.span, slot.session)
+  }
+}
+
+// Gives up the charger time that none of the car's trips needs, and keeps the earliest. No trip
+// ends up shorter of charge than it was.
+pub fn release_surplus(edit car: Car, now: Moment) {
+  charges = levels(car)
+  var needed_wh = 0, surplus = List<Span>()
+  for at, step in reverse car.steps.entries {
+    match step.what {
+      :trip(trip) => {
+        for_later = needed_wh + car.battery.trip_wh(trip.distance_km)
+        needed_wh = min(max(for_later, car.battery.needed_wh(trip.distance_km)), charges[at])
+      }
+      :session(session) => {
+        var done = step.span.starts
+        if needed_wh > charges[at] {
+          useful = enough_of(step.span, session.power_w, needed_wh - charges[at])
+          needed_wh = max(needed_wh - delivered_wh(session.power_w, useful), 0)
+          done = useful.ends
+        }
+
+        if Span.between(max(done, now), step.span.ends) is some(rest) { surplus.push(rest) }
+      }
+    }
+  }
+
+  for span in surplus { car.stop_charging(span) }
+}
