@@ -27,6 +27,21 @@ pub fn Car.away(self) -> Span? {
 
 pub fn Car.is_overdue(self, now: Moment) -> Bool { @away() is some(span) and span.ends < now }
 
+pub fn Car.trip_count(self) -> Int { @steps.entries.count(step => step.what is :trip(_)) }
+
+// Whether the car could be promised for `span`, if it had the charge. Nobody knows when an overdue
+// car will be back, so that one can't.
+pub fn Car.is_available(self, span: Span, now: Moment) -> Bool {
+  if not @in_service or @is_overdue(now) { return false }
+  if @away() is some(away) and span.starts < away.ends { return false }
+  for step in @steps.entries[@steps.first_after(span.starts)..] {
+    if step.span.starts >= span.ends { break }
+    if step.what is :trip(_) { return false }
+  }
+
+  true
+}
+
 // Returns the charge after a step that begins with `before_wh`. A trip that would run the battery
 // flat is taken to leave it empty.
 pub fn charge_after(battery: Battery, before_wh: WattHours, step: Entry<Step>) -> WattHours {
@@ -36,6 +51,12 @@ pub fn charge_after(battery: Battery, before_wh: WattHours, step: Entry<Step>) -
       min(before_wh + delivered_wh(session.power_w, step.span), battery.capacity_wh)
     }
   }
+}
+
+// Adds a trip, in place of any charging that was planned for that time.
+pub fn Car.add_trip(edit self, span: Span, take trip: Trip) {
+  @stop_charging(span)
+  @steps.add(span, :trip(trip))
 }
 
 // Adds a session, as part of any that it runs on from or into at the same charger.

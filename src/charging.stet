@@ -74,7 +74,9 @@ fn find_slot(
     }
 
     next_trip = try previous_trip
-    if charges[next_trip + 1] == 0 { return none }  // It runs flat, so it would use up any more.
+    has_left = steps[next_trip].what is :trip(trip) and trip.has_left
+    runs_flat = charges[next_trip + 1] == 0  // so it would use up any more charge
+    if has_left or runs_flat { return none }
   }
 }
 
