@@ -10,7 +10,7 @@ import ./timeline { Span }
 // Planning a car takes time that grows with the square of its trips.
 pub const max_trips_per_car = 250
 
-// The depot always holds exactly the cars' sessions, so change a car only through `put`.
+// The depot always holds exactly the cars' sessions, so change a car only by `put` or `top_up`.
 pub type Fleet { pub readonly now: Moment, pub readonly cars: Map<Text, Car>, depot: Depot }
 
 pub fn Fleet.new(take cars: Map<Text, Car>, chargers: [(Text, Watts)], now: Moment) -> Fleet {
@@ -87,15 +87,78 @@ fn Fleet.candidates(self, span: Span, trip: Trip) -> List<Candidate> {
   found
 }
 
-// Gives a trip a car on which it's confirmed, and leaves no other trip shorter of charge. If it
-// fails, nothing has changed.
-pub fn Fleet.book(edit self, wanted: Span, trip: Trip) {
-  require wanted.ends > @now
+// Plans every car's charging afresh, with the candidate in place of its car, and serves the
+// earliest departure first. Returns none if any trip's goal is missed.
+fn Fleet.rescheduled(self, candidate: Candidate, style: Style) -> Fleet? {
+  var fleet = Fleet { now: @now, cars: Map(), depot: @depot.vacated() }
+  var queue = List<(Text, Goal)>()
+  for name, current in @cars {
+    is_candidate = name == candidate.name
+    var car = if is_candidate { candidate.car } else { current }
+    for goal in if is_candidate { candidate.goals } else { goals(car, @now) } {
+      queue.push((name, goal))
+    }
 
+    car.stop_charging(Span.onward(@now))
+    fleet.depot.reserve(name, car)
+    fleet.cars[name] = car
+  }
+
+  queue.sort_by(((_, goal)) => goal.departs)
+  for (name, goal) in queue {
+    if not fleet.top_up(name, goal, style) { return none }
+  }
+
+  fleet
+}
+
+// Reserves free charger time toward a goal, and keeps it even if it isn't enough.
+fn Fleet.top_up(edit self, name: Str, goal: Goal, style: Style) -> Bool {
+  edit car = @cars.get(name) else panic("it's one of the fleet")
+  @depot.release(car)
+  search = Search { depot: @depot, car_name: name, now: @now, style }
+  is_met = top_up(edit car, goal.departs, goal.allowed_wh, search)
+  @depot.reserve(name, car)
+  is_met
+}
+
+// Other writers wait while a plan is made, so the search is bounded. The bound is a count and not a
+// time, so that the same bookings always give the same plan.
+type Effort {
+  reschedules: Int = 10_000,  // Each try costs as much as the fleet has cars and trips.
+}
+
+fn Fleet.size(self) -> Int { @cars.size + @cars.map((_, car) => car.trip_count()).sum() }
+
+fn Fleet.place(edit self, wanted: Span, trip: Trip, edit effort: Effort) {
   span = Span { starts: max(wanted.starts, @now), ends: wanted.ends }
-  for candidate in @candidates(span, trip) {
+  candidates = @candidates(span, trip)
+  for candidate in candidates {
     if candidate.charged(@depot, @now) is some(car) { return @put(candidate.name, car) }
   }
 
+  // The free time isn't enough, but cars that leave later may be able to charge later.
+  vacant = @depot.vacated()
+  for candidate in candidates {
+    if effort.reschedules <= 0 { break }
+    if candidate.charged(vacant, @now) is none { continue }
+    for style in Style.all {
+      effort.reschedules -= @size()
+      if @rescheduled(candidate, style) is some(fleet) {
+        self = fleet
+        return
+      }
+    }
+  }
+
   fail Refusal.no_charging_time
+}
+
+// Gives a trip a car on which it's confirmed, and leaves no other trip shorter of charge. If it
+// fails, nothing has changed.
+pub fn Fleet.book(edit self, span: Span, trip: Trip) {
+  require span.ends > @now
+
+  var effort = Effort {}
+  @place(span, trip, edit effort)
 }

@@ -77,3 +77,18 @@ test "a car that's overdue or out of service isn't offered" {
   var fleet = fleet_of([("late", late), ("broken", Car { ..parked(40_000), in_service: false })])
   expect fleet.take_booking("1", hours(5, 6), 10) fails :no_car_free
 }
+
+test "a car that leaves later gives up its charger time for an urgent trip" {
+  var fleet = fleet_of([("a", parked(4_001)), ("b", parked(4_001))])
+  expect fleet.take_booking("later", hours(6, 9), 240) == "a"  // It charges from 0 to 4.
+  expect fleet.take_booking("urgent", hours(2, 8), 120) == "b"
+  expect fleet.find("later") == ("a", :confirmed)
+}
+
+test "but not if it would be short itself" {
+  var fleet = fleet_of([("a", parked(4_001)), ("b", parked(4_001))])
+  expect fleet.take_booking("later", hours(6, 9), 241) == "a"
+  before = copy fleet.cars
+  expect fleet.take_booking("urgent", hours(2, 8), 120) fails :no_charging_time
+  expect fleet.cars == before
+}
