@@ -59,6 +59,15 @@ pub fn Car.add_trip(edit self, span: Span, take trip: Trip) {
   @steps.add(span, :trip(trip))
 }
 
+// Returns the position of a trip's step.
+pub fn Car.find_trip(self, id: Str) -> Int? {
+  @steps.entries.find_where(step => step.what is :trip(trip) and trip.id == id)
+}
+
+pub fn Car.remove_trip(edit self, id: Str) {
+  _ = @steps.remove(@find_trip(id) else panic("the car has that trip"))
+}
+
 // Adds a session, as part of any that it runs on from or into at the same charger.
 pub fn Car.add_session(edit self, span: Span, session: Session) {
   var starts = span.starts, ends = span.ends
@@ -117,4 +126,20 @@ pub fn Car.record_reading(edit self, charge_wh: WattHours, now: Moment) {
 
   @stop_charging(Span.until(now))
   @charge_wh = charge_wh
+}
+
+// Applies a change of the car's or a charger's power to what's left of each session, and ends the
+// sessions at a charger that's gone.
+pub fn Car.match_chargers(edit self, chargers: Map<Text, Watts>, now: Moment) {
+  for step in copy @steps.entries {
+    :session(session) = step.what else continue
+    power_w = chargers.get(session.charger).map(charger_w => min(charger_w, @battery.max_charge_w))
+    if power_w == session.power_w { continue }
+
+    rest = Span.between(max(step.span.starts, now), step.span.ends) else continue
+    @stop_charging(rest)
+    if power_w is some(new_w) { @add_session(rest, Session { ..session, power_w: new_w }) }
+  }
+
+  @advance(now)
 }

@@ -2,9 +2,9 @@
 // proposes schedules, and forecast.stet says what they're worth.
 import ./battery { Watts }
 import ./car { Car, Trip }
-import ./charging { Search, Style, top_up }
+import ./charging { Search, Style, release_surplus, top_up }
 import ./depot { Depot }
-import ./forecast { outlooks }
+import ./forecast { Outlook, outlook_of, outlooks }
 import ./timeline { Span }
 
 // Planning a car takes time that grows with the square of its trips.
@@ -13,10 +13,13 @@ pub const max_trips_per_car = 250
 // The depot always holds exactly the cars' sessions, so change a car only by `put` or `top_up`.
 pub type Fleet { pub readonly now: Moment, pub readonly cars: Map<Text, Car>, depot: Depot }
 
+// Takes the cars as they were saved, and brings them up to `now` and into line with the chargers.
 pub fn Fleet.new(take cars: Map<Text, Car>, chargers: [(Text, Watts)], now: Moment) -> Fleet {
+  powers = Map.of_pairs(chargers)
   var depot = Depot(chargers)
   for name, edit car in cars {
     car.advance(now)
+    car.match_chargers(powers, now)
     depot.reserve(name, car)
   }
 
@@ -126,6 +129,7 @@ fn Fleet.top_up(edit self, name: Str, goal: Goal, style: Style) -> Bool {
 // time, so that the same bookings always give the same plan.
 type Effort {
   reschedules: Int = 10_000,  // Each try costs as much as the fleet has cars and trips.
+  rescues: Int = 300_000,     // So does each search for another car for a trip that's at risk.
 }
 
 fn Fleet.size(self) -> Int { @cars.size + @cars.map((_, car) => car.trip_count()).sum() }
@@ -161,4 +165,68 @@ pub fn Fleet.book(edit self, span: Span, trip: Trip) {
 
   var effort = Effort {}
   @place(span, trip, edit effort)
+}
+
+// Returns the trips that are at risk, each with its car's name, earliest first.
+pub fn Fleet.at_risk(self) -> List<(Text, Outlook)> {
+  var found = List<(Text, Outlook)>()
+  for name, car in @cars {
+    for outlook in outlooks(car, @now) {
+      if outlook.standing is :at_risk(_) { found.push((name, outlook)) }
+    }
+  }
+
+  found.sort_by(((_, outlook)) => outlook.span.starts)
+  found
+}
+
+// Frees the charger time that isn't needed, and then gives what's free to the trips that are short.
+fn Fleet.share_out(edit self) {
+  for name, edit car in @cars {
+    @depot.release(car)
+    if car.in_service {
+      release_surplus(edit car, @now)
+    } else {
+      car.stop_charging(Span.onward(@now))
+    }
+
+    @depot.reserve(name, car)
+  }
+
+  for (name, outlook) in @at_risk() {
+    if outlook.shortfall_wh > 0 and @car(name).in_service {
+      _ = @top_up(name, Goal { departs: outlook.span.starts, allowed_wh: 0 }, :fewest_moves)
+    }
+  }
+}
+
+// Books a trip that's at risk again, on any car. If none will do, it keeps the one that it has.
+fn Fleet.rescue(edit self, name: Str, id: Str, edit effort: Effort) {
+  original = copy @car(name)
+  outlook = outlook_of(original, id, @now) else panic("the car has that trip")
+  if outlook.standing is not :at_risk(_) { return }  // Moving another trip has mended this one.
+
+  effort.rescues -= @size()
+  var relieved = copy original
+  relieved.remove_trip(id)
+  release_surplus(edit relieved, @now)
+  @put(name, relieved)
+  @place(outlook.span, outlook.trip, edit effort) catch _ { @put(name, original) }
+}
+
+// Mends the plan after anything has changed. It leaves no trip shorter of charge than it found it,
+// and only moves a trip that's at risk, to a car on which it's confirmed.
+pub fn Fleet.replan(edit self) {
+  @share_out()
+
+  // Move the trips that have a problem of their own first, since that may mend the others.
+  var troubled = @at_risk(), effort = Effort {}
+  if troubled.is_empty() { return }
+  troubled.sort_by(((_, outlook)) => outlook.standing == :at_risk(:later_trip_short))
+  for (name, outlook) in troubled {
+    if effort.rescues <= 0 { break }
+    @rescue(name, outlook.trip.id, edit effort)
+  }
+
+  @share_out()
 }

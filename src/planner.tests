@@ -1,6 +1,6 @@
 import ./battery { Battery, Kilometers }
 import ./forecast { Standing, outlook_of }
-import ./samples { add_trip, hour, hours, minutes, parked, sample_battery }
+import ./samples { add_trip, hour, hours, minute, minutes, parked, sample_battery }
 
 const one_charger: List<(Text, Watts)> = [("bay", 6_000)]  // 100 Wh, or 1 km, a minute
 
@@ -91,4 +91,71 @@ test "but not if it would be short itself" {
   before = copy fleet.cars
   expect fleet.take_booking("urgent", hours(2, 8), 120) fails :no_charging_time
   expect fleet.cars == before
+}
+
+// Makes a new plan at `now`, after an edit to one car.
+fn Fleet.change(edit self, name: Str, now: Moment, make_edit: fn(edit Car)) {
+  var cars = copy @cars
+  edit car = cars.get(name) else panic("no such car")
+  car.advance(now)
+  make_edit(edit car)
+  self = Fleet(cars, one_charger, now)
+  @replan()
+}
+
+fn Fleet.charger_time(self, name: Str) -> List<Span> {
+  @car(name).steps.entries.filter(step => step.what is :session(_)).map(step => step.span)
+}
+
+test "a low reading adds charging, and a high one frees the charger" {
+  var fleet = fleet_of([("a", parked(14_001))])
+  expect fleet.take_booking("t", hours(5, 6), 100) == "a"
+  fleet.change("a", hour(1), car => car.record_reading(8_001, hour(1)))
+  expect fleet.charger_time("a") == [hours(1, 2)] and fleet.find("t") == ("a", :confirmed)
+  fleet.change("a", minute(70), car => car.record_reading(20_000, minute(70)))
+  expect fleet.charger_time("a") == []
+}
+
+test "a trip that its car can't make moves to another, and the earlier trips stay" {
+  var fleet = fleet_of([("a", parked(40_000)), ("b", parked(40_000))])
+  expect fleet.take_booking("short", minutes(60, 70), 10) == "a"
+  expect fleet.take_booking("long", hours(2, 3), 300) == "a"
+  fleet.change("a", hour(1), car => car.record_reading(6_000, hour(1)))
+  expect fleet.find("short") == ("a", :confirmed) and fleet.find("long") == ("b", :confirmed)
+  expect fleet.charger_time("a") == []
+}
+
+test "a trip that no car can make keeps its car, and gets what charge it can" {
+  var fleet = fleet_of([("a", parked(40_000))])
+  expect fleet.take_booking("long", hours(2, 3), 300) == "a"
+  fleet.change("a", hour(1), car => car.record_reading(6_000, hour(1)))
+  expect fleet.charger_time("a") == [hours(1, 2)]
+  expect fleet.at_risk().map(((_, outlook)) => outlook.shortfall_wh) == [22_001]
+}
+
+test "one car's low reading doesn't take the charger from another's confirmed trip" {
+  var fleet = fleet_of([("a", parked(16_001)), ("b", parked(4_001))])
+  expect fleet.take_booking("a's", hours(2, 9), 120) == "a"
+  expect fleet.take_booking("b's", hours(3, 9), 120) == "b"
+  fleet.change("a", hour(0), car => car.record_reading(4_001, hour(0)))
+  expect fleet.find("a's") == ("a", :at_risk(:low_charge))
+    and fleet.find("b's") == ("b", :confirmed)
+}
+
+test "a car that's taken out of service gives up its trips and its charger" {
+  var fleet = fleet_of([("a", parked(4_001)), ("b", parked(4_001))])
+  expect fleet.take_booking("t", hours(2, 3), 120) == "a"
+  fleet.change("a", hour(0), car => car.in_service = false)
+  expect fleet.find("t") == ("b", :confirmed) and fleet.charger_time("a") == []
+}
+
+test "a charger that's slowed or removed keeps what it has delivered" {
+  var fleet = fleet_of([("a", parked(4_001))])
+  expect fleet.take_booking("t", hours(9, 10), 120) == "a"
+  var slowed = Fleet(fleet.cars, [("bay", 3_000)], hour(1))
+  var removed = Fleet(fleet.cars, [], hour(1))
+  slowed.replan()
+  removed.replan()
+  expect slowed.car("a").charge_wh == 10_001 and slowed.charger_time("a") == [hours(1, 3)]
+  expect removed.car("a").charge_wh == 10_001 and removed.find("t") == ("a", :at_risk(:low_charge))
 }
