@@ -1,0 +1,53 @@
+// Turns the cars' schedules into the list of cables that someone has to move.
+import ./car { Car }
+import ./timeline { Span }
+
+// At `at`, take this charger's cable out of one car, or put it in another, or both.
+pub data Move { at: Moment, charger: Text, unplug: Text? = none, plug_in: Text? = none }
+
+// Returns the car that's at each charger just before `now`, if the plan has been followed.
+pub fn plugged_in(cars: Map<Text, Car>, now: Moment) -> Map<Text, Text> {
+  var holders = Map<Text, Text>()
+  for name, car in cars {
+    if car.away() is not none { continue }
+    for step in car.steps.entries {
+      if step.what is :session(session) and step.span.starts < now <= step.span.ends {
+        holders[session.charger] = name
+      }
+    }
+  }
+
+  holders
+}
+
+// Returns the moves within `window`, in order. `holders` is where the cables are when it starts,
+// which an earlier plan may have decided.
+pub fn moves(holders: Map<Text, Text>, cars: Map<Text, Car>, window: Span) -> List<Move> {
+  var by_time = Map<(Moment, Text), Move>()
+  for charger, name in holders {
+    move_at(edit by_time, window.starts, charger, it => it.unplug = name)
+  }
+
+  for name, car in cars {
+    for step in car.steps.entries {
+      :session(session) = step.what else continue
+      if not step.span.overlaps(window) { continue }
+      starts = max(step.span.starts, window.starts)
+      move_at(edit by_time, starts, session.charger, it => it.plug_in = name)
+      move_at(edit by_time, step.span.ends, session.charger, it => it.unplug = name)
+    }
+  }
+
+  by_time.values()
+    .filter(move => move.at < window.ends and move.unplug != move.plug_in)
+    .sorted_by(move => (move.at, move.charger[..]))
+}
+
+fn move_at(
+  edit by_time: Map<(Moment, Text), Move>,
+  at: Moment,
+  charger: Text,
+  fill: fn(edit Move),
+) {
+  fill(edit by_time.get_or_insert((at, charger), Move { at, charger }))
+}
