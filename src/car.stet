@@ -128,6 +128,15 @@ pub fn Car.record_reading(edit self, charge_wh: WattHours, now: Moment) {
   @charge_wh = charge_wh
 }
 
+// Marks a trip as under way. Returns false if the car has something to finish first.
+pub fn Car.depart(edit self, id: Str) -> Bool {
+  if @find_trip(id) != 0 { return false }
+  Entry { span, what } = @steps.remove(0)
+  :trip(trip) = what else panic("it was found as a trip")
+  @steps.add(span, :trip(Trip { ..trip, has_left: true }))
+  true
+}
+
 // Applies a change of the car's or a charger's power to what's left of each session, and ends the
 // sessions at a charger that's gone.
 pub fn Car.match_chargers(edit self, chargers: Map<Text, Watts>, now: Moment) {
