@@ -47,8 +47,16 @@ pub fn Timeline.is_free(self, span: Span) -> Bool {
   span.ends <= next.span.starts
 }
 
+pub spec fn Timeline.holds(self, span: Span) -> Bool {
+  any entry in @entries { entry.span == span }
+}
+
 pub fn Timeline.add(edit self, span: Span, take what: T) {
   require @is_free(span)
+  claim @holds(span)
+  claim every kept: Span {
+    if (old self).holds(kept) { @holds(kept) }
+  }
 
   @entries.insert(@first_after(span.starts), Entry { span, what })
 }
