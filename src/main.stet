@@ -10,11 +10,13 @@ import server/members
 import server/saved_state
 import ./accounts
 import ./charger_routes
+import ./plan_routes
 import ./state { database, manager_role }
 
 fn add_routes(edit router: http.Router<Text>) {
   accounts.add_routes(edit router)
   charger_routes.add_routes(edit router)
+  plan_routes.add_routes(edit router)
   router.health("/healthz", () => true)
 }
 

@@ -1,0 +1,104 @@
+// Joins the planner to the stored data. Every change to the cars or the chargers goes through
+// `revise`, so each is followed by a new plan.
+import error
+import json { Json }
+import time { Timestamp }
+import ./cables
+import ./car { Car }
+import ./forecast { Risk }
+import ./planner { Fleet }
+import ./state { State }
+import ./timeline { Span }
+
+// How far ahead cable moves are listed.
+const cable_horizon = 24h
+
+// Plans are made in whole seconds.
+pub fn plan_time(clock: Moment) -> Moment { clock.round_down(1s) }
+
+fn saved_cars(state: State) -> Map<Text, Car> { Map.of_pairs(state.cars.all().to_list()) }
+
+// Returns the saved plan, as it stands at `now`.
+pub fn load(state: State, now: Moment) -> Fleet {
+  chargers = state.chargers.all().to_list().map(((name, charger)) => (name, charger.power_w))
+  Fleet(saved_cars(state), chargers, now)
+}
+
+pub fn save(edit state: State, fleet: Fleet) {
+  for name, car in fleet.cars {
+    if state.cars.get(name) != car { state.cars.put(name, car) }
+  }
+}
+
+// Returns a car as it stands at `now`, or fails with 404.
+pub fn car_at(state: State, name: Str, now: Moment) -> Car {
+  var car = error.found(state.cars.get(name))
+  car.advance(now)
+  car
+}
+
+// Makes a change, and then saves and returns a new plan.
+pub fn revise<E>(edit state: State, now: Moment, change: fn(edit State) fails E) -> PlanView {
+  holders = cables.plugged_in(saved_cars(state), now)
+  change(edit state)
+  var fleet = load(state, now)
+  fleet.replan()
+  save(edit state, fleet)
+  view(fleet, holders)
+}
+
+pub fn current(state: State, now: Moment) -> PlanView {
+  view(load(state, now), cables.plugged_in(saved_cars(state), now))
+}
+
+data MoveView { at: Timestamp, charger: Text, unplug: Text?, plug_in: Text? }
+
+// Everyone may see this, so it doesn't say who drives.
+data RiskView {
+  trip: Text,
+  car: Text,
+  departs: Timestamp,
+  returns: Timestamp,
+  risk: Risk,
+  shortfall_wh: Int,
+}
+
+// `plugged_in` has the car that should be at each charger, once the moves due now have been made.
+pub data PlanView is Json {
+  as_of: Timestamp,
+  cable_moves: List<MoveView>,
+  plugged_in: Map<Text, Text>,
+  trips_at_risk: List<RiskView>,
+  overdue_cars: List<Text>,
+}
+
+fn view(fleet: Fleet, holders: Map<Text, Text>) -> PlanView {
+  now = fleet.now
+  moves = cables.moves(holders, fleet.cars, Span { starts: now, ends: now + cable_horizon })
+  PlanView {
+    as_of: Timestamp.of(now),
+    cable_moves: moves.map(move => MoveView {
+      at: Timestamp.of(move.at),
+      charger: move.charger,
+      unplug: move.unplug,
+      plug_in: move.plug_in,
+    }),
+    plugged_in: cables.plugged_in(fleet.cars, now + 1s),
+    trips_at_risk: fleet.at_risk().map(((car, outlook)) => {
+      :at_risk(risk) = outlook.standing else panic("it's listed as at risk")
+      RiskView {
+        trip: outlook.trip.id,
+        car,
+        departs: Timestamp.of(outlook.span.starts),
+        returns: Timestamp.of(outlook.span.ends),
+        risk,
+        shortfall_wh: outlook.shortfall_wh,
+      }
+    }),
+    overdue_cars: fleet.cars.filter_map((name, car) => if car.is_overdue(now) {
+      name
+    } else {
+      none
+    }),
+  }
+}
