@@ -9,12 +9,14 @@ import server/http
 import server/members
 import server/saved_state
 import ./accounts
+import ./car_routes
 import ./charger_routes
 import ./plan_routes
 import ./state { database, manager_role }
 
 fn add_routes(edit router: http.Router<Text>) {
   accounts.add_routes(edit router)
+  car_routes.add_routes(edit router)
   charger_routes.add_routes(edit router)
   plan_routes.add_routes(edit router)
   router.health("/healthz", () => true)

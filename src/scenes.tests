@@ -1,7 +1,7 @@
 // Helpers for the tests that run the real server on a simulated network, disk and clock. Each such
 // scene begins on Monday 2027-03-01, just after 09:00 UTC.
 import json
-import server/scenarios { TestClient, anonymous, as_user }
+import server/scenarios { Reply, TestClient, anonymous, as_user }
 import ./main
 
 pub fn with_server(scene: fn()) {
@@ -22,4 +22,16 @@ pub fn make_account(manager: TestClient, name: Str) -> Text {
 pub fn hire(manager: TestClient, name: Str) -> TestClient {
   _ = make_account(manager, name)
   sign_in_as(name)
+}
+
+// The car uses 100 Wh a kilometer, holds 40,000 and keeps 4,000 in reserve.
+pub fn add_car(manager: TestClient, name: Str, charge_wh: Int) -> Reply {
+  body = json.object()
+    .put("name", name)
+    .put("charge_wh", charge_wh)
+    .put("capacity_wh", 40_000)
+    .put("reserve_wh", 4_000)
+    .put("wh_per_km", 100)
+    .put("max_charge_w", 12_000)
+  manager.post("/cars", body.finish())
 }
