@@ -7,18 +7,26 @@ import server/auth
 import server/config
 import server/http
 import server/members
+import server/private_rows
 import server/saved_state
+import ./access
 import ./accounts
 import ./car_routes
 import ./charger_routes
 import ./plan_routes
 import ./state { database, manager_role }
+import ./trip_routes
+
+// With the claims in access.stet, this means that a booking is only read for its employee or a
+// manager, whichever route tries.
+claim never uses private_rows.read_as except [access.read_booking]
 
 fn add_routes(edit router: http.Router<Text>) {
   accounts.add_routes(edit router)
   car_routes.add_routes(edit router)
   charger_routes.add_routes(edit router)
   plan_routes.add_routes(edit router)
+  trip_routes.add_routes(edit router)
   router.health("/healthz", () => true)
 }
 

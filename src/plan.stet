@@ -1,5 +1,5 @@
 // Joins the planner to the stored data. Every change to the cars or the chargers goes through
-// `revise`, so each is followed by a new plan.
+// `revise` or `revise_then`, so each is followed by a new plan.
 import error
 import json { Json }
 import time { Timestamp }
@@ -19,12 +19,12 @@ pub fn plan_time(clock: Moment) -> Moment { clock.round_down(1s) }
 fn saved_cars(state: State) -> Map<Text, Car> { Map.of_pairs(state.cars.all().to_list()) }
 
 // Returns the saved plan, as it stands at `now`.
-pub fn load(state: State, now: Moment) -> Fleet {
+fn load(state: State, now: Moment) -> Fleet {
   chargers = state.chargers.all().to_list().map(((name, charger)) => (name, charger.power_w))
   Fleet(saved_cars(state), chargers, now)
 }
 
-pub fn save(edit state: State, fleet: Fleet) {
+fn save(edit state: State, fleet: Fleet) {
   for name, car in fleet.cars {
     if state.cars.get(name) != car { state.cars.put(name, car) }
   }
@@ -43,6 +43,17 @@ pub fn revise<E>(edit state: State, now: Moment, change: fn(edit State) fails E)
   change(edit state)
   var fleet = load(state, now)
   fleet.replan()
+  save(edit state, fleet)
+  view(fleet, holders)
+}
+
+// Makes a new plan first, and then acts on it. So the trips at risk get their pick of the cars and
+// the chargers before a new booking does.
+pub fn revise_then<E>(edit state: State, now: Moment, act: fn(edit Fleet) fails E) -> PlanView {
+  holders = cables.plugged_in(saved_cars(state), now)
+  var fleet = load(state, now)
+  fleet.replan()
+  act(edit fleet)
   save(edit state, fleet)
   view(fleet, holders)
 }

@@ -35,3 +35,19 @@ pub fn add_car(manager: TestClient, name: Str, charge_wh: Int) -> Reply {
     .put("max_charge_w", 12_000)
   manager.post("/cars", body.finish())
 }
+
+// A time of day, such as "10:30", on the day that a scene begins.
+pub fn today(clock: Str) -> Text { "2027-03-01T{clock}:00Z" }
+
+pub fn book_trip(employee: TestClient, departs: Str, returns: Str, distance_km: Int) -> Reply {
+  body = json.object().put("departs", today(departs)).put("returns", today(returns))
+  employee.post("/trips", body.put("distance_km", distance_km).finish())
+}
+
+// Sets up these cars and one charger, which adds 100 Wh a minute. Returns the manager.
+pub fn open_depot(cars: [(Str, Int)]) -> TestClient {
+  manager = sign_in_as("max")
+  expect manager.put("/chargers/bay", `{"power_w":6000}`).status() == 200
+  for (name, charge_wh) in cars { expect add_car(manager, name, charge_wh).status() == 201 }
+  manager
+}

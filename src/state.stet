@@ -1,9 +1,11 @@
 // The stored data, and the rules that every change to it has to pass.
+import server/private_rows { Private }
 import server/saved_state { Tx }
 import server/store
-import ./battery { Watts }
+import ./battery { Kilometers, WattHours, Watts }
 import ./car { Car }
 import ./clashes { chargers_are_exclusive }
+import ./timeline { Span }
 
 pub const manager_role = 1
 pub const max_chargers = 100
@@ -11,13 +13,45 @@ pub const max_cars = 300
 
 pub data Charger { power_w: Watts }
 
+pub data Return { car: Text, at: Moment, charge_wh: WattHours }
+pub type Outcome = canceled | returned(Return)
+
+// What an employee asked for. Until it has an outcome, its trip is in one car's schedule, under the
+// same id. If it's in none, its return time came and nobody had taken the car.
+pub data Booking { span: Span, distance_km: Kilometers, outcome: Outcome? = none }
+
+// `open` has each booking without an outcome, by its employee and when it's due back.
+pub data BookingIndexes { employee: store.Index<Text>, open: store.Index<(Text, Moment)> }
+
+pub BookingIndexes is store.Indexes<Text, Private<Booking>> {
+  fn add_keys(edit self, _id: Text, stored: Private<Booking>) {
+    @employee.add(stored.owner)
+    booking = stored.read_for_index(@open)
+    if booking.outcome is none { @open.add((stored.owner, booking.span.ends)) }
+  }
+}
+
+pub data CarIndexes { trip: store.Index<Text> }
+
+pub CarIndexes is store.Indexes<Text, Car> {
+  fn add_keys(edit self, _name: Text, car: Car) {
+    for step in car.steps.entries {
+      if step.what is :trip(trip) { @trip.add_unique(trip.id) }
+    }
+  }
+}
+
 // Chargers and cars are found by name. The cars' schedules are the plan.
 pub type State {
   pub chargers: store.Table<Text, Charger> = store.Table(),
-  pub cars: store.Table<Text, Car> = store.Table(),
+  pub cars: store.Table<Text, Car, store.InMemory, CarIndexes> = store.Table(),
+  pub bookings: store.Table<Text, Private<Booking>, store.InMemory, BookingIndexes> = store.Table(),
 }
 
 pub State is store.Tables
+
+// Returns the name of the car that has a trip.
+pub fn State.car_for(self, trip_id: Str) -> Text? { (try @cars.find(it => it.trip, trip_id)).0 }
 
 pub const database = saved_state.Database<State>.new()
 
@@ -25,7 +59,7 @@ pub State is saved_state.Stored {
   keeps_members = true
 
   fn rules(before: State, after: State, edit tx: Tx) {
-    State { chargers, cars } = after  // A new table won't compile until it's listed here.
+    State { chargers, cars, bookings } = after  // A new table won't compile until it's listed here.
 
     is_manager = tx.role >= manager_role
     only_managers = chargers.all_changes(before.chargers, (_, _, _) => is_manager)
@@ -48,6 +82,13 @@ pub State is saved_state.Stored {
     })
 
     tx.guard_rule("only a manager changes the fleet", is_manager or same_fleet)
+
+    only_own = bookings.all_changes(before.bookings, (_, was, now) => {
+      owner = was?.owner else tx.user_id
+      now?.owner == owner and (is_manager or owner == tx.user_id)
+    })
+
+    tx.guard_rule("a booking stays its employee's, and only they or a manager change it", only_own)
 
     // The rest look at the whole plan, so a login doesn't wait for them.
     is_plan_unchanged = cars.all_changes(before.cars, (_, _, _) => false)

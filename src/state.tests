@@ -78,3 +78,21 @@ test "no session counts on more power than it can get" {
   ) == rule
   expect broken_rule(before, "manager", state => state.chargers.remove("bay-0")) == rule
 }
+
+const an_hour = Booking { span: hours(1, 2), distance_km: 10 }
+
+test "a booking stays its employee's, and only they or a manager change it" {
+  rule = "a booking stays its employee's, and only they or a manager change it"
+  var before = State {}
+  before.bookings.put("t", Private("ann", an_hour))
+  canceled = Booking { ..an_hour, outcome: :canceled }
+  expect broken_rule(
+    before,
+    each("ann", "manager"),
+    it => it.bookings.put("t", Private("ann", canceled)),
+  ) is none
+  expect broken_rule(before, "bo", it => it.bookings.put("t", Private("ann", canceled))) == rule
+  expect broken_rule(before, "bo", it => it.bookings.put("t", Private("bo", an_hour))) == rule
+  expect broken_rule(before, "bo", it => it.bookings.put("new", Private("ann", an_hour))) == rule
+  expect broken_rule(before, "manager", it => it.bookings.remove("t")) == rule
+}

@@ -1,0 +1,101 @@
+// The routes by which employees book trips.
+import error
+import json { Json }
+import server/http { Request, Response, SignedIn }
+import server/private_rows { Private }
+import server/verbs { Verbs }
+import ./access
+import ./battery { Kilometers }
+import ./car { Trip }
+import ./paging { PageQuery }
+import ./plan { PlanView, plan_time }
+import ./planner { Refusal }
+import ./state { Booking, database }
+import ./timeline { Span }
+import ./trip_view { TripView, trip_view }
+
+pub fn add_routes(edit router: http.Router<Text>) {
+  router.read("GET /trips", list)
+  router.read("GET /trips/:id", show)
+  router.write("POST /trips", book)
+}
+
+data TripList is Json { trips: List<TripView>, next: Text? }
+data TripReply is Json { trip: TripView, plan: PlanView }
+
+// Lists the caller's bookings, or for a manager everyone's, with the latest booked first.
+fn list(caller: SignedIn<Text>, request: Request, wanted: PageQuery) -> TripList {
+  now = plan_time(Clock.now())
+  database.read(request, state => {
+    viewer = access.viewer_for(caller)
+    page = if viewer.is_manager {
+      state.bookings.all().reversed().page(wanted.from, wanted.limit, (id, _) => id)
+    } else {
+      own = state.bookings.all_with_key(it => it.employee, viewer.id)
+      own.reversed().page(wanted.from, wanted.limit, (id, _) => id)
+    }
+
+    TripList { trips: page.items.map(id => trip_view(state, viewer, id, now)), next: page.next }
+  })
+}
+
+fn show(caller: SignedIn<Text>, request: Request, id: Str) -> TripView {
+  now = plan_time(Clock.now())
+  database.read(request, state => trip_view(state, access.viewer_for(caller), id, now))
+}
+
+data NewTrip is Json { departs: Moment, returns: Moment, distance_km: Kilometers }
+
+// This lets someone book a car for right now, though their clock or their request is slow.
+const departure_grace = 5m
+const booking_horizon = 24h * 366
+
+// Returns the time to book, widened to whole minutes.
+fn checked_span(new: NewTrip, now: Moment) -> Span {
+  if new.departs < now - departure_grace {
+    fail error.with_field(error.bad_request("the departure is in the past"), "departs")
+  }
+
+  if new.returns <= max(new.departs, now) {
+    fail error.with_field(
+      error.bad_request("the return must be after the departure, and in the future"),
+      "returns",
+    )
+  }
+
+  if new.returns > now + booking_horizon {
+    fail error.with_field(error.bad_request("the return must be within a year"), "returns")
+  }
+
+  Span { starts: new.departs.round_down(1m), ends: new.returns.round_up(1m) }
+}
+
+fn refused(refusal: Refusal) -> error.Error {
+  match refusal {
+    :beyond_range => error.conflict("no car can go that far on one charge", code: "beyond_range")
+    :no_car_free => error.conflict("no car that can go that far is free then", code: "no_car_free")
+    :no_charging_time => {
+      error.conflict(
+        "no free car can be charged enough for this and its later trips",
+        code: "no_charging_time",
+      )
+    }
+  }
+}
+
+fn book(caller: SignedIn<Text>, request: Request, new: NewTrip) -> Response {
+  database.write(request, caller, (state, tx) => {
+    now = plan_time(tx.now)
+    span = checked_span(new, now)
+    id = tx.new_id()
+    revised = plan.revise_then(edit state, now, fleet => {
+      fleet.book(span, Trip { id, distance_km: new.distance_km }) catch refusal {
+        fail refused(refusal)
+      }
+    })
+
+    state.bookings.insert(id, Private(tx.user_id, Booking { span, distance_km: new.distance_km }))
+    trip = trip_view(state, access.writer_for(tx), id, now)
+    http.json_of(201, TripReply { trip, plan: revised })
+  })
+}
