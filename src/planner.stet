@@ -230,3 +230,20 @@ pub fn Fleet.replan(edit self) {
 
   @share_out()
 }
+
+pub type Holdup = too_early | car_not_back | car_out_of_service | low_charge
+
+// Hands a car to its driver. A trip that would end at or below the reserve only leaves if the
+// driver accepts that, since it may have been confirmed when they last looked.
+pub fn Fleet.depart(edit self, id: Str, accepts_low_charge: Bool) {
+  name = @cars.keys().first_where(it => @car(it).find_trip(id) is not none)
+    else panic("it's in the plan")
+  var car = copy @car(name)
+  car.advance(@now)
+  outlook = outlook_of(car, id, @now) else panic("the car has that trip")
+  if outlook.span.starts > @now { fail Holdup.too_early }
+  if not car.in_service { fail Holdup.car_out_of_service }
+  if not car.depart(id) { fail Holdup.car_not_back }
+  if outlook.shortfall_wh > 0 and not accepts_low_charge { fail Holdup.low_charge }
+  @put(name, car)
+}

@@ -1,6 +1,7 @@
 // Helpers for the tests that run the real server on a simulated network, disk and clock. Each such
 // scene begins on Monday 2027-03-01, just after 09:00 UTC.
 import json
+import time
 import server/scenarios { Reply, TestClient, anonymous, as_user }
 import ./main
 
@@ -50,4 +51,18 @@ pub fn open_depot(cars: [(Str, Int)]) -> TestClient {
   expect manager.put("/chargers/bay", `{"power_w":6000}`).status() == 200
   for (name, charge_wh) in cars { expect add_car(manager, name, charge_wh).status() == 201 }
   manager
+}
+
+// Sets the clock to a time of day.
+pub fn skip_to(clock: Str) {
+  target = time.parse(today(clock)) else panic("that isn't a time of day")
+  scenarios.move_clock(target - Moment.from_ms(scenarios.checkpoint().at))
+}
+
+pub fn take_car(employee: TestClient, trip_id: Str) -> Reply {
+  employee.post("/trips/{trip_id}/depart", "")
+}
+
+pub fn return_car(employee: TestClient, trip_id: Str, charge_wh: Int) -> Reply {
+  employee.post("/trips/{trip_id}/return", json.object().put("charge_wh", charge_wh).finish())
 }

@@ -1,23 +1,26 @@
-// The routes by which employees book trips.
+// The routes by which employees book trips, take the cars and bring them back.
 import error
 import json { Json }
 import server/http { Request, Response, SignedIn }
 import server/private_rows { Private }
 import server/verbs { Verbs }
-import ./access
+import ./access { Viewer }
 import ./battery { Kilometers }
 import ./car { Trip }
+import ./car_routes { Reading, check_fits }
 import ./paging { PageQuery }
 import ./plan { PlanView, plan_time }
-import ./planner { Refusal }
-import ./state { Booking, database }
+import ./planner { Holdup, Refusal }
+import ./state { Booking, Outcome, Return, State, database }
 import ./timeline { Span }
-import ./trip_view { TripView, trip_view }
+import ./trip_view { Status, TripView, trip_view }
 
 pub fn add_routes(edit router: http.Router<Text>) {
   router.read("GET /trips", list)
   router.read("GET /trips/:id", show)
   router.write("POST /trips", book)
+  router.write("POST /trips/:id/depart", depart)
+  router.write("POST /trips/:id/return", come_back)
 }
 
 data TripList is Json { trips: List<TripView>, next: Text? }
@@ -97,5 +100,69 @@ fn book(caller: SignedIn<Text>, request: Request, new: NewTrip) -> Response {
     state.bookings.insert(id, Private(tx.user_id, Booking { span, distance_km: new.distance_km }))
     trip = trip_view(state, access.writer_for(tx), id, now)
     http.json_of(201, TripReply { trip, plan: revised })
+  })
+}
+
+// Fails unless the viewer has such a trip, with one of these statuses.
+fn check_status(state: State, viewer: Viewer, id: Str, now: Moment, allowed: [Status]) {
+  status = trip_view(state, viewer, id, now).status
+  if not allowed.has(status) {
+    fail error.conflict("the trip's status is {status}", code: "wrong_status")
+  }
+}
+
+fn held_up(holdup: Holdup) -> error.Error {
+  match holdup {
+    :too_early => error.conflict("it isn't the departure time yet", code: "too_early")
+    :car_not_back => error.conflict("the car isn't back, and no other can go", code: "car_not_back")
+    :car_out_of_service => {
+      error.conflict("the car is out of service, and no other can go", code: "car_out_of_service")
+    }
+    :low_charge => {
+      error.conflict(
+        "the trip wouldn't end above the reserve, so it needs accept_low_charge",
+        code: "low_charge",
+      )
+    }
+  }
+}
+
+data DepartQuery is http.Query { accept_low_charge: Bool = false }
+
+fn depart(caller: SignedIn<Text>, request: Request, id: Str, query: DepartQuery) -> Response {
+  database.write(request, caller, (state, tx) => {
+    (viewer, now) = (access.writer_for(tx), plan_time(tx.now))
+    check_status(state, viewer, id, now, [:confirmed, :at_risk])
+    revised = plan.revise_then(edit state, now, fleet => {
+      fleet.depart(id, query.accept_low_charge) catch holdup { fail held_up(holdup) }
+    })
+
+    http.json_of(200, TripReply { trip: trip_view(state, viewer, id, now), plan: revised })
+  })
+}
+
+// Gives a booking its outcome, and takes its trip out of the plan.
+fn close(edit state: State, viewer: Viewer, id: Str, outcome: Outcome, now: Moment) {
+  (employee, booking) = access.booking(state, viewer, id)
+  name = state.car_for(id) else panic("an open trip has a car")
+  var car = plan.car_at(state, name, now)
+  car.remove_trip(id)
+  if outcome is :returned(actual) {
+    check_fits(actual.charge_wh, car.battery)
+    car.record_reading(actual.charge_wh, now)
+  }
+
+  state.cars.put(name, car)
+  state.bookings.put(id, Private(employee, Booking { ..booking, outcome }))
+}
+
+fn come_back(caller: SignedIn<Text>, request: Request, id: Str, reading: Reading) -> Response {
+  database.write(request, caller, (state, tx) => {
+    (viewer, now) = (access.writer_for(tx), plan_time(tx.now))
+    check_status(state, viewer, id, now, [:under_way, :overdue])
+    car = state.car_for(id) else panic("a trip that's under way has a car")
+    outcome = Outcome.returned(Return { car, at: now, charge_wh: reading.charge_wh })
+    revised = plan.revise(edit state, now, draft => close(edit draft, viewer, id, outcome, now))
+    http.json_of(200, TripReply { trip: trip_view(state, viewer, id, now), plan: revised })
   })
 }

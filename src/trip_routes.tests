@@ -1,6 +1,8 @@
 import tasks
 import server/scenarios
-import ./scenes { book_trip, hire, open_depot, today, with_server }
+import ./scenes {
+  add_car, book_trip, hire, open_depot, return_car, skip_to, take_car, today, with_server,
+}
 
 with scenarios
 
@@ -51,5 +53,90 @@ test "of three people who want the only charger at once, one gets it" {
     replies =
       simulate(only: [], () => tasks.map_index(3, i => book_trip(people[i], "10:00", "11:00", 40)))
     expect replies.map(reply => reply.status()).sorted() == [201, 409, 409]
+  })
+}
+
+test "a trip leaves no earlier than it's booked, and is returned once" {
+  with_server(() => {
+    ann = hire(open_depot([("red", 40_000)]), "ann")
+    id = book_trip(ann, "10:00", "11:00", 10).text_at("trip.id")
+    expect take_car(ann, id).text_at("error") == "too_early"
+    expect return_car(ann, id, 39_000).text_at("message") == "the trip's status is confirmed"
+    skip_to("10:00")
+    expect take_car(ann, id).text_at("trip.status") == "under_way"
+    expect take_car(ann, id).status() == 409
+    expect ann.get("/cars/red").text_at("status") == "away"
+    expect return_car(ann, id, 40_001).status() == 400
+    expect return_car(ann, id, 39_000).int_at("trip.returned.charge_wh") == 39_000
+    expect return_car(ann, id, 100).status() == 409
+    expect ann.get("/cars/red").int_at("charge_wh") == 39_000
+  })
+}
+
+test "a low reading on return gives cables to move and trips at risk" {
+  with_server(() => {
+    manager = open_depot([("red", 40_000)])
+    (ann, bo) = (hire(manager, "ann"), hire(manager, "bo"))
+    first = book_trip(ann, "09:00", "11:00", 100).text_at("trip.id")
+    second = book_trip(bo, "12:00", "15:00", 200).text_at("trip.id")
+    expect take_car(ann, first).json_at("plan.cable_moves") == "[]"
+
+    skip_to("11:00")
+    returned = return_car(ann, first, 10_000)
+    expect returned.json_at("plan.cable_moves")
+      == `[`
+        + `{"at":"2027-03-01T11:00:00Z","charger":"bay","plug_in":"red"},`
+        + `{"at":"2027-03-01T12:00:00Z","charger":"bay","unplug":"red"}]`
+    expect returned.text_at("plan.trips_at_risk.0.trip") == second
+    expect returned.int_at("plan.trips_at_risk.0.shortfall_wh") == 8_001
+    expect bo.get("/trips/{second}").text_at("risk") == "low_charge"
+
+    skip_to("11:30")
+    expect bo.get("/cars/red").int_at("charge_wh") == 13_000
+    expect bo.get("/plan").text_at("plugged_in.bay") == "red"
+    skip_to("12:00")
+    expect take_car(bo, second).text_at("error") == "low_charge"
+    expect bo.post("/trips/{second}/depart?accept_low_charge=true", "").status() == 200
+  })
+}
+
+test "the next driver is told that a car is late, and gets another if there is one" {
+  with_server(() => {
+    manager = open_depot([("red", 40_000)])
+    (ann, bo) = (hire(manager, "ann"), hire(manager, "bo"))
+    first = book_trip(ann, "09:00", "10:00", 10).text_at("trip.id")
+    second = book_trip(bo, "10:30", "12:00", 10).text_at("trip.id")
+    _ = take_car(ann, first)
+
+    skip_to("10:30")
+    expect ann.get("/trips/{first}").text_at("status") == "overdue"
+    expect bo.get("/plan").json_at("overdue_cars") == `["red"]`
+    expect bo.get("/trips/{second}").text_at("risk") == "car_not_back"
+    expect take_car(bo, second).text_at("error") == "car_not_back"
+    _ = add_car(manager, "blue", 40_000)
+    expect take_car(bo, second).text_at("trip.car") == "blue"
+  })
+}
+
+test "a trip that nobody takes is missed, and uses no charge" {
+  with_server(() => {
+    ann = hire(open_depot([("red", 40_000)]), "ann")
+    id = book_trip(ann, "10:00", "11:00", 300).text_at("trip.id")
+    skip_to("11:00")
+    expect take_car(ann, id).status() == 409
+    expect book_trip(ann, "11:00", "12:00", 300).int_at("trip.projected.departure_wh") == 40_000
+    expect ann.get("/trips/{id}").text_at("status") == "missed"
+  })
+}
+
+test "setting the clock back doesn't promise a car that's out" {
+  with_server(() => {
+    ann = hire(open_depot([("red", 40_000)]), "ann")
+    skip_to("12:00")
+    id = book_trip(ann, "12:00", "13:00", 10).text_at("trip.id")
+    _ = take_car(ann, id)
+    skip_to("10:00")
+    expect book_trip(ann, "10:00", "11:00", 10).text_at("error") == "no_car_free"
+    expect return_car(ann, id, 39_000).status() == 200
   })
 }
