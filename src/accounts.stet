@@ -5,8 +5,11 @@ import server/account
 import server/http { Anyone, NoLimit, Request, Response, SignedIn, Staff }
 import server/members
 import server/verbs { Verbs }
+import ./access
 import ./paging { PageQuery }
+import ./plan { PlanView, plan_time }
 import ./state { database, manager_role }
+import ./trip_routes
 
 pub fn add_routes(edit router: http.Router<Text>) {
   router.write("POST /logout", log_out)
@@ -64,9 +67,12 @@ fn list_employees(_: Staff<Text>, wanted: PageQuery) -> EmployeeList {
   EmployeeList { employees: page.items.map(member => employee_view(member)), next: page.next }
 }
 
+data Removed is Json { plan: PlanView }
+
 fn remove_employee(caller: Staff<Text>, request: Request, id: Str) -> Response {
-  database.write(request, caller, (_, tx) => {
+  database.write(request, caller, (state, tx) => {
     members.remove_account(edit tx, id, members.as_staff(caller), database)
-    http.empty(204)
+    revised = trip_routes.cancel_all(edit state, access.writer_for(tx), id, plan_time(tx.now))
+    http.json_of(200, Removed { plan: revised })
   })
 }

@@ -1,5 +1,7 @@
 import server/scenarios { anonymous }
-import ./scenes { make_account, hire, sign_in_as, with_server }
+import ./scenes {
+  book_trip, hire, make_account, open_depot, return_car, sign_in_as, take_car, with_server,
+}
 
 with scenarios
 
@@ -26,12 +28,17 @@ test "an employee replaces the password that the manager chose" {
   })
 }
 
-test "an employee who is removed is signed out" {
+test "an employee who is removed is signed out, and their coming trips are canceled" {
   with_server(() => {
-    manager = sign_in_as("max")
+    manager = open_depot([("red", 40_000)])
     id = make_account(manager, "ann")
     ann = sign_in_as("ann")
-    expect manager.delete("/employees/{id}").status() == 204
+    out = book_trip(ann, "09:00", "10:00", 10).text_at("trip.id")
+    coming = book_trip(ann, "12:00", "13:00", 10).text_at("trip.id")
+    _ = take_car(ann, out)
+    expect manager.delete("/employees/{id}").status() == 200
+    expect manager.get("/trips/{coming}").text_at("status") == "canceled"
+    expect return_car(manager, out, 39_000).status() == 200
     expect ann.post("/logout", "").status() == 401
   })
 }

@@ -53,6 +53,11 @@ pub State is store.Tables
 // Returns the name of the car that has a trip.
 pub fn State.car_for(self, trip_id: Str) -> Text? { (try @cars.find(it => it.trip, trip_id)).0 }
 
+// Returns the ids of an employee's bookings that have no outcome, and aren't due back yet.
+pub fn State.upcoming(self, employee: Str, now: Moment) -> List<Text> {
+  @bookings.all_by(it => it.open).under(employee).after((employee, now)).keys()
+}
+
 pub const database = saved_state.Database<State>.new()
 
 pub State is saved_state.Stored {

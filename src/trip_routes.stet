@@ -21,6 +21,7 @@ pub fn add_routes(edit router: http.Router<Text>) {
   router.write("POST /trips", book)
   router.write("POST /trips/:id/depart", depart)
   router.write("POST /trips/:id/return", come_back)
+  router.write("POST /trips/:id/cancel", cancel)
 }
 
 data TripList is Json { trips: List<TripView>, next: Text? }
@@ -164,5 +165,25 @@ fn come_back(caller: SignedIn<Text>, request: Request, id: Str, reading: Reading
     outcome = Outcome.returned(Return { car, at: now, charge_wh: reading.charge_wh })
     revised = plan.revise(edit state, now, draft => close(edit draft, viewer, id, outcome, now))
     http.json_of(200, TripReply { trip: trip_view(state, viewer, id, now), plan: revised })
+  })
+}
+
+fn cancel(caller: SignedIn<Text>, request: Request, id: Str) -> Response {
+  database.write(request, caller, (state, tx) => {
+    (viewer, now) = (access.writer_for(tx), plan_time(tx.now))
+    check_status(state, viewer, id, now, [:confirmed, :at_risk])
+    revised = plan.revise(edit state, now, draft => close(edit draft, viewer, id, :canceled, now))
+    http.json_of(200, TripReply { trip: trip_view(state, viewer, id, now), plan: revised })
+  })
+}
+
+// Cancels each of an employee's trips that hasn't left. One that has is for a manager to return.
+pub fn cancel_all(edit state: State, viewer: Viewer, employee: Str, now: Moment) -> PlanView {
+  plan.revise(edit state, now, draft => {
+    for id in draft.upcoming(employee, now) {
+      if trip_view(draft, viewer, id, now).status is :confirmed | :at_risk {
+        close(edit draft, viewer, id, :canceled, now)
+      }
+    }
   })
 }

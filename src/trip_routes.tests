@@ -140,3 +140,20 @@ test "setting the clock back doesn't promise a car that's out" {
     expect return_car(ann, id, 39_000).status() == 200
   })
 }
+
+test "canceling a trip frees its car and its charger" {
+  with_server(() => {
+    manager = open_depot([("red", 4_000)])
+    (ann, bo) = (hire(manager, "ann"), hire(manager, "bo"))
+    id = book_trip(ann, "12:00", "13:00", 100).text_at("trip.id")
+    expect manager.delete("/cars/red").text_at("error") == "has_trips"
+    skip_to("09:30")
+    expect bo.post("/trips/{id}/cancel", "").status() == 404
+    canceled = ann.post("/trips/{id}/cancel", "")
+    expect canceled.text_at("trip.status") == "canceled"
+    expect canceled.json_at("plan.cable_moves")
+      == `[{"at":"2027-03-01T09:30:00Z","charger":"bay","unplug":"red"}]`
+    expect ann.post("/trips/{id}/cancel", "").status() == 409
+    expect book_trip(bo, "12:00", "13:00", 100).status() == 201
+  })
+}
