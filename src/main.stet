@@ -18,8 +18,8 @@ import ./state { database, manager_role }
 import ./trip_routes
 
 // With the claims in access.stet, this means that a booking is only read for its employee or a
-// manager, whichever route tries.
-claim never uses private_rows.read_as except [access.read_booking]
+// manager, whichever route tries. The rules read bookings too, but show them to nobody.
+claim never uses private_rows.read_as except [access.read_booking, state.State.rules]
 
 fn add_routes(edit router: http.Router<Text>) {
   accounts.add_routes(edit router)

@@ -5,11 +5,16 @@ import server/store
 import ./battery { Kilometers, WattHours, Watts }
 import ./car { Car }
 import ./clashes { chargers_are_exclusive }
+import ./forecast
+import ./plan { plan_time }
 import ./timeline { Span }
 
 pub const manager_role = 1
 pub const max_chargers = 100
 pub const max_cars = 300
+const max_planned_trips = 5_000
+const max_upcoming_per_employee = 250
+const max_bookings_per_employee = 100_000
 
 pub data Charger { power_w: Watts }
 
@@ -82,15 +87,15 @@ pub State is saved_state.Stored {
       message: "There are too many cars.",
     )
 
-    same_fleet = cars.all_changes(before.cars, (_, was, now) => {
-      was?.battery == now?.battery and was?.in_service == now?.in_service
+    same_fleet = cars.all_changes(before.cars, (_, was, new) => {
+      was?.battery == new?.battery and was?.in_service == new?.in_service
     })
 
     tx.guard_rule("only a manager changes the fleet", is_manager or same_fleet)
 
-    only_own = bookings.all_changes(before.bookings, (_, was, now) => {
+    only_own = bookings.all_changes(before.bookings, (_, was, new) => {
       owner = was?.owner else tx.user_id
-      now?.owner == owner and (is_manager or owner == tx.user_id)
+      new?.owner == owner and (is_manager or owner == tx.user_id)
     })
 
     tx.guard_rule("a booking stays its employee's, and only they or a manager change it", only_own)
@@ -98,6 +103,7 @@ pub State is saved_state.Stored {
     // The rest look at the whole plan, so a login doesn't wait for them.
     is_plan_unchanged = cars.all_changes(before.cars, (_, _, _) => false)
       and chargers.all_changes(before.chargers, (_, _, _) => false)
+      and bookings.all_changes(before.bookings, (_, _, _) => false)
     if is_plan_unchanged { return }
 
     all_cars = cars.all().values()
@@ -105,6 +111,36 @@ pub State is saved_state.Stored {
     tx.guard_rule(
       "no session counts on more power than it can get",
       all_cars.all(car => after.can_supply(car)),
+    )
+
+    now = plan_time(tx.now)
+    none_dropped = cars.all_old_rows(before.cars, car => car.steps.entries.all(step => {
+      :trip(trip) = step.what else return true
+      is_missed = not trip.has_left and step.span.ends <= now
+      if is_missed or cars.count_by(it => it.trip, trip.id) > 0 { return true }
+      stored = bookings.get(trip.id) else return false
+      stored.read(private_rows.read_as(stored.owner))?.outcome is not none
+    }))
+
+    tx.guard_rule("no trip is dropped from the plan", none_dropped)
+    if bookings.size() == before.bookings.size() { return }
+
+    confirmed = after.confirmed_trips(now)
+    new_are_confirmed =
+      bookings.all_changes(before.bookings, (id, was, _) => was is not none or confirmed.has(id))
+    tx.guard_rule("a booking is only taken if it's confirmed", new_are_confirmed)
+    tx.guard_rule(
+      "a booking puts no confirmed trip at risk",
+      confirmed.has_all(before.confirmed_trips(now)),
+    )
+
+    within_quota = all_cars.sum(car => car.trip_count()) <= max_planned_trips
+      and after.upcoming(tx.user_id, now).size <= max_upcoming_per_employee
+      and bookings.count_by(it => it.employee, tx.user_id) <= max_bookings_per_employee
+    tx.guard_rule(
+      "the bookings are within their quotas",
+      within_quota,
+      message: "There are too many bookings.",
     )
   }
 }
@@ -115,4 +151,17 @@ fn State.can_supply(self, car: Car) -> Bool {
     charger = @chargers.get(session.charger) else return false
     session.power_w <= charger.power_w and session.power_w <= car.battery.max_charge_w
   })
+}
+
+fn State.confirmed_trips(self, now: Moment) -> Set<Text> {
+  var ids = Set<Text>()
+  for row in @cars.all() {
+    var car = row.value()
+    car.advance(now)
+    for outlook in forecast.outlooks(car, now) {
+      if outlook.standing is :confirmed { ids.add(outlook.trip.id) }
+    }
+  }
+
+  ids
 }

@@ -1,6 +1,6 @@
 // These tests break each rule in `State.rules` on purpose. The routes never do, so nothing else
 // would notice if a rule were weakened or removed.
-import ./samples { add_session, hours, parked }
+import ./samples { add_session, add_trip, hours, parked }
 import ./timeline { Span }
 
 // Returns the rule that refuses this edit, if there is one.
@@ -95,4 +95,67 @@ test "a booking stays its employee's, and only they or a manager change it" {
   expect broken_rule(before, "bo", it => it.bookings.put("t", Private("bo", an_hour))) == rule
   expect broken_rule(before, "bo", it => it.bookings.put("new", Private("ann", an_hour))) == rule
   expect broken_rule(before, "manager", it => it.bookings.remove("t")) == rule
+}
+
+fn add_booking(
+  edit state: State,
+  employee: Str,
+  id: Str,
+  name: Str,
+  span: Span,
+  distance_km: Kilometers,
+) {
+  state.bookings.put(id, Private(employee, Booking { span, distance_km }))
+  _ = state.cars.update(name, car => add_trip(edit car, id, span, distance_km))
+}
+
+fn anns_long_trip() -> State {
+  var state = two_cars()
+  add_booking(edit state, "ann", "long", "car-0", hours(5, 9), 300)
+  state
+}
+
+test "no trip is dropped from the plan" {
+  expect broken_rule(anns_long_trip(), "bo", state => state.cars.put("car-0", parked(40_000)))
+    == "no trip is dropped from the plan"
+  expect broken_rule(anns_long_trip(), "ann", state => {
+    state.cars.put("car-0", parked(40_000))
+    state.bookings.put("long", Private("ann", Booking { ..an_hour, outcome: :canceled }))
+  }) is none
+}
+
+test "a booking is confirmed, and puts no confirmed trip at risk" {
+  before = anns_long_trip()
+  expect broken_rule(before, "bo", it => add_booking(edit it, "bo", "t", "car-0", hours(1, 2), 59))
+    is none
+  expect broken_rule(before, "bo", it => add_booking(edit it, "bo", "t", "car-0", hours(1, 2), 60))
+    == "a booking is only taken if it's confirmed"
+  expect broken_rule(before, "bo", state => {
+    add_booking(edit state, "bo", "t", "car-1", hours(1, 2), 10)
+    _ = state.cars.update("car-0", car => car.charge_wh = 0)
+  }) == "a booking puts no confirmed trip at risk"
+}
+
+// Adds bookings of a kilometer each, 250 to a car.
+fn add_bookings(edit state: State, employee: Str, from: Int, to: Int) {
+  for i in from..to {
+    add_booking(edit state, employee, "{i}", "car-{i / 250}", hours(i, i + 1), 1)
+  }
+}
+
+test "an employee has at most 250 coming trips, and the fleet 5,000" {
+  var before = State {}
+  add_cars(edit before, 21)
+  too_many = "There are too many bookings."
+  expect broken_rule(before, "ann", state => add_bookings(edit state, "ann", 0, 250)) is none
+  expect broken_rule(before, "ann", state => add_bookings(edit state, "ann", 0, 251)) == too_many
+
+  for i in 0..19 {
+    var car = parked(40_000)
+    for at in 0..263 { add_trip(edit car, "{i}-{at}", hours(at, at + 1), 1) }
+    before.cars.put("car-{i + 1}", car)
+  }
+
+  expect broken_rule(before, "ann", state => add_bookings(edit state, "ann", 0, 3)) is none
+  expect broken_rule(before, "ann", state => add_bookings(edit state, "ann", 0, 4)) == too_many
 }
