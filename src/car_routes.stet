@@ -1,4 +1,4 @@
-// The routes by which a manager enters cars and corrects their charge, and anyone looks at them.
+// The routes by which a manager enters cars and corrects their charge, and anyone lists them.
 import error
 import json { Json }
 import time { Timestamp }
@@ -100,7 +100,8 @@ fn list(_: SignedIn<Text>, request: Request) -> CarList {
   })
 }
 
-fn show(_: SignedIn<Text>, request: Request, name: Name) -> CarView {
+// The schedule gives away each trip's times and distance, so only a manager sees it.
+fn show(_: Staff<Text>, request: Request, name: Name) -> CarView {
   now = plan_time(Clock.now())
   database.read(request, state => details(state, name, now))
 }

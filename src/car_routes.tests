@@ -12,9 +12,10 @@ test "a manager enters a car, and an employee sees it" {
     expect add_car(manager, "red", 9_000).status() == 201
     expect add_car(manager, "red", 9_000).status() == 409
     expect ann.get("/cars").int_at("cars.0.charge_wh") == 9_000
-    expect ann.get("/cars/red").text_at("status") == "parked"
+    expect manager.get("/cars/red").text_at("status") == "parked"
+    expect ann.get("/cars/red").status() == 403
     expect manager.delete("/cars/red").status() == 200
-    expect ann.get("/cars/red").status() == 404
+    expect manager.get("/cars/red").status() == 404
   })
 }
 

@@ -1,5 +1,8 @@
-import server/scenarios { anonymous }
-import ./scenes { hire, sign_in_as, with_server }
+import tasks
+import server/access_test { Customer }
+import server/request_search
+import server/scenarios { Reply, TestClient, anonymous }
+import ./scenes { book_trip, hire, open_depot, return_car, sign_in_as, take_car, with_server }
 
 with scenarios
 
@@ -24,4 +27,70 @@ test "every employee sees the plan, and only a manager asks for a new one" {
     expect ann.post("/plan", "").status() == 403
     expect manager.post("/plan", "").json_at("trips_at_risk") == "[]"
   })
+}
+
+// This runs many times, with a crash, a power loss or a disk fault at each write in turn.
+test "whatever fails, a confirmed booking is kept, and a retry doesn't book twice" {
+  with_server(() => {
+    ann = hire(open_depot([("red", 4_000), ("blue", 4_000), ("green", 4_000)]), "ann")
+    replies = simulate(() => tasks.map_index(2, i => book_with_key(ann, i)))
+
+    saved = ann.get("/trips")
+    for reply in replies {
+      if reply.end is :status(201) { expect saved.contains(reply.text_at("trip.id")) }
+    }
+
+    expect tasks.map_index(2, i => book_with_key(ann, i)).all(reply => reply.status() == 201)
+    trips = ann.get("/trips")
+    expect trips.int_at("trips.size") == 2
+    expect [0, 1].all(i => trips.text_at("trips.{i}.status") == "confirmed")
+  })
+}
+
+fn book_with_key(employee: TestClient, i: Int) -> Reply {
+  book_trip(employee.with_header("idempotency-key", "key-{i}"), "12:00", "13:00", 50)
+}
+
+fn with_fleet(scene: fn()) {
+  with_server(() => {
+    _ = open_depot(["red", "blue", "green", "white", "black", "gray"].map(name => (name, 9_000)))
+    scene()
+  })
+}
+
+// An employee with a trip in each state that a request can act on.
+fn set_up_employee(name: Str) -> Customer {
+  manager = sign_in_as("max")
+  employee = hire(manager, name)
+  done = book_trip(employee, "09:00", "10:00", 10).text_at("trip.id")
+  _ = take_car(employee, done)
+  _ = return_car(employee, done, 5_000)
+  _ = take_car(employee, book_trip(employee, "09:00", "10:00", 10).text_at("trip.id"))
+  _ = book_trip(employee, "09:00", "11:00", 10)
+  _ = book_trip(employee, "15:00", "16:00", 150)
+
+  Customer {
+    people: [employee],
+    staff: [manager],
+    staff_only: [
+      "/employees/*",
+      "POST PATCH DELETE /cars/*",
+      "PUT DELETE /chargers/*",
+      "GET /cars/:name",
+      "POST /plan",
+    ],
+  }
+}
+
+test "each route keeps employees' bookings apart" {
+  set_time_limit(5m)
+
+  // The cars are a pool, so everyone sees what charge each has.
+  access_test.run(with_fleet, set_up_employee, [:shared_reply("GET /cars")])
+}
+
+// This sends generated requests, and fails if one breaks a rule in state.stet or gets a 500.
+test "no sequence of requests breaks a rule" (seed: request_search.Seed) {
+  set_time_limit(5m)
+  request_search.run(with_fleet, seed, set_up_employee)
 }

@@ -8,14 +8,15 @@ with scenarios
 
 test "a booking gets a car and the charger time that it needs" {
   with_server(() => {
-    ann = hire(open_depot([("red", 4_000)]), "ann")
+    manager = open_depot([("red", 4_000)])
+    ann = hire(manager, "ann")
     booked = book_trip(ann, "12:00", "14:00", 110)
     expect booked.status() == 201 and booked.text_at("trip.status") == "confirmed"
     expect booked.text_at("trip.car") == "red" and booked.text_at("trip.departs") == today("12:00")
     expect 4_000 < booked.int_at("trip.projected.return_wh") <= 4_100
     expect booked.text_at("plan.cable_moves.0.plug_in") == "red"
     expect booked.text_at("plan.cable_moves.1.at") == today("10:51")
-    expect ann.get("/cars/red").text_at("schedule.1.trip") == booked.text_at("trip.id")
+    expect manager.get("/cars/red").text_at("schedule.1.trip") == booked.text_at("trip.id")
   })
 }
 
@@ -65,11 +66,11 @@ test "a trip leaves no earlier than it's booked, and is returned once" {
     skip_to("10:00")
     expect take_car(ann, id).text_at("trip.status") == "under_way"
     expect take_car(ann, id).status() == 409
-    expect ann.get("/cars/red").text_at("status") == "away"
+    expect ann.get("/cars").text_at("cars.0.status") == "away"
     expect return_car(ann, id, 40_001).status() == 400
     expect return_car(ann, id, 39_000).int_at("trip.returned.charge_wh") == 39_000
     expect return_car(ann, id, 100).status() == 409
-    expect ann.get("/cars/red").int_at("charge_wh") == 39_000
+    expect ann.get("/cars").int_at("cars.0.charge_wh") == 39_000
   })
 }
 
@@ -89,10 +90,12 @@ test "a low reading on return gives cables to move and trips at risk" {
         + `{"at":"2027-03-01T12:00:00Z","charger":"bay","unplug":"red"}]`
     expect returned.text_at("plan.trips_at_risk.0.trip") == second
     expect returned.int_at("plan.trips_at_risk.0.shortfall_wh") == 8_001
-    expect bo.get("/trips/{second}").text_at("risk") == "low_charge"
+    seen_by_bo = bo.get("/trips/{second}")
+    expect seen_by_bo.text_at("risk") == "low_charge"
+    expect not returned.contains(seen_by_bo.text_at("employee"))
 
     skip_to("11:30")
-    expect bo.get("/cars/red").int_at("charge_wh") == 13_000
+    expect bo.get("/cars").int_at("cars.0.charge_wh") == 13_000
     expect bo.get("/plan").text_at("plugged_in.bay") == "red"
     skip_to("12:00")
     expect take_car(bo, second).text_at("error") == "low_charge"
