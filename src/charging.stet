@@ -2,6 +2,7 @@
 import ./battery { WattHours, delivered_wh, enough_of }
 import ./car { Car, Session }
 import ./depot { Depot }
+import ./effort { Effort }
 import ./forecast { levels, shortfall }
 import ./timeline { Span }
 
@@ -12,39 +13,48 @@ pub type Style = fewest_moves | fastest
 // Where, and from when, a car may look for charger time.
 pub data Search { depot: read Depot, car_name: Str, now: Moment, style: Style = :fewest_moves }
 
-// An opening that's shorter than this isn't worth moving a cable for.
-const shortest_opening = 1m
+// An opening that's shorter than this is passed over, unless it's all that's wanted.
+table shortest_opening(style: Style) -> Duration {
+  :fewest_moves => 15m
+  :fastest      => 1m
+}
 
 // The lowest rank is the best.
 data Slot { span: Span, session: Session, rank: (Bool, Int, Bool, Moment, Int) }
 
 // Returns the best session in `window`, which delivers `wanted_wh` or as much of it as fits.
-fn best_slot(car: Car, window: Span, wanted_wh: Int, search: Search) -> Slot? {
+fn best_slot(car: Car, window: Span, wanted_wh: Int, search: Search, edit effort: Effort) -> Slot? {
   var best: Slot? = none
   car.steps.each_gap(
     window,
     _ => false,
     idle => {
-      search.depot.each_opening(search.car_name, idle, (charger, charger_w, opening) => {
-        power_w = min(charger_w, car.battery.max_charge_w)
-        span = enough_of(opening, power_w, wanted_wh)
-        gain_wh = delivered_wh(power_w, span)
-        if opening.ends - opening.starts < shortest_opening or gain_wh == 0 { return }
+      search.depot.each_opening(
+        search.car_name,
+        idle,
+        edit effort,
+        (charger, charger_w, opening) => {
+          power_w = min(charger_w, car.battery.max_charge_w)
+          span = enough_of(opening, power_w, wanted_wh)
+          gain_wh = delivered_wh(power_w, span)
+          is_brief = opening.ends - opening.starts < shortest_opening(search.style)
+          if gain_wh == 0 or (is_brief and gain_wh < wanted_wh) { return }
 
-        session = Session { charger, power_w }
-        is_enough = search.style is :fewest_moves and gain_wh >= wanted_wh
-        moves_cable = not car.is_plugged_until(span.starts, session)
+          session = Session { charger, power_w }
+          is_enough = search.style is :fewest_moves and gain_wh >= wanted_wh
+          moves_cable = not car.is_plugged_until(span.starts, session)
 
-        // The charger's own power comes last, to leave a strong one for a car that can use it.
-        rank = if is_enough {
-          (false, 0, moves_cable, span.ends, Int(charger_w))
-        } else {
-          (true, -power_w, moves_cable, span.starts, Int(charger_w))
-        }
+          // The charger's own power comes last, to leave a strong one for a car that can use it.
+          rank = if is_enough {
+            (false, 0, moves_cable, span.ends, Int(charger_w))
+          } else {
+            (true, -power_w, moves_cable, span.starts, Int(charger_w))
+          }
 
-        if best is some(found) and found.rank <= rank { return }
-        best = Slot { span, session, rank }
-      })
+          if best is some(found) and found.rank <= rank { return }
+          best = Slot { span, session, rank }
+        },
+      )
     },
   )
 
@@ -59,17 +69,18 @@ fn find_slot(
   trip_step: Int,
   wanted_wh: Int,
   search: Search,
+  edit effort: Effort,
 ) -> Slot? {
   steps = car.steps.entries
   var next_trip = trip_step, useful_wh = wanted_wh
   loop {
     useful_wh = min(useful_wh, car.battery.capacity_wh - charges[next_trip])
-    if useful_wh == 0 { return none }
+    if useful_wh == 0 or effort.is_spent() { return none }
 
     previous_trip = steps[..next_trip].find_last_where(step => step.what is :trip(_))
     parked = max(search.now, previous_trip.map(at => steps[at].span.ends) else search.now)
     if Span.between(parked, steps[next_trip].span.starts) is some(window)
-        and best_slot(car, window, useful_wh, search) is some(slot) {
+        and best_slot(car, window, useful_wh, search, edit effort) is some(slot) {
       return slot
     }
 
@@ -81,16 +92,23 @@ fn find_slot(
 }
 
 // Adds sessions until the trip that leaves at `departs` is short by no more than `allowed_wh`, or
-// no free charger time would help. Returns whether it got there.
-pub fn top_up(edit car: Car, departs: Moment, allowed_wh: Int, search: Search) -> Bool {
+// no free charger time would help, or the effort is spent. Returns whether it got there.
+pub fn top_up(
+  edit car: Car,
+  departs: Moment,
+  allowed_wh: Int,
+  search: Search,
+  edit effort: Effort,
+) -> Bool {
   loop {
     at = car.steps.first_after(departs)
     :trip(trip) = car.steps.entries[at].what else panic("a trip leaves then")
     charges = levels(car)
+    effort.spend(charges.size)
     wanted_wh = shortfall(car, trip, charges[at]) - allowed_wh
     if wanted_wh <= 0 { return true }
 
-    slot = find_slot(car, charges, at, wanted_wh, search) else return false
+    slot = find_slot(car, charges, at, wanted_wh, search, edit effort) else return false
     car.add_session(slot.span, slot.session)
   }
 }

@@ -8,7 +8,8 @@ fn sessions(car: Car) -> List<(Text, Span)> {
 }
 
 fn charge_for(edit car: Car, departs: Moment, depot: Depot, style: Style = :fewest_moves) -> Bool {
-  top_up(edit car, departs, 0, Search { depot, car_name: "ours", now: hour(0), style })
+  var effort = Effort(1_000_000)
+  top_up(edit car, departs, 0, Search { depot, car_name: "ours", now: hour(0), style }, edit effort)
 }
 
 fn give_to_another(edit depot: Depot, charger: Str, span: Span) {

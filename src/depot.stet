@@ -1,8 +1,9 @@
 // The chargers, and which car has each of them when. This is worked out from the cars' schedules,
 // which are what's saved.
 import ./battery { Watts }
-import ./car { Car }
-import ./timeline { Span, Timeline }
+import ./car { Car, Step }
+import ./effort { Effort, opening_cost }
+import ./timeline { Entry, Span, Timeline }
 
 // Each entry in the calendar is a car's name.
 type Bay { power_w: Watts, calendar: Timeline<Text> = Timeline() }
@@ -18,30 +19,55 @@ pub fn Depot.vacated(self) -> Depot { Depot(@bays.map((name, bay) => (name, bay.
 
 // Reserves each of a car's sessions. They have to be free.
 pub fn Depot.reserve(edit self, car_name: Str, car: Car) {
-  for step in car.steps.entries {
-    :session(session) = step.what else continue
-    edit bay = @bays.get(session.charger) else panic("a session's charger exists")
-    bay.calendar.add(step.span, car_name)
+  @exchange(car_name, Timeline(), car.steps)
+}
+
+// Exchanges a car's old sessions for its new ones. Those that are in both are left alone, since an
+// edit to a busy charger's calendar moves all of its later entries.
+pub fn Depot.exchange(edit self, car_name: Str, was: Timeline<Step>, new: Timeline<Step>) {
+  for step in was.entries {
+    if step.what is :session(session) and not has_step(new, step) {
+      edit calendar = @calendar(session.charger)
+      _ = calendar.remove(calendar.first_after(step.span.starts))
+    }
+  }
+
+  for step in new.entries {
+    if step.what is :session(session) and not has_step(was, step) {
+      @calendar(session.charger).add(step.span, car_name)
+    }
   }
 }
 
-// Undoes `reserve`.
-pub fn Depot.release(edit self, car: Car) {
-  for step in car.steps.entries {
-    :session(session) = step.what else continue
-    edit bay = @bays.get(session.charger) else panic("a session's charger exists")
-    _ = bay.calendar.remove(bay.calendar.first_after(step.span.starts))
-  }
+fn has_step(steps: Timeline<Step>, step: Entry<Step>) -> Bool {
+  steps.entries.get(steps.first_after(step.span.starts)) is some(found) and found == step
+}
+
+fn Depot.calendar(self, charger: Str) -> edit Timeline<Text> {
+  (@bays.get(charger) else panic("a session's charger exists")).calendar
 }
 
 // Calls `visit` with each stretch of `window` in which no other car has a charger. A car's own
 // reservations are ignored, so that a new schedule can be tried for it without releasing the old.
-pub fn Depot.each_opening(self, car_name: Str, window: Span, visit: fn(Str, Watts, Span)) {
+pub fn Depot.each_opening(
+  self,
+  car_name: Str,
+  window: Span,
+  edit effort: Effort,
+  visit: fn(Str, Watts, Span),
+) {
   for name, bay in @bays {
-    bay.calendar.each_gap(
+    calendar = bay.calendar
+    effort.spend(
+      opening_cost + calendar.first_after(window.ends) - calendar.first_after(window.starts)
+    )
+    calendar.each_gap(
       window,
       holder => holder == car_name,
-      gap => visit(name, bay.power_w, gap),
+      gap => {
+        effort.spend(opening_cost)
+        visit(name, bay.power_w, gap)
+      },
     )
   }
 }

@@ -4,13 +4,17 @@ import ./battery { Watts }
 import ./car { Car, Trip }
 import ./charging { Search, Style, release_surplus, top_up }
 import ./depot { Depot }
+import ./effort { Effort, step_cost }
 import ./forecast { Outlook, outlook_of, outlooks }
 import ./timeline { Span }
 
 // Planning a car takes time that grows with the square of its trips.
 pub const max_trips_per_car = 250
 
-// The depot always holds exactly the cars' sessions, so change a car only by `put` or `top_up`.
+// What each of a plan's searches may spend.
+const search_effort = 8_000_000
+
+// The depot always holds exactly the cars' sessions, so change a car only through `put`.
 pub type Fleet { pub readonly now: Moment, pub readonly cars: Map<Text, Car>, depot: Depot }
 
 // Takes the cars as they were saved, and brings them up to `now` and into line with the chargers.
@@ -29,9 +33,9 @@ pub fn Fleet.new(take cars: Map<Text, Car>, chargers: [(Text, Watts)], now: Mome
 fn Fleet.car(self, name: Str) -> read Car { @cars.get(name) else panic("it's one of the fleet") }
 
 fn Fleet.put(edit self, name: Str, take car: Car) {
-  @depot.release(@cars.get(name) else panic("it's one of the fleet"))
-  @depot.reserve(name, car)
-  @cars[name] = car
+  edit current = @cars.get(name) else panic("it's one of the fleet")
+  @depot.exchange(name, current.steps, car.steps)
+  current = car
 }
 
 // A trip, by its departure time, and how short of charge a new schedule may leave it.
@@ -59,12 +63,16 @@ fn Candidate.new(name: Str, take car: Car, span: Span, trip: Trip, now: Moment) 
 }
 
 // Returns the car with enough charging for its goals, if the depot's free time can give it.
-fn Candidate.charged(self, depot: Depot, now: Moment) -> Car? {
+fn Candidate.charged(self, depot: Depot, now: Moment, edit effort: Effort) -> Car? {
   for style in Style.all {
+    if effort.is_spent() { break }
+    effort.spend(@car.steps.entries.size * step_cost)
     var car = copy @car
     if style is :fastest { car.stop_charging(Span.onward(now)) }
     search = Search { depot, car_name: @name, now, style }
-    if @goals.all(goal => top_up(edit car, goal.departs, goal.allowed_wh, search)) { return car }
+    if @goals.all(goal => top_up(edit car, goal.departs, goal.allowed_wh, search, edit effort)) {
+      return car
+    }
   }
 
   none
@@ -74,12 +82,14 @@ pub type Refusal = beyond_range | no_car_free | no_charging_time
 
 // Returns the cars that could take a trip, best first. That's the one which lacks least charge, and
 // then the one with the smallest battery, to keep the large ones for long trips.
-fn Fleet.candidates(self, span: Span, trip: Trip) -> List<Candidate> {
+fn Fleet.candidates(self, span: Span, trip: Trip, edit effort: Effort) -> List<Candidate> {
   var found = List<Candidate>(), is_in_range = false
   for name, car in @cars {
     if car.battery.needed_wh(trip.distance_km) > car.battery.capacity_wh { continue }
     is_in_range = true
+    effort.spend(step_cost)
     if car.is_available(span, @now) and car.trip_count() < max_trips_per_car {
+      effort.spend(car.steps.entries.size * step_cost)
       found.push(Candidate(name, car, span, trip, @now))
     }
   }
@@ -92,7 +102,10 @@ fn Fleet.candidates(self, span: Span, trip: Trip) -> List<Candidate> {
 
 // Plans every car's charging afresh, with the candidate in place of its car, and serves the
 // earliest departure first. Returns none if any trip's goal is missed.
-fn Fleet.rescheduled(self, candidate: Candidate, style: Style) -> Fleet? {
+fn Fleet.rescheduled(self, candidate: Candidate, style: Style, edit effort: Effort) -> Fleet? {
+  if effort.is_spent() { return none }
+  effort.spend(@step_count() * step_cost)
+
   var fleet = Fleet { now: @now, cars: Map(), depot: @depot.vacated() }
   var queue = List<(Text, Goal)>()
   for name, current in @cars {
@@ -109,46 +122,44 @@ fn Fleet.rescheduled(self, candidate: Candidate, style: Style) -> Fleet? {
 
   queue.sort_by(((_, goal)) => goal.departs)
   for (name, goal) in queue {
-    if not fleet.top_up(name, goal, style) { return none }
+    if not fleet.top_up(name, goal, style, edit effort) { return none }
   }
 
   fleet
 }
 
 // Reserves free charger time toward a goal, and keeps it even if it isn't enough.
-fn Fleet.top_up(edit self, name: Str, goal: Goal, style: Style) -> Bool {
-  edit car = @cars.get(name) else panic("it's one of the fleet")
-  @depot.release(car)
+fn Fleet.top_up(edit self, name: Str, goal: Goal, style: Style, edit effort: Effort) -> Bool {
+  if effort.is_spent() { return false }
+  var car = copy @car(name)
+  effort.spend(car.steps.entries.size * step_cost)
   search = Search { depot: @depot, car_name: name, now: @now, style }
-  is_met = top_up(edit car, goal.departs, goal.allowed_wh, search)
-  @depot.reserve(name, car)
+  is_met = top_up(edit car, goal.departs, goal.allowed_wh, search, edit effort)
+  @put(name, car)
   is_met
 }
 
-// Other writers wait while a plan is made, so the search is bounded. The bound is a count and not a
-// time, so that the same bookings always give the same plan.
-type Effort {
-  reschedules: Int = 10_000,  // Each try costs as much as the fleet has cars and trips.
-  rescues: Int = 300_000,     // So does each search for another car for a trip that's at risk.
-}
+fn Fleet.step_count(self) -> Int { @cars.map((_, car) => car.steps.entries.size + 1).sum() }
 
-fn Fleet.size(self) -> Int { @cars.size + @cars.map((_, car) => car.trip_count()).sum() }
+// Rescheduling has an effort of its own, so that one hard trip can't use up that of the easy ones.
+data Budget { free_time: Effort, rescheduling: Effort }
 
-fn Fleet.place(edit self, wanted: Span, trip: Trip, edit effort: Effort) {
+fn Fleet.place(edit self, wanted: Span, trip: Trip, edit budget: Budget) {
   span = Span { starts: max(wanted.starts, @now), ends: wanted.ends }
-  candidates = @candidates(span, trip)
+  candidates = @candidates(span, trip, edit budget.free_time)
   for candidate in candidates {
-    if candidate.charged(@depot, @now) is some(car) { return @put(candidate.name, car) }
+    if candidate.charged(@depot, @now, edit budget.free_time) is some(car) {
+      return @put(candidate.name, car)
+    }
   }
 
   // The free time isn't enough, but cars that leave later may be able to charge later.
+  edit effort = budget.rescheduling
   vacant = @depot.vacated()
   for candidate in candidates {
-    if effort.reschedules <= 0 { break }
-    if candidate.charged(vacant, @now) is none { continue }
+    if candidate.charged(vacant, @now, edit effort) is none { continue }
     for style in Style.all {
-      effort.reschedules -= @size()
-      if @rescheduled(candidate, style) is some(fleet) {
+      if @rescheduled(candidate, style, edit effort) is some(fleet) {
         self = fleet
         return
       }
@@ -163,8 +174,8 @@ fn Fleet.place(edit self, wanted: Span, trip: Trip, edit effort: Effort) {
 pub fn Fleet.book(edit self, span: Span, trip: Trip) {
   require span.ends > @now
 
-  var effort = Effort {}
-  @place(span, trip, edit effort)
+  var budget = Budget { free_time: Effort(search_effort), rescheduling: Effort(search_effort) }
+  @place(span, trip, edit budget)
 }
 
 // Returns the trips that are at risk, each with its car's name, earliest first.
@@ -181,54 +192,61 @@ pub fn Fleet.at_risk(self) -> List<(Text, Outlook)> {
 }
 
 // Frees the charger time that isn't needed, and then gives what's free to the trips that are short.
-fn Fleet.share_out(edit self) {
-  for name, edit car in @cars {
-    @depot.release(car)
+fn Fleet.share_out(edit self, edit effort: Effort) {
+  for name in @cars.keys() {
+    var car = copy @car(name)
     if car.in_service {
       release_surplus(edit car, @now)
     } else {
       car.stop_charging(Span.onward(@now))
     }
 
-    @depot.reserve(name, car)
+    @put(name, car)
   }
 
   for (name, outlook) in @at_risk() {
     if outlook.shortfall_wh > 0 and @car(name).in_service {
-      _ = @top_up(name, Goal { departs: outlook.span.starts, allowed_wh: 0 }, :fewest_moves)
+      _ = @top_up(
+        name,
+        Goal { departs: outlook.span.starts, allowed_wh: 0 },
+        :fewest_moves,
+        edit effort,
+      )
     }
   }
 }
 
 // Books a trip that's at risk again, on any car. If none will do, it keeps the one that it has.
-fn Fleet.rescue(edit self, name: Str, id: Str, edit effort: Effort) {
+fn Fleet.rescue(edit self, name: Str, id: Str, edit budget: Budget) {
   original = copy @car(name)
+  budget.free_time.spend(4 * original.steps.entries.size * step_cost)
   outlook = outlook_of(original, id, @now) else panic("the car has that trip")
   if outlook.standing is not :at_risk(_) { return }  // Moving another trip has mended this one.
 
-  effort.rescues -= @size()
   var relieved = copy original
   relieved.remove_trip(id)
   release_surplus(edit relieved, @now)
   @put(name, relieved)
-  @place(outlook.span, outlook.trip, edit effort) catch _ { @put(name, original) }
+  @place(outlook.span, outlook.trip, edit budget) catch _ { @put(name, original) }
 }
 
 // Mends the plan after anything has changed. It leaves no trip shorter of charge than it found it,
 // and only moves a trip that's at risk, to a car on which it's confirmed.
-pub fn Fleet.replan(edit self) {
-  @share_out()
+pub fn Fleet.replan(edit self, units: Int = search_effort) {
+  var sharing = Effort(units)
+  @share_out(edit sharing)
 
   // Move the trips that have a problem of their own first, since that may mend the others.
-  var troubled = @at_risk(), effort = Effort {}
+  var troubled = @at_risk()
+  var budget = Budget { free_time: Effort(units), rescheduling: Effort(units) }
   if troubled.is_empty() { return }
   troubled.sort_by(((_, outlook)) => outlook.standing == :at_risk(:later_trip_short))
   for (name, outlook) in troubled {
-    if effort.rescues <= 0 { break }
-    @rescue(name, outlook.trip.id, edit effort)
+    if budget.free_time.is_spent() { break }
+    @rescue(name, outlook.trip.id, edit budget)
   }
 
-  @share_out()
+  @share_out(edit sharing)
 }
 
 pub type Holdup = too_early | car_not_back | car_out_of_service | low_charge

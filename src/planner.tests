@@ -159,3 +159,16 @@ test "a charger that's slowed or removed keeps what it has delivered" {
   expect slowed.car("a").charge_wh == 10_001 and slowed.charger_time("a") == [hours(1, 3)]
   expect removed.car("a").charge_wh == 10_001 and removed.find("t") == ("a", :at_risk(:low_charge))
 }
+
+test "a plan that runs out of effort lists what it couldn't mend, and the next one goes on" {
+  var fleet = fleet_of([("a", parked(40_000))])
+  expect fleet.take_booking("soon", hours(4, 5), 100) == "a"
+  expect fleet.take_booking("late", hours(8, 9), 100) == "a"
+  var drained = copy fleet.car("a")
+  drained.record_reading(0, hour(0))
+  fleet.put("a", drained)
+  fleet.replan(units: each(0, 50))
+  expect fleet.find("late") == ("a", :at_risk(:low_charge))
+  fleet.replan()
+  expect fleet.at_risk().is_empty()
+}
