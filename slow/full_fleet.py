@@ -1,0 +1,99 @@
+#!/usr/bin/env python3
+"""Fills the built server to its quotas, and then takes its chargers away and brings some back.
+
+No request may fail or run out of time, however many trips are at risk. This takes a few minutes.
+Usage: slow/full_fleet.py PROGRAM
+"""
+import collections, datetime, http.client, json, os, random, socket, subprocess, sys, tempfile, time
+
+PASSWORD = "a long password"
+TRIPS = 5_000
+EMPLOYEES = 21
+
+
+class Server:
+    def __init__(self, program, folder):
+        with socket.create_server(("127.0.0.1", 0)) as probe:
+            port = probe.getsockname()[1]
+        settings = dict(PORT=str(port), MANAGER_NAME="max", MANAGER_PASSWORD=PASSWORD)
+        self.process = subprocess.Popen(
+            [program], cwd=folder, env=settings, stdout=subprocess.PIPE, stderr=subprocess.DEVNULL
+        )
+        self.process.stdout.readline()
+        self.connection = http.client.HTTPConnection("127.0.0.1", port, timeout=30)
+        self.slowest = collections.defaultdict(float)
+
+    def call(self, token, method, path, body=None):
+        """Returns the reply. The only failure that's allowed is a trip that can't be fitted in."""
+        headers = {"content-type": "application/json"}
+        if token:
+            headers["authorization"] = f"Bearer {token}"
+        started = time.monotonic()
+        self.connection.request(method, path, json.dumps(body) if body else None, headers)
+        response = self.connection.getresponse()
+        reply = json.load(response)
+        route = f"{method} /{path.split('/')[1]}"
+        self.slowest[route] = max(self.slowest[route], time.monotonic() - started)
+        is_full = reply.get("error") in ("no_car_free", "no_charging_time")
+        assert response.status < 300 or is_full, (method, path, reply)
+        return reply
+
+    def log_in(self, name):
+        return self.call(None, "POST", "/login", dict(name=name, password=PASSWORD))["token"]
+
+
+def book_any(server, token, days):
+    now = datetime.datetime.now(datetime.timezone.utc)
+    departs = now + datetime.timedelta(minutes=random.randrange(days * 24 * 60))
+    returns = departs + datetime.timedelta(minutes=random.randrange(30, 300))
+    trip = dict(departs=departs.isoformat(), returns=returns.isoformat())
+    return server.call(token, "POST", "/trips", trip | dict(distance_km=random.randrange(5, 200)))
+
+
+def exercise(server, cars, chargers, days):
+    manager = server.log_in("max")
+    employees = []
+    for i in range(EMPLOYEES):
+        server.call(manager, "POST", "/employees", dict(name=f"driver{i}", password=PASSWORD))
+        employees.append(server.log_in(f"driver{i}"))
+    for i in range(chargers):
+        power_w = random.choice([7_000, 7_000, 11_000, 50_000])
+        server.call(manager, "PUT", f"/chargers/bay-{i}", dict(power_w=power_w))
+    for i in range(cars):
+        battery = dict(capacity_wh=random.choice([40_000, 60_000]), reserve_wh=5_000, wh_per_km=170)
+        charging = dict(max_charge_w=random.choice([7_000, 11_000, 50_000]), charge_wh=20_000)
+        server.call(manager, "POST", "/cars", dict(name=f"car-{i}") | battery | charging)
+
+    # This stops one short of the quota, so that the planner still has to think about the last.
+    booked = 0
+    for _ in range(2 * TRIPS):
+        booked += "trip" in book_any(server, employees[booked % EMPLOYEES], days)
+        if booked == TRIPS - 1:
+            break
+    assert booked == TRIPS - 1, booked
+    assert server.call(manager, "GET", "/plan")["trips_at_risk"] == []
+
+    for i in range(5):
+        server.call(manager, "POST", f"/cars/car-{i}/readings", dict(charge_wh=0))
+        server.call(manager, "PATCH", f"/cars/car-{i}", dict(in_service=False))
+    for i in range(chargers):
+        server.call(manager, "DELETE", f"/chargers/bay-{i}")
+    for i in range(8):
+        server.call(manager, "PUT", f"/chargers/bay-{i}", dict(power_w=7_000))
+    for path in ["/plan", "/cars", "/cars/car-9", "/trips?limit=200"]:
+        server.call(manager, "GET", path)
+    book_any(server, employees[-1], days)
+
+
+random.seed(1)
+for cars, chargers, days in [(300, 100, 10), (22, 8, 130)]:
+    with tempfile.TemporaryDirectory() as folder:
+        server = Server(os.path.abspath(sys.argv[1]), folder)
+        try:
+            exercise(server, cars, chargers, days)
+        finally:
+            server.process.terminate()
+            server.process.wait()
+    print(f"The slowest requests, with {cars} cars and {chargers} chargers:")
+    for route, seconds in server.slowest.items():
+        print(f"  {route}: {seconds * 1000:.0f} ms")
