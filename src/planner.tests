@@ -172,3 +172,29 @@ test "a plan that runs out of effort lists what it couldn't mend, and the next o
   fleet.replan()
   expect fleet.at_risk().is_empty()
 }
+
+type Seconds = Int where 0 <= it <= 20_000
+type Distance = Int where 1 <= it <= 200
+type OddPower = Int where 1 <= it <= 20_000
+
+fn Fleet.shortfalls(self) -> Map<Text, Int> {
+  all = @cars.values().flat_map(car => outlooks(car, @now))
+  Map.of(all, outlook => (outlook.trip.id, outlook.shortfall_wh))
+}
+
+// The model in model.tests only has round numbers, so this is the test of rounding.
+test "at any second and any power, planning costs no trip a watt-hour" (
+  power: OddPower,
+  requests: List<(Seconds, Seconds, Distance)>,
+) {
+  chargers: List<(Text, Watts)> = [("odd", power), ("bay", 7_001)]
+  var fleet = fleet_of([("a", parked(5_000)), ("b", parked(9_000)), ("c", parked(0))], chargers)
+  for number, (waited, lead, distance_km) in requests {
+    fleet = Fleet(fleet.cars, chargers, fleet.now + Duration.from_seconds(waited / 10))
+    fleet.replan()
+    departs = fleet.now + Duration.from_seconds(lead)
+    trip = Trip { id: "{number}", distance_km }
+    fleet.book(Span { starts: departs, ends: departs + 1h }, trip) catch _ {}
+    expect fleet.shortfalls().all((_, shortfall_wh) => shortfall_wh == 0)
+  }
+}
