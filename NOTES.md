@@ -17,3 +17,26 @@
 5. Somebody else's booking never puts my confirmed trip at risk.
 6. My booking is never dropped. If it can't be covered any more, it's listed as at risk.
 7. Only I and a fleet manager can see or change my booking, and only a manager can change the fleet.
+
+## Other rules that a user would notice
+- A car charges at a steady rate, the lower of its own and the charger's, rounded down to whole
+  watt-hours for each session. There's no taper and no loss, so enter rates that allow for those.
+- Only the charge that booked trips need is reserved. An idle car isn't filled up.
+- Booked times are widened to whole minutes. A departure may be up to 5 minutes past, and a return
+  up to 366 days ahead. One person may hold trips that overlap, as for a visitor.
+- A trip gets the free car that lacks least charge, then the smallest battery, then the first name.
+- A booking may move other cars' charging, but never moves another trip to a different car.
+- Charger time is first come, first served. A trip at risk can't take what another trip relies on.
+- A new plan moves a trip at risk to any car on which it's confirmed, so the car is only final at
+  departure. If there's none, it keeps its car and gets what free charger time there is.
+- A trip that's projected to run the battery flat is taken to bring it back empty.
+- A trip can't leave early. One that hasn't left by its return time is missed, and uses no charge.
+- An overdue car gets no new trips, and isn't counted as charging. Its trips that leave within an
+  hour are at risk. Time alone doesn't make a new plan, but any change or departure does.
+- A plan's search is bounded. With hundreds of trips at risk, it only tries the earliest, and the
+  rest wait for later plans. With thousands of trips and busy chargers, it may give up on a hard
+  booking, which then gets `no_charging_time`.
+- Removing an employee cancels their trips that haven't left. A manager returns one that has.
+- There's no password reset. A manager removes the account and adds it again.
+- The quotas are 300 cars, 100 chargers and 5,000 open trips, with 250 on one car. An employee may
+  have 250 coming trips, and 100,000 bookings in all, since past bookings are kept.

@@ -1,4 +1,11 @@
 // A service that books shared electric cars, along with the charger time that their trips need.
+//
+// The modules that don't touch the store, from the bottom up:
+// - timeline, battery and car hold a car's schedule, and the arithmetic of its charge.
+// - forecast projects a schedule, and alone decides whether a trip is confirmed.
+// - depot, charging and planner propose schedules, and cables turns those into moves.
+//
+// plan joins those to the stored data, and `State.rules` checks whatever is about to be saved.
 
 import cores
 import settings
