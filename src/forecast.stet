@@ -99,6 +99,7 @@ pub data Outlook {
 // Returns the outlook for each of a car's trips, in order.
 pub fn outlooks(car: Car, now: Moment) -> List<Outlook> {
   claim result.size == car.steps.entries.count(step => step.what is :trip(_))
+  claim every i in 1..result.size { result[i - 1].step < result[i].step }
   claim every outlook in result { is_true_of(car, outlook, now) }
 
   charges = levels(car)
@@ -106,7 +107,8 @@ pub fn outlooks(car: Car, now: Moment) -> List<Outlook> {
   var found = List<Outlook>()
   for at, step in car.steps.entries {
     invariant found.size == car.steps.entries[..at].count(done => done.what is :trip(_))
-    invariant every outlook in found { is_true_of(car, outlook, now) }
+    invariant every i in 1..found.size { found[i - 1].step < found[i].step }
+    invariant every outlook in found { outlook.step < at and is_true_of(car, outlook, now) }
 
     :trip(trip) = step.what else continue
     shortfall_wh = shortfall(car, trip, charges[at])
