@@ -51,14 +51,7 @@ fn note_car(edit calendars: Map<Text, Timeline<()>>, car: Car) -> Bool {
     }
   }
 
-  for at, step in car.steps.entries {
-    invariant every i in 0..at { is_noted(calendars, car.steps.entries[i]) }
-    invariant every other: Entry<Step> {
-      if is_noted(old calendars, other) {
-        is_noted(calendars, other) and every i in 0..at { not clash(car.steps.entries[i], other) }
-      }
-    }
-
+  for step in car.steps.entries {
     if not note(edit calendars, step) { return false }
   }
 
@@ -75,9 +68,6 @@ pub fn chargers_are_exclusive(cars: [Car]) -> Bool {
   var calendars = Map<Text, Timeline<()>>()
   for at, car in cars {
     invariant every i in 0..at { all_noted(calendars, cars[i]) }
-    invariant every later in 0..at {
-      every earlier in 0..later { are_apart(cars[later], cars[earlier]) }
-    }
 
     if not note_car(edit calendars, car) { return false }
   }

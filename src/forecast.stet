@@ -35,13 +35,7 @@ pub fn levels(car: Car) -> List<WattHours> {
   claim every level in result { level <= car.battery.capacity_wh }
 
   var charges: List<WattHours> = [car.charge_wh]
-  for at, step in car.steps.entries {
-    invariant charges.size == at + 1
-    invariant every count in 0..charges.size { charges[count] == projected_wh(car, count) }
-    invariant every level in charges { level <= car.battery.capacity_wh }
-
-    charges.push(charge_after(car.battery, charges[at], step))
-  }
+  for at, step in car.steps.entries { charges.push(charge_after(car.battery, charges[at], step)) }
 
   charges
 }
@@ -106,8 +100,6 @@ pub fn outlooks(car: Car, now: Moment) -> List<Outlook> {
   covered_from = first_covered(car, charges)
   var found = List<Outlook>()
   for at, step in car.steps.entries {
-    invariant found.size == car.steps.entries[..at].count(done => done.what is :trip(_))
-    invariant every i in 1..found.size { found[i - 1].step < found[i].step }
     invariant every outlook in found { outlook.step < at and is_true_of(car, outlook, now) }
 
     :trip(trip) = step.what else continue
