@@ -33,6 +33,8 @@
 - A trip can't leave early. One that hasn't left by its return time is missed, and uses no charge.
 - An overdue car gets no new trips, and isn't counted as charging. Its trips that leave within an
   hour are at risk. Time alone doesn't make a new plan, but any change or departure does.
+- A car that's still out when its charging should have begun has no cable moves for that session,
+  and isn't in `plugged_in`. The charger is kept for it, and its return says to plug it in.
 - A plan's search is bounded. With hundreds of trips at risk, it only tries the earliest, and the
   rest wait for later plans. With thousands of trips and busy chargers, it may give up on a hard
   booking, which then gets `no_charging_time`.

@@ -32,6 +32,9 @@ pub fn moves(holders: Map<Text, Text>, cars: Map<Text, Car>, window: Span) -> Li
     for step in car.steps.entries {
       :session(session) = step.what else continue
       if not step.span.overlaps(window) { continue }
+
+      // A car that's still out can't be plugged in. Its return makes a new plan, which says to.
+      if car.away() is not none and step.span.starts <= window.starts { continue }
       starts = max(step.span.starts, window.starts)
       move_at(edit by_time, starts, session.charger, it => it.plug_in = name)
       move_at(edit by_time, step.span.ends, session.charger, it => it.unplug = name)
@@ -41,6 +44,17 @@ pub fn moves(holders: Map<Text, Text>, cars: Map<Text, Car>, window: Span) -> Li
   by_time.values()
     .filter(move => move.at < window.ends and move.unplug != move.plug_in)
     .sorted_by(move => (move.at, move.charger[..]))
+}
+
+// Returns the car that's at each charger, once the moves that are due by `now` have been made.
+pub fn after_moves(take holders: Map<Text, Text>, moves: [Move], now: Moment) -> Map<Text, Text> {
+  for move in moves {
+    if move.at > now { continue }
+    _ = holders.swap_remove(move.charger)
+    if move.plug_in is some(name) { holders[move.charger] = name }
+  }
+
+  holders
 }
 
 fn move_at(

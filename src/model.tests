@@ -198,6 +198,8 @@ fn check_cables(take plugged: Map<Text, Text>, cars: Map<Text, Car>, clock: Int)
     var planned = Map<Text, Text>()
     for name, car in cars {
       for step in car.steps.entries {
+        is_missing = car.away() is not none and step.span.starts <= minute(clock)
+        if is_missing { continue }
         if step.what is :session(session) and step.span.starts <= minute(at) < step.span.ends {
           planned[session.charger] = name
         }

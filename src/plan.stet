@@ -94,7 +94,7 @@ fn view(fleet: Fleet, holders: Map<Text, Text>) -> PlanView {
       unplug: move.unplug,
       plug_in: move.plug_in,
     }),
-    plugged_in: cables.plugged_in(fleet.cars, now + 1s),
+    plugged_in: cables.after_moves(holders, moves, now),
     trips_at_risk: fleet.at_risk().map(((car, outlook)) => {
       :at_risk(risk) = outlook.standing else panic("it's listed as at risk")
       RiskView {

@@ -160,3 +160,21 @@ test "canceling a trip frees its car and its charger" {
     expect book_trip(bo, "12:00", "13:00", 100).status() == 201
   })
 }
+
+test "nobody is asked to plug in a car that's still out" {
+  with_server(() => {
+    ann = hire(open_depot([("red", 30_000)]), "ann")
+    first = book_trip(ann, "09:00", "10:00", 100).text_at("trip.id")
+    _ = book_trip(ann, "14:00", "16:00", 300)
+    expect take_car(ann, first).text_at("plan.cable_moves.0.at") == today("10:00")
+
+    skip_to(each("10:00", "10:30"))
+    late = ann.get("/plan")
+    expect late.json_at("plugged_in") == "\{}" and late.json_at("cable_moves") == "[]"
+
+    back = return_car(ann, first, 5_000)
+    expect back.text_at("plan.cable_moves.0.at") == back.text_at("plan.as_of")
+    expect back.text_at("plan.cable_moves.0.plug_in") == "red"
+    expect back.text_at("plan.plugged_in.bay") == "red"
+  })
+}
