@@ -17,6 +17,7 @@
 5. Somebody else's booking never puts my confirmed trip at risk.
 6. My booking is never dropped. If it can't be covered any more, it's listed as at risk.
 7. Only I and a fleet manager can see or change my booking, and only a manager can change the fleet.
+8. The plan has my trip with the times and the distance that I booked.
 
 ## Other rules that a user would notice
 - A car charges at a steady rate, the lower of its own and the charger's, rounded down to whole
@@ -29,6 +30,8 @@
 - Charger time is first come, first served. A trip at risk can't take what another trip relies on.
 - A new plan moves a trip at risk to any car on which it's confirmed, so the car is only final at
   departure. If there's none, it keeps its car and gets what free charger time there is.
+- A trip that gets a car after its departure time only holds it from then on, and `trips_at_risk`
+  shows that later time.
 - A trip that's projected to run the battery flat is taken to bring it back empty.
 - A trip can't leave early. One that hasn't left by its return time is missed, and uses no charge.
 - An overdue car gets no new trips, and isn't counted as charging. Its trips that leave within an

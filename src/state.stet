@@ -7,6 +7,7 @@ import ./car { Car }
 import ./clashes { chargers_are_exclusive }
 import ./forecast
 import ./plan { plan_time }
+import ./plan_rules
 import ./timeline { Span }
 
 pub const manager_role = 1
@@ -114,15 +115,12 @@ pub State is saved_state.Stored {
     )
 
     now = plan_time(tx.now)
-    none_dropped = cars.all_old_rows(before.cars, car => car.steps.entries.all(step => {
-      :trip(trip) = step.what else return true
-      is_missed = not trip.has_left and step.span.ends <= now
-      if is_missed or cars.count_by(it => it.trip, trip.id) > 0 { return true }
-      stored = bookings.get(trip.id) else return false
-      stored.read(private_rows.read_as(stored.owner))?.outcome is not none
-    }))
+    tx.guard_rule("no trip is dropped from the plan", plan_rules.none_dropped(before, after, now))
+    tx.guard_rule(
+      "each planned trip has its booking's times and distance",
+      plan_rules.trips_are_as_booked(before, after, now),
+    )
 
-    tx.guard_rule("no trip is dropped from the plan", none_dropped)
     if bookings.size() == before.bookings.size() { return }
 
     confirmed = after.confirmed_trips(now)

@@ -1,12 +1,16 @@
 // These tests break each rule in `State.rules` on purpose. The routes never do, so nothing else
 // would notice if a rule were weakened or removed.
-import ./samples { add_session, add_trip, hours, parked }
+import ./samples { add_session, add_trip, hour, hours, parked }
 import ./timeline { Span }
 
 // Returns the rule that refuses this edit, if there is one.
 fn broken_rule(before: State, user_id: Str, make_edit: fn(edit State)) -> Text? {
+  broken_rule_at(hour(0), before, user_id, make_edit)
+}
+
+fn broken_rule_at(now: Moment, before: State, user_id: Str, make_edit: fn(edit State)) -> Text? {
   role = if user_id == "manager" { manager_role } else { 0 }
-  var after = copy before, tx = saved_state.fake_tx(user_id, Moment.epoch(), role: role)
+  var after = copy before, tx = saved_state.fake_tx(user_id, now, role: role)
   make_edit(edit after)
   saved_state.run_rules(before, after, edit tx)
   tx.broken_rule.map(rule => "{rule.text()}")
@@ -122,6 +126,52 @@ test "no trip is dropped from the plan" {
     state.cars.put("car-0", parked(40_000))
     state.bookings.put("long", Private("ann", Booking { ..an_hour, outcome: :canceled }))
   }) is none
+}
+
+// Takes Ann's long trip out of the plan, and gives this car a trip with the same id.
+fn move_trip(edit state: State, name: Str, span: Span, distance_km: Kilometers = 300) {
+  from = state.car_for("long") else panic("it's planned")
+  _ = state.cars.update(from, car => car.remove_trip("long"))
+  _ = state.cars.update(name, car => add_trip(edit car, "long", span, distance_km))
+}
+
+const as_booked = "each planned trip has its booking's times and distance"
+
+test "a new plan can't change a trip's times or distance" {
+  (before, name) = (anns_long_trip(), each("car-0", "car-1"))
+  expect broken_rule(before, "bo", it => move_trip(edit it, name, hours(5, 9))) is none
+  expect broken_rule(before, "bo", it => move_trip(edit it, name, hours(5, 9), each(299, 301)))
+    == as_booked
+
+  other_time = each(hours(5, 8), hours(5, 10), hours(6, 9), hours(4, 9))
+  expect broken_rule(before, "bo", it => move_trip(edit it, name, other_time)) == as_booked
+}
+
+test "a trip that moves late holds its car from then on, even if the clock goes back" {
+  var state = anns_long_trip()
+  expect broken_rule_at(hour(6), state, "bo", it => move_trip(edit it, "car-1", hours(6, 9)))
+    is none
+  expect broken_rule_at(hour(6), state, "bo", it => move_trip(edit it, "car-1", hours(7, 9)))
+    == as_booked
+
+  move_trip(edit state, "car-1", hours(6, 9))
+  expect broken_rule(state, "bo", it => move_trip(edit it, "car-0", hours(6, 9))) is none
+}
+
+test "a booking can't change or close without its trip, and a trip needs a booking" {
+  changed = Private(
+    "ann",
+    each(
+      Booking { span: hours(5, 9), distance_km: 301 },
+      Booking { span: hours(5, 10), distance_km: 300 },
+      Booking { span: hours(5, 9), distance_km: 300, outcome: :canceled },
+    ),
+  )
+
+  expect broken_rule(anns_long_trip(), "ann", it => it.bookings.put("long", changed)) == as_booked
+  expect broken_rule(two_cars(), "ann", state => {
+    _ = state.cars.update("car-0", car => add_trip(edit car, "unbooked", hours(1, 2), 10))
+  }) == as_booked
 }
 
 test "a booking is confirmed, and puts no confirmed trip at risk" {

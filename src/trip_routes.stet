@@ -56,6 +56,14 @@ const booking_horizon = 24h * 366
 
 // Returns the time to book, widened to whole minutes.
 fn checked_span(new: NewTrip, now: Moment) -> Span {
+  claim if succeeds {
+    result.starts <= new.departs and new.departs - result.starts < 1m
+  }
+
+  claim if succeeds {
+    new.returns <= result.ends and result.ends - new.returns < 1m
+  }
+
   if new.departs < now - departure_grace {
     fail error.with_field(error.bad_request("the departure is in the past"), "departs")
   }

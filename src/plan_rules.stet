@@ -1,0 +1,62 @@
+// The tests behind the rules in `State.rules` that compare the plan before and after a change. They
+// read only the rows that changed, and call nothing of the planner's.
+import server/private_rows
+import ./car { Car, Trip }
+import ./state { Booking, State }
+import ./timeline { Span }
+
+// The claim in main.stet keeps routes from calling this, even through the functions below.
+fn booking(state: State, id: Str) -> Booking? {
+  stored = try state.bookings.get(id)
+  stored.read(private_rows.read_as(stored.owner))
+}
+
+// Where the plan has a trip.
+data Placing { car_name: Text, span: Span, trip: Trip }
+
+fn placing(state: State, id: Str) -> Placing? {
+  (car_name, car) = try state.cars.find(it => it.trip, id)
+  step = car.steps.entries[try car.find_trip(id)]
+  :trip(trip) = step.what else return none
+  Placing { car_name, span: step.span, trip }
+}
+
+fn all_trips(car: Car?, holds: fn(Span, Trip) -> Bool) -> Bool {
+  (car else return true).steps.entries.all(step => {
+    :trip(trip) = step.what else return true
+    holds(step.span, trip)
+  })
+}
+
+// A trip only leaves the plan if it's missed, or its booking has an outcome.
+pub fn none_dropped(before: State, after: State, now: Moment) -> Bool {
+  after.cars.all_changes(before.cars, (_, was, _) => all_trips(was, (span, trip) => {
+    is_missed = not trip.has_left and span.ends <= now
+    is_missed
+      or after.cars.count_by(it => it.trip, trip.id) > 0
+      or booking(after, trip.id)?.outcome is not none
+  }))
+}
+
+// Each trip in the plan has an open booking, and that booking's times and distance. Either side
+// could be changed, so this looks from both.
+pub fn trips_are_as_booked(before: State, after: State, now: Moment) -> Bool {
+  after.cars.all_changes(before.cars, (_, _, car) => {
+    all_trips(car, (span, trip) => is_as_booked(before, after, span, trip, now))
+  })
+    and after.bookings.all_changes(before.bookings, (id, _, _) => {
+      placed = placing(after, id) else return true
+      is_as_booked(before, after, placed.span, placed.trip, now)
+    })
+}
+
+fn is_as_booked(before: State, after: State, span: Span, trip: Trip, now: Moment) -> Bool {
+  booked = booking(after, trip.id) else return false
+  if booked.outcome is not none or trip.distance_km != booked.distance_km { return false }
+  if span.ends != booked.span.ends or span.starts < booked.span.starts { return false }
+
+  // A trip that's given a car after its departure time only holds it from then on. That can be
+  // later than now, if the clock has been set back since.
+  span.starts <= max(booked.span.starts, now)
+    or placing(before, trip.id)?.span.starts == span.starts
+}
