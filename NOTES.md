@@ -14,7 +14,8 @@
 2. A charger serves one car at a time.
 3. A car is in one place at a time: on one trip, at one charger, or parked.
 4. Projected charge is whole watt-hours, and never more than the battery holds.
-5. Somebody else's booking never puts my confirmed trip at risk.
+5. Somebody else's booking never puts my confirmed trip at risk. Nor does any other change, unless
+   it's a reading of my trip's car, or a manager changes that car or a charger that it was to use.
 6. My booking is never dropped. If it can't be covered any more, it's listed as at risk.
 7. Only I and a fleet manager can see or change my booking, and only a manager can change the fleet.
 8. The plan has my trip with the times and the distance that I booked.

@@ -11,12 +11,14 @@ pub data Session { charger: Text, power_w: Watts }
 pub type Step = trip(Trip) | session(Session)
 
 // `charge_wh` is the charge before the first step: the last reading, plus any sessions that have
-// finished since.
+// finished since. `readings` counts the readings, so that the rules on a change can tell real news
+// of the battery from a plan that lost some of its charge.
 pub data Car {
   battery: Battery,
   charge_wh: WattHours,
   in_service: Bool = true,
   steps: Timeline<Step> = Timeline(),
+  readings: Int = 0,
 } where charge_wh <= battery.capacity_wh
 
 // Returns the time booked for the trip that the car is out on.
@@ -120,12 +122,18 @@ pub fn Car.advance(edit self, now: Moment) {
   }
 }
 
+pub fn Car.advanced(take self, now: Moment) -> Car {
+  @advance(now)
+  self
+}
+
 // Replaces the projection up to `now` with what the car's display says.
 pub fn Car.record_reading(edit self, charge_wh: WattHours, now: Moment) {
   require charge_wh <= @battery.capacity_wh
 
   @stop_charging(Span.until(now))
   @charge_wh = charge_wh
+  @readings += 1
 }
 
 // Marks a trip as under way. Returns false if the car has something to finish first.

@@ -181,10 +181,10 @@ fn change(
     })
 
     car = Car {
+      ..was,
       battery: checked_battery(new.capacity_wh, new.reserve_wh, new.wh_per_km, new.max_charge_w),
       charge_wh: min(was.charge_wh, new.capacity_wh),  // A smaller battery can't hold as much.
       in_service: new.in_service,
-      steps: was.steps,
     }
 
     http.json_of(200, save_car(edit state, name, car, now))

@@ -32,9 +32,7 @@ fn save(edit state: State, fleet: Fleet) {
 
 // Returns a car as it stands at `now`, or fails with 404.
 pub fn car_at(state: State, name: Str, now: Moment) -> Car {
-  var car = error.found(state.cars.get(name))
-  car.advance(now)
-  car
+  error.found(state.cars.get(name)).advanced(now)
 }
 
 // Makes a change, and then saves and returns a new plan.

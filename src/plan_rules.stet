@@ -2,6 +2,7 @@
 // read only the rows that changed, and call nothing of the planner's.
 import server/private_rows
 import ./car { Car, Trip }
+import ./forecast { outlooks }
 import ./state { Booking, State }
 import ./timeline { Span }
 
@@ -59,4 +60,41 @@ fn is_as_booked(before: State, after: State, span: Span, trip: Trip, now: Moment
   // later than now, if the clock has been set back since.
   span.starts <= max(booked.span.starts, now)
     or placing(before, trip.id)?.span.starts == span.starts
+}
+
+// A confirmed trip stays confirmed, on whichever car, until it leaves with enough charge or is
+// canceled. The only excuse is news of the car that it had.
+pub fn confirmed_are_kept(before: State, after: State, now: Moment) -> Bool {
+  var promised = List<Text>(), kept = Set<Text>()
+  _ = after.cars.all_changes(before.cars, (_, was, new) => {
+    if was is some(saved) and not has_news(before, after, saved, new, now) {
+      for outlook in outlooks(saved.advanced(now), now) {
+        if outlook.standing is :confirmed { promised.push(outlook.trip.id) }
+      }
+    }
+
+    if new is some(car) {
+      for outlook in outlooks(car.advanced(now), now) {
+        left_charged = outlook.standing is :under_way and outlook.shortfall_wh == 0
+        if outlook.standing is :confirmed or left_charged { kept.add(outlook.trip.id) }
+      }
+    }
+
+    true
+  })
+
+  promised.all(id => kept.has(id) or booking(after, id)?.outcome is not none)
+}
+
+// Whether the change has a reading or new settings for a car, or for a charger that it was to use.
+fn has_news(before: State, after: State, was: Car, new: Car?, now: Moment) -> Bool {
+  car = new else return false
+  car.readings != was.readings
+    or car.battery != was.battery
+    or car.in_service != was.in_service
+    or was.steps.entries.any(step => {
+      :session(session) = step.what else return false
+      step.span.ends > now
+        and after.chargers.get(session.charger) != before.chargers.get(session.charger)
+    })
 }

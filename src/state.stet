@@ -121,8 +121,16 @@ pub State is saved_state.Stored {
       plan_rules.trips_are_as_booked(before, after, now),
     )
 
-    if bookings.size() == before.bookings.size() { return }
+    if bookings.size() == before.bookings.size() {
+      tx.guard_rule(
+        "only news of its own car or charger puts a confirmed trip at risk",
+        plan_rules.confirmed_are_kept(before, after, now),
+      )
 
+      return
+    }
+
+    // A booking brings no news, so it has no such excuse.
     confirmed = after.confirmed_trips(now)
     new_are_confirmed =
       bookings.all_changes(before.bookings, (id, was, _) => was is not none or confirmed.has(id))
@@ -154,9 +162,7 @@ fn State.can_supply(self, car: Car) -> Bool {
 fn State.confirmed_trips(self, now: Moment) -> Set<Text> {
   var ids = Set<Text>()
   for row in @cars.all() {
-    var car = row.value()
-    car.advance(now)
-    for outlook in forecast.outlooks(car, now) {
+    for outlook in forecast.outlooks(row.value().advanced(now), now) {
       if outlook.standing is :confirmed { ids.add(outlook.trip.id) }
     }
   }

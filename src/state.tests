@@ -186,6 +186,88 @@ test "a booking is confirmed, and puts no confirmed trip at risk" {
   }) == "a booking puts no confirmed trip at risk"
 }
 
+// Ann's long trip depends on an hour at bay-0, and Bo has a short one on the other car.
+fn two_trips() -> State {
+  var state = State {}
+  add_chargers(edit state, 2)
+  state.cars.put("car-0", parked(30_000))
+  state.cars.put("car-1", parked(30_000))
+  plug_in(edit state, "car-0", "bay-0", hours(3, 4))
+  add_booking(edit state, "ann", "long", "car-0", hours(5, 9), 300)
+  add_booking(edit state, "bo", "short", "car-1", hours(0, 2), 10)
+  state
+}
+
+fn change_car(edit state: State, name: Str, make_edit: fn(edit Car)) {
+  expect state.cars.update(name, make_edit)
+}
+
+fn take_anns_charger_time(edit state: State) {
+  change_car(edit state, "car-0", car => car.stop_charging(hours(3, 4)))
+}
+
+fn close_short_trip(edit state: State, outcome: Outcome) {
+  state.bookings.put("short", Private("bo", Booking {
+    span: hours(0, 2),
+    distance_km: 10,
+    outcome,
+  }))
+
+  change_car(edit state, "car-1", car => {
+    car.remove_trip("short")
+    if outcome is :returned(actual) { car.record_reading(actual.charge_wh, actual.at) }
+  })
+}
+
+const bos_return = Outcome.returned(Return { car: "car-1", at: hour(0), charge_wh: 500 })
+
+type BosStep = cancel | depart | come_back
+
+fn take_step(edit state: State, step: BosStep) {
+  match step {
+    :cancel => close_short_trip(edit state, :canceled)
+    :depart => change_car(edit state, "car-1", car => { expect car.depart("short") })
+    :come_back => close_short_trip(edit state, bos_return)
+  }
+}
+
+const kept_confirmed = "only news of its own car or charger puts a confirmed trip at risk"
+
+test "a cancellation, a departure or a return can't take another car's charger time" {
+  var before = two_trips()
+  step = each(BosStep.all)
+  if step is :come_back { take_step(edit before, :depart) }
+  user_id = each("bo", "manager")
+  expect broken_rule(before, user_id, state => take_step(edit state, step)) is none
+  expect broken_rule(before, user_id, state => {
+    take_step(edit state, step)
+    take_anns_charger_time(edit state)
+  }) == kept_confirmed
+}
+
+test "a confirmed trip can only move to a car on which it's confirmed" {
+  expect broken_rule(two_trips(), "bo", state => move_trip(edit state, "car-1", hours(5, 9)))
+    == kept_confirmed
+  expect broken_rule(two_trips(), "bo", state => {
+    move_trip(edit state, "car-1", hours(5, 9))
+    plug_in(edit state, "car-1", "bay-1", hours(3, 4))
+  }) is none
+}
+
+test "news of a car or its charger may put its trips at risk, but no other car's" {
+  (name, charger, expected) =
+    each(("car-0", "bay-0", none), ("car-1", "bay-1", some(kept_confirmed)))
+  expect broken_rule(two_trips(), "manager", state => {
+    take_anns_charger_time(edit state)
+    match each(0..4) {
+      0 => change_car(edit state, name, car => car.record_reading(30_000, hour(0)))
+      1 => change_car(edit state, name, car => car.battery.wh_per_km = 101)
+      2 => change_car(edit state, name, car => car.in_service = false)
+      else => state.chargers.remove(charger)
+    }
+  }) == expected
+}
+
 // Adds bookings of a kilometer each, 250 to a car.
 fn add_bookings(edit state: State, employee: Str, from: Int, to: Int) {
   for i in from..to {
