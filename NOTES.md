@@ -19,6 +19,8 @@
 6. My booking is never dropped. If it can't be covered any more, it's listed as at risk.
 7. Only I and a fleet manager can see or change my booking, and only a manager can change the fleet.
 8. The plan has my trip with the times and the distance that I booked.
+9. A trip that has left keeps its car, and only ends by a return. A booking's outcome is final.
+10. A car's charge only comes from its readings and from the charger time that it had.
 
 ## Other rules that a user would notice
 - A car charges at a steady rate, the lower of its own and the charger's, rounded down to whole

@@ -1,9 +1,10 @@
 // The tests behind the rules in `State.rules` that compare the plan before and after a change. They
 // read only the rows that changed, and call nothing of the planner's.
 import server/private_rows
+import ./battery { delivered_wh }
 import ./car { Car, Trip }
 import ./forecast { outlooks }
-import ./state { Booking, State }
+import ./state { Booking, Return, State }
 import ./timeline { Span }
 
 // The claim in main.stet keeps routes from calling this, even through the functions below.
@@ -60,6 +61,68 @@ fn is_as_booked(before: State, after: State, span: Span, trip: Trip, now: Moment
   // later than now, if the clock has been set back since.
   span.starts <= max(booked.span.starts, now)
     or placing(before, trip.id)?.span.starts == span.starts
+}
+
+// Returns the ids of the trips that a car is out on, of which there should be at most one.
+fn under_way(car: Car?) -> List<Text> {
+  (car else return []).steps.entries.filter_map(step => {
+    if step.what is :trip(trip) and trip.has_left { trip.id } else { none }
+  })
+}
+
+// A departure is saved in the car and not in the booking, so the rule on who changes a booking
+// doesn't cover it.
+pub fn trips_go_in_order(before: State, after: State, user_id: Str, is_manager: Bool) -> Bool {
+  departures_are_allowed = after.cars.all_changes(before.cars, (name, was, new) => {
+    match (under_way(was), under_way(new)) {
+      ([], []) => true
+      ([], [id]) => {
+        new?.away() is not none and (is_manager or after.bookings.get(id)?.owner == user_id)
+      }
+      ([id], []) => return_of(after, id)?.car == name
+      (were_out, are_out) => were_out == are_out and new?.away() == was?.away()
+    }
+  })
+
+  departures_are_allowed and after.bookings.all_changes(before.bookings, (id, _, _) => {
+    had_no_outcome = booking(before, id)?.outcome is none
+    had_no_outcome and (return_of(after, id) is none or placing(before, id)?.trip.has_left == true)
+  })
+}
+
+fn return_of(state: State, id: Str) -> Return? {
+  if booking(state, id)?.outcome is some(:returned(actual)) { actual } else { none }
+}
+
+// What's in a car at `now`, or what it left with if it's out.
+fn charge_at(car: Car, now: Moment) -> Int {
+  var charge_wh = Int(car.charge_wh)
+  for step in car.steps.entries {
+    if step.span.starts >= now { break }
+    match step.what {
+      :trip(trip) => if trip.has_left { break }
+      :session(session) => {
+        so_far = Span { starts: step.span.starts, ends: min(step.span.ends, now) }
+        charge_wh = min(charge_wh + delivered_wh(session.power_w, so_far), car.battery.capacity_wh)
+      }
+    }
+  }
+
+  charge_wh
+}
+
+// Every projection starts from a car's charge, so no plan may rewrite it, or add charger time in
+// the past. A return sets it to the driver's reading, and otherwise only a manager can set it.
+pub fn charge_is_accounted_for(before: State, after: State, is_manager: Bool, now: Moment) -> Bool {
+  after.cars.all_changes(before.cars, (_, old_row, new_row) => {
+    (some(was), some(car)) = (old_row, new_row) else return true
+    if under_way(was) is [id] and return_of(after, id) is some(actual) {
+      return charge_at(car, now) == actual.charge_wh
+    }
+
+    if car.readings != was.readings { return is_manager }
+    car.battery.capacity_wh != was.battery.capacity_wh or charge_at(car, now) == charge_at(was, now)
+  })
 }
 
 // A confirmed trip stays confirmed, on whichever car, until it leaves with enough charge or is

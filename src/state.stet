@@ -121,6 +121,16 @@ pub State is saved_state.Stored {
       plan_rules.trips_are_as_booked(before, after, now),
     )
 
+    tx.guard_rule(
+      "a trip leaves with its own driver, and then only ends by a return",
+      plan_rules.trips_go_in_order(before, after, tx.user_id, is_manager),
+    )
+
+    tx.guard_rule(
+      "a car's charge only comes from its readings and its charger time",
+      plan_rules.charge_is_accounted_for(before, after, is_manager, now),
+    )
+
     if bookings.size() == before.bookings.size() {
       tx.guard_rule(
         "only news of its own car or charger puts a confirmed trip at risk",

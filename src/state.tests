@@ -1,6 +1,6 @@
 // These tests break each rule in `State.rules` on purpose. The routes never do, so nothing else
 // would notice if a rule were weakened or removed.
-import ./samples { add_session, add_trip, hour, hours, parked }
+import ./samples { add_session, add_trip, hour, hours, minute, parked }
 import ./timeline { Span }
 
 // Returns the rule that refuses this edit, if there is one.
@@ -180,9 +180,9 @@ test "a booking is confirmed, and puts no confirmed trip at risk" {
     is none
   expect broken_rule(before, "bo", it => add_booking(edit it, "bo", "t", "car-0", hours(1, 2), 60))
     == "a booking is only taken if it's confirmed"
-  expect broken_rule(before, "bo", state => {
-    add_booking(edit state, "bo", "t", "car-1", hours(1, 2), 10)
-    _ = state.cars.update("car-0", car => car.charge_wh = 0)
+  expect broken_rule(before, "manager", state => {
+    add_booking(edit state, "manager", "t", "car-1", hours(1, 2), 10)
+    _ = state.cars.update("car-0", car => car.record_reading(0, hour(0)))
   }) == "a booking puts no confirmed trip at risk"
 }
 
@@ -266,6 +266,69 @@ test "news of a car or its charger may put its trips at risk, but no other car's
       else => state.chargers.remove(charger)
     }
   }) == expected
+}
+
+fn bo_on_the_road() -> State {
+  var state = two_trips()
+  take_step(edit state, :depart)
+  state
+}
+
+const in_order = "a trip leaves with its own driver, and then only ends by a return"
+
+test "nobody else can take my trip, and it can't be returned before it leaves" {
+  expect broken_rule(two_trips(), "ann", state => take_step(edit state, :depart)) == in_order
+  expect broken_rule(two_trips(), "bo", state => take_step(edit state, :come_back)) == in_order
+}
+
+test "a trip that has left can't be canceled, called back or moved" {
+  expect broken_rule(bo_on_the_road(), "bo", state => take_step(edit state, :cancel)) == in_order
+  (name, has_left) = each(("car-1", false), ("car-0", true))
+  expect broken_rule(bo_on_the_road(), "manager", state => {
+    change_car(edit state, "car-1", car => car.remove_trip("short"))
+    change_car(edit state, name, car => add_trip(edit car, "short", hours(0, 2), 10, has_left))
+  }) == in_order
+}
+
+test "a booking's outcome is final" {
+  var before = two_trips()
+  take_step(edit before, :cancel)
+  expect broken_rule(
+    before,
+    "bo",
+    it => add_booking(edit it, "bo", "short", "car-1", hours(0, 2), 10),
+  ) == in_order
+}
+
+const accounted_for = "a car's charge only comes from its readings and its charger time"
+
+test "a return leaves the car with the driver's reading" {
+  expect broken_rule(bo_on_the_road(), "bo", state => {
+    take_step(edit state, :come_back)
+    change_car(edit state, "car-1", car => car.charge_wh = each(499, 501))
+  }) == accounted_for
+}
+
+test "without a return, only a manager enters a reading" {
+  (user_id, expected) = each(("manager", none), ("bo", some(accounted_for)))
+  expect broken_rule(two_trips(), user_id, state => {
+    change_car(edit state, "car-0", car => car.record_reading(0, hour(0)))
+  }) == expected
+}
+
+test "a plan can't make up charge, or charger time in the past" {
+  now = minute(210)
+  expect broken_rule_at(now, two_trips(), "manager", state => {
+    change_car(edit state, "car-1", car => car.advance(now))
+  }) is none
+
+  expect broken_rule_at(now, two_trips(), "manager", state => {
+    change_car(edit state, "car-1", car => car.charge_wh += 1)
+  }) == accounted_for
+
+  expect broken_rule_at(now, two_trips(), "manager", state => {
+    plug_in(edit state, "car-1", "bay-1", hours(3, 4))
+  }) == accounted_for
 }
 
 // Adds bookings of a kilometer each, 250 to a car.
