@@ -2,11 +2,12 @@
 // every car a minute at a time. The model calls none of the planner's or the forecast's arithmetic.
 import random
 import ./battery { Battery, Watts }
-import ./cables
 import ./car { Car, Trip }
-import ./forecast
-import ./planner { Fleet }
+import ./forecast { Risk }
+import ./plan { PlanView }
+import ./planner { Fleet, Holdup }
 import ./samples { minute, minutes }
+import ./state { Charger, State }
 
 // Time moves in quarters of an hour, and each power is a whole number of watt-hours a minute.
 type Quarters = Int where 0 <= it <= 12
@@ -17,15 +18,19 @@ type Percent = Int where 0 <= it <= 100
 type Event =
   | book(Quarters, Quarters, Distance)
   | wait(Quarters)
-  | depart(Pick)
+  | depart(Pick, Bool)   // with whether the driver accepts a low charge
   | read(Pick, Percent)  // If the car is out, this is its return.
   | cancel(Pick)
   | toggle_service(Pick)
-  | set_power(Pick)
+  | set_power(Pick)  // This also puts the fast charger back.
+  | remove_charger(Bool)
+  | set_battery(Pick, Pick)
 
 const car_names: List<Text> = ["small", "medium", "large"]
 
+// `cars` and `chargers` have the latest event, and `saved` has the plan that was made before it.
 type Day {
+  saved: State = State {},
   cars: Map<Text, Car>,
   chargers: List<(Text, Watts)> = [("slow", 3_000), ("fast", 12_000)],
   clock: Int = 0,                         // in minutes
@@ -36,6 +41,12 @@ fn new_car(capacity_wh: Int, max_charge_w: Int, percent: Percent) -> Car {
   battery = Battery { capacity_wh, reserve_wh: 2_000, wh_per_km: 150, max_charge_w }
   Car { battery, charge_wh: capacity_wh * percent / 100 }
 }
+
+const other_batteries: List<Battery> = [
+  Battery { capacity_wh: 8_000, reserve_wh: 2_000, wh_per_km: 100, max_charge_w: 3_000 },
+  Battery { capacity_wh: 20_000, reserve_wh: 6_000, wh_per_km: 200, max_charge_w: 12_000 },
+  Battery { capacity_wh: 40_000, reserve_wh: 0, wh_per_km: 150, max_charge_w: 24_000 },
+]
 
 // How a trip ends in the model.
 data Ending { car: Text, shortfall_wh: Int, charge_wh: Int, is_covered: Bool = true }
@@ -56,12 +67,13 @@ fn model(cars: Map<Text, Car>) -> Map<Text, Ending> {
       }
 
       :trip(trip) = step.what else continue
-      left_wh = charge_wh - trip.distance_km * 150
+      left_wh = charge_wh - trip.distance_km * car.battery.wh_per_km
       charge_wh = max(left_wh, 0)
       expect not endings.has(trip.id)
-      endings[trip.id] = Ending { car: name, shortfall_wh: max(2_001 - left_wh, 0), charge_wh }
+      shortfall_wh = max(car.battery.reserve_wh + 1 - left_wh, 0)
+      endings[trip.id] = Ending { car: name, shortfall_wh, charge_wh }
       earlier.push(trip.id)
-      if left_wh <= 2_000 {
+      if left_wh <= car.battery.reserve_wh {
         for id in earlier {
           if edit endings.get(id) is some(ending) { ending.is_covered = false }
         }
@@ -95,8 +107,8 @@ fn Day.could_make(self, name: Str, car: Car, from: Int, to: Int, distance: Int) 
       charge_wh += min(@free_power(name, at), car.battery.max_charge_w) / 60
     }
 
-    charge_wh = min(charge_wh, car.battery.capacity_wh) - trip_km * 150
-    if charge_wh <= 2_000 { return false }
+    charge_wh = min(charge_wh, car.battery.capacity_wh) - trip_km * car.battery.wh_per_km
+    if charge_wh <= car.battery.reserve_wh { return false }
     parked = max(ends, @clock)
   }
 
@@ -137,6 +149,41 @@ fn Day.book(edit self, id: Str, from: Int, to: Int, distance_km: Distance) {
   @open_trips[id] = minute(to)
 }
 
+// Tries to take a car on the first of its trips that hasn't left.
+fn Day.depart(edit self, name: Str, accepts_low_charge: Bool) {
+  car = @cars.get(name) else panic("it's one of the three")
+  step =
+    car.steps.entries.first_where(it => it.what is :trip(trip) and not trip.has_left) else return
+  :trip(trip) = step.what else panic("it was found as a trip")
+  before = model(@cars)
+  expected: Holdup? = if step.span.starts > minute(@clock) {
+    :too_early
+  } else if not car.in_service {
+    :car_out_of_service
+  } else if due_back(car) is not none {
+    :car_not_back
+  } else if before.get(trip.id)?.shortfall_wh != 0 and not accepts_low_charge {
+    :low_charge
+  } else {
+    none
+  }
+
+  var fleet = Fleet(@cars, @chargers, minute(@clock))
+  fleet.depart(trip.id, accepts_low_charge) catch holdup {
+    expect expected == holdup and fleet.cars == @cars
+    return
+  }
+
+  expect expected is none and model(fleet.cars) == before
+  expect fleet.cars.get(name) is some(taken) and due_back(taken) == step.span.ends
+  @cars = fleet.cars
+}
+
+// Returns none if the car isn't out.
+fn due_back(car: Car) -> Moment? {
+  car.steps.entries.first_where(step => step.what is :trip(trip) and trip.has_left)?.span.ends
+}
+
 fn Day.act_on(edit self, pick: Pick, event: Event) {
   edit car = @cars.get(car_names[pick]) else panic("it's one of the three")
   next = forecast.outlooks(car, minute(@clock)).first().map(it => (copy it.trip, it.span))
@@ -150,8 +197,9 @@ fn Day.act_on(edit self, pick: Pick, event: Event) {
 
       car.record_reading(car.battery.capacity_wh * percent / 100, minute(@clock))
     }
-    :depart(_) => if next is some((trip, span)) and span.starts <= minute(@clock) {
-      expect car.depart(trip.id)
+    :set_battery(_, which) => {
+      battery = other_batteries[which]
+      car = Car { ..car, battery, charge_wh: min(car.charge_wh, battery.capacity_wh) }
     }
     else => if next is some((trip, _)) and not trip.has_left {
       car.remove_trip(trip.id)
@@ -160,19 +208,33 @@ fn Day.act_on(edit self, pick: Pick, event: Event) {
   }
 }
 
+fn cars_in(state: State) -> Map<Text, Car> { Map.of_pairs(state.cars.all().to_list()) }
+
+// Checks the plan that's served after time has passed, when nothing has made a new one.
+fn Day.look_at_plan(self) {
+  fleet = Fleet(@cars, @chargers, minute(@clock))
+  check_plan(plan.current(@saved, minute(@clock)), cars_in(@saved), fleet.cars, @clock)
+}
+
 fn Day.replan(edit self) {
   now = minute(@clock)
-  var fleet = Fleet(@cars, @chargers, now)
-  before = model(fleet.cars)
-  movable = fleet.at_risk().map(((_, outlook)) => outlook.trip.id)
-  fleet.replan()
-  after = model(fleet.cars)
+  unplanned = Fleet(@cars, @chargers, now)
+  before = model(unplanned.cars)
+  movable = unplanned.at_risk().map(((_, outlook)) => outlook.trip.id)
+  var state = copy @saved
+  served = plan.revise(edit state, now, draft => {
+    for name, car in @cars { draft.cars.put(name, car) }
+    draft.chargers.clear()
+    for (name, power_w) in @chargers { draft.chargers.put(name, Charger { power_w }) }
+  })
 
+  cars = cars_in(state)
+  after = model(cars)
   for id, due in @open_trips { expect after.has(id) or due <= now }
   for id, was in before {
     ending = after.get(id) else panic("a trip was dropped")
     expect ending.car == was.car or (movable.has(id) and ending.is_covered)
-    car = fleet.cars.get(ending.car) else panic("it's one of the three")
+    car = cars.get(ending.car) else panic("it's one of the three")
     expect ending.shortfall_wh <= was.shortfall_wh or not car.in_service
 
     outlook = forecast.outlook_of(car, id, now) else panic("the car has that trip")
@@ -180,33 +242,84 @@ fn Day.replan(edit self) {
     expect ending.is_covered or outlook.standing is not :confirmed
   }
 
-  check_cables(cables.plugged_in(@cars, now), fleet.cars, @clock)
-  @cars = fleet.cars
+  for _, car in cars {
+    for step in car.steps.entries {
+      :session(session) = step.what else continue
+      (_, charger_w) = @chargers.first_where(it => it.0 == session.charger)
+        else panic("a car is planned at a charger that's gone")
+      expect session.power_w == min(charger_w, car.battery.max_charge_w)
+    }
+  }
+
+  check_plan(served, cars_in(@saved), cars, @clock)
+  @saved = state
+  @cars = cars
   for _, edit car in @cars { car.advance(now) }
 }
 
+// `earlier` has the schedules that people have followed up to now.
+fn check_plan(served: PlanView, earlier: Map<Text, Car>, cars: Map<Text, Car>, clock: Int) {
+  expect served.as_of.moment() == minute(clock)
+  check_cables(served, at_chargers(earlier, clock - 1, clock), cars, clock)
+  overdue = cars.filter((_, car) => due_back(car) is some(due) and due < minute(clock)).keys()
+  expect served.overdue_cars.sorted() == overdue.sorted()
+
+  endings = model(cars)
+  var expected = List<(Moment, Text, Text, Moment, Risk, Int)>()
+  for name, car in cars {
+    for step in car.steps.entries {
+      :trip(trip) = step.what else continue
+      ending = endings.get(trip.id) else panic("the model has each trip")
+      if trip.has_left { continue }
+      risk: Risk = if not car.in_service {
+        :car_out_of_service
+      } else if overdue.has(name) and step.span.starts < minute(clock + 60) {
+        :car_not_back
+      } else if ending.shortfall_wh > 0 {
+        :low_charge
+      } else if not ending.is_covered {
+        :later_trip_short
+      } else {
+        continue
+      }
+
+      expected.push((step.span.starts, name, trip.id, step.span.ends, risk, ending.shortfall_wh))
+    }
+  }
+
+  listed = served.trips_at_risk.map(
+    it => (it.departs.moment(), it.car, it.trip, it.returns.moment(), it.risk, it.shortfall_wh)
+  )
+  expect listed == expected.sorted_by(it => (it.0, it.1[..]))
+}
+
+// Returns the car that's planned at each charger in minute `at`. One that's out at minute `clock`
+// has missed any session that has begun.
+fn at_chargers(cars: Map<Text, Car>, at: Int, clock: Int) -> Map<Text, Text> {
+  var planned = Map<Text, Text>()
+  for name, car in cars {
+    for step in car.steps.entries {
+      :session(session) = step.what else continue
+      is_missed = step.span.starts <= minute(clock) and due_back(car) is not none
+      if step.span.starts <= minute(at) < step.span.ends and not is_missed {
+        planned[session.charger] = name
+      }
+    }
+  }
+
+  planned
+}
+
 // Someone who follows the list has each planned car plugged in, and no other, at every minute.
-fn check_cables(take plugged: Map<Text, Text>, cars: Map<Text, Car>, clock: Int) {
-  var holders = plugged
-  moves = cables.moves(holders, cars, minutes(clock, clock + 240))
+fn check_cables(served: PlanView, take holders: Map<Text, Text>, cars: Map<Text, Car>, clock: Int) {
   for at in clock..clock + 240 {
-    for move in moves.filter(it => it.at == minute(at)) {
+    for move in served.cable_moves.filter(it => it.at.moment() == minute(at)) {
       expect holders.swap_remove(move.charger) == move.unplug
       if move.plug_in is some(name) { holders[move.charger] = name }
     }
 
-    var planned = Map<Text, Text>()
-    for name, car in cars {
-      for step in car.steps.entries {
-        is_missing = car.away() is not none and step.span.starts <= minute(clock)
-        if is_missing { continue }
-        if step.what is :session(session) and step.span.starts <= minute(at) < step.span.ends {
-          planned[session.charger] = name
-        }
-      }
-    }
-
-    expect holders == planned
+    expect holders == at_chargers(cars, at, clock)
+    if at == clock { expect holders == served.plugged_in }
   }
 }
 
@@ -217,15 +330,24 @@ fn play(percent: Percent, events: [Event]) {
     new_car(30_000, 9_000, percent),
   ]
   var day = Day { cars: Map.of_pairs([0, 1, 2].map(i => (car_names[i], cars[i]))) }
+  day.replan()
   for number, event in events {
     match event {
       :book(lead, length, distance) => {
         from = day.clock + lead * 30
         day.book("trip {number}", from, from + 15 + length * 15, distance)
       }
-      :wait(quarters) => day.clock += quarters * 15
-      :set_power(pick) => day.chargers[1] = ("fast", [1_200, 6_000, 24_000][pick])
-      :depart(pick) | :read(pick, _) | :cancel(pick) | :toggle_service(pick) =>
+      :wait(quarters) => {
+        day.clock += quarters * 15
+        day.look_at_plan()
+      }
+      :set_power(pick) => {
+        day.chargers.retain(it => it.0 != "fast")
+        day.chargers.push(("fast", [1_200, 6_000, 24_000][pick]))
+      }
+      :remove_charger(is_fast) => day.chargers.retain(it => (it.0 == "fast") != is_fast)
+      :depart(pick, accepts_low_charge) => day.depart(car_names[pick], accepts_low_charge)
+      :read(pick, _) | :cancel(pick) | :toggle_service(pick) | :set_battery(pick, _) =>
         day.act_on(pick, event)
     }
 
@@ -243,4 +365,24 @@ test "every plan for a busy day keeps the rules" (seed: u16, events: List<Event>
   }
 
   play(rng.below(50), day + events)
+}
+
+// A generated list seldom takes a car at just the time that it's due, so this tries them all often.
+test "every plan for a day of late and empty cars keeps the rules" (
+  seed: u16,
+  events: List<Event>,
+) {
+  var rng = random.new(seed), day = List<Event>()
+  for _ in 0..4 {
+    for _ in 0..3 {
+      day.push(:book(rng.below(6), rng.below(4), 1 + rng.below(70)))
+    }
+
+    day.push(:read(rng.below(3), rng.below(30)))
+    day.push(:wait(2))
+    for pick in 0..3 { day.push(:depart(pick, rng.below(2) == 0)) }
+    day.push(:wait(rng.below(4)))
+  }
+
+  play(20 + rng.below(50), day + events)
 }

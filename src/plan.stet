@@ -60,10 +60,10 @@ pub fn current(state: State, now: Moment) -> PlanView {
   view(load(state, now), cables.plugged_in(saved_cars(state), now))
 }
 
-data MoveView { at: Timestamp, charger: Text, unplug: Text?, plug_in: Text? }
+pub data MoveView { at: Timestamp, charger: Text, unplug: Text?, plug_in: Text? }
 
 // Everyone may see this, so it doesn't say who drives.
-data RiskView {
+pub data RiskView {
   trip: Text,
   car: Text,
   departs: Timestamp,
