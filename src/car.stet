@@ -136,6 +136,11 @@ pub fn Car.record_reading(edit self, charge_wh: WattHours, now: Moment) {
   @readings += 1
 }
 
+pub fn Car.set_battery(edit self, battery: Battery) {
+  @charge_wh = min(@charge_wh, battery.capacity_wh)  // A smaller battery can't hold as much.
+  @battery = battery
+}
+
 // Marks a trip as under way. Returns false if the car has something to finish first.
 pub fn Car.depart(edit self, id: Str) -> Bool {
   if @find_trip(id) != 0 { return false }

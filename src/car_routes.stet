@@ -180,13 +180,9 @@ fn change(
       in_service: was.in_service,
     })
 
-    car = Car {
-      ..was,
-      battery: checked_battery(new.capacity_wh, new.reserve_wh, new.wh_per_km, new.max_charge_w),
-      charge_wh: min(was.charge_wh, new.capacity_wh),  // A smaller battery can't hold as much.
-      in_service: new.in_service,
-    }
-
+    battery = checked_battery(new.capacity_wh, new.reserve_wh, new.wh_per_km, new.max_charge_w)
+    var car = Car { ..was, in_service: new.in_service }
+    car.set_battery(battery)
     http.json_of(200, save_car(edit state, name, car, now))
   })
 }

@@ -5,7 +5,7 @@ import server/http { Request, Response, SignedIn }
 import server/private_rows { Private }
 import server/verbs { Verbs }
 import ./access { Viewer }
-import ./battery { Kilometers }
+import ./battery { Kilometers, WattHours }
 import ./car { Trip }
 import ./car_routes { Reading, check_fits }
 import ./paging { PageQuery }
@@ -25,7 +25,7 @@ pub fn add_routes(edit router: http.Router<Text>) {
 }
 
 data TripList is Json { trips: List<TripView>, next: Text? }
-data TripReply is Json { trip: TripView, plan: PlanView }
+pub data TripReply is Json { trip: TripView, plan: PlanView }
 
 // Lists the caller's bookings, or for a manager everyone's, with the latest booked first.
 fn list(caller: SignedIn<Text>, request: Request, wanted: PageQuery) -> TripList {
@@ -48,7 +48,7 @@ fn show(caller: SignedIn<Text>, request: Request, id: Str) -> TripView {
   database.read(request, state => trip_view(state, access.viewer_for(caller), id, now))
 }
 
-data NewTrip is Json { departs: Moment, returns: Moment, distance_km: Kilometers }
+pub data NewTrip is Json { departs: Moment, returns: Moment, distance_km: Kilometers }
 
 // This lets someone book a car for right now, though their clock or their request is slow.
 const departure_grace = 5m
@@ -97,19 +97,27 @@ fn refused(refusal: Refusal) -> error.Error {
 
 fn book(caller: SignedIn<Text>, request: Request, new: NewTrip) -> Response {
   database.write(request, caller, (state, tx) => {
-    now = plan_time(tx.now)
-    span = checked_span(new, now)
-    id = tx.new_id()
-    revised = plan.revise_then(edit state, now, fleet => {
-      fleet.book(span, Trip { id, distance_km: new.distance_km }) catch refusal {
-        fail refused(refusal)
-      }
-    })
-
-    state.bookings.insert(id, Private(tx.user_id, Booking { span, distance_km: new.distance_km }))
-    trip = trip_view(state, access.writer_for(tx), id, now)
-    http.json_of(201, TripReply { trip, plan: revised })
+    (viewer, now) = (access.writer_for(tx), plan_time(tx.now))
+    http.json_of(201, add_booking(edit state, viewer, tx.new_id(), new, now))
   })
+}
+
+pub fn add_booking(
+  edit state: State,
+  viewer: Viewer,
+  id: Str,
+  new: NewTrip,
+  now: Moment,
+) -> TripReply {
+  span = checked_span(new, now)
+  revised = plan.revise_then(edit state, now, fleet => {
+    fleet.book(span, Trip { id, distance_km: new.distance_km }) catch refusal {
+      fail refused(refusal)
+    }
+  })
+
+  state.bookings.insert(id, Private(viewer.id, Booking { span, distance_km: new.distance_km }))
+  TripReply { trip: trip_view(state, viewer, id, now), plan: revised }
 }
 
 // Fails unless the viewer has such a trip, with one of these statuses.
@@ -141,13 +149,23 @@ data DepartQuery is http.Query { accept_low_charge: Bool = false }
 fn depart(caller: SignedIn<Text>, request: Request, id: Str, query: DepartQuery) -> Response {
   database.write(request, caller, (state, tx) => {
     (viewer, now) = (access.writer_for(tx), plan_time(tx.now))
-    check_status(state, viewer, id, now, [:confirmed, :at_risk])
-    revised = plan.revise_then(edit state, now, fleet => {
-      fleet.depart(id, query.accept_low_charge) catch holdup { fail held_up(holdup) }
-    })
-
-    http.json_of(200, TripReply { trip: trip_view(state, viewer, id, now), plan: revised })
+    http.json_of(200, start_trip(edit state, viewer, id, query.accept_low_charge, now))
   })
+}
+
+pub fn start_trip(
+  edit state: State,
+  viewer: Viewer,
+  id: Str,
+  accepts_low_charge: Bool,
+  now: Moment,
+) -> TripReply {
+  check_status(state, viewer, id, now, [:confirmed, :at_risk])
+  revised = plan.revise_then(edit state, now, fleet => {
+    fleet.depart(id, accepts_low_charge) catch holdup { fail held_up(holdup) }
+  })
+
+  TripReply { trip: trip_view(state, viewer, id, now), plan: revised }
 }
 
 // Gives a booking its outcome, and takes its trip out of the plan.
@@ -168,21 +186,34 @@ fn close(edit state: State, viewer: Viewer, id: Str, outcome: Outcome, now: Mome
 fn come_back(caller: SignedIn<Text>, request: Request, id: Str, reading: Reading) -> Response {
   database.write(request, caller, (state, tx) => {
     (viewer, now) = (access.writer_for(tx), plan_time(tx.now))
-    check_status(state, viewer, id, now, [:under_way, :overdue])
-    car = state.car_for(id) else panic("a trip that's under way has a car")
-    outcome = Outcome.returned(Return { car, at: now, charge_wh: reading.charge_wh })
-    revised = plan.revise(edit state, now, draft => close(edit draft, viewer, id, outcome, now))
-    http.json_of(200, TripReply { trip: trip_view(state, viewer, id, now), plan: revised })
+    http.json_of(200, end_trip(edit state, viewer, id, reading.charge_wh, now))
   })
+}
+
+pub fn end_trip(
+  edit state: State,
+  viewer: Viewer,
+  id: Str,
+  charge_wh: WattHours,
+  now: Moment,
+) -> TripReply {
+  check_status(state, viewer, id, now, [:under_way, :overdue])
+  car = state.car_for(id) else panic("a trip that's under way has a car")
+  outcome = Outcome.returned(Return { car, at: now, charge_wh })
+  revised = plan.revise(edit state, now, draft => close(edit draft, viewer, id, outcome, now))
+  TripReply { trip: trip_view(state, viewer, id, now), plan: revised }
 }
 
 fn cancel(caller: SignedIn<Text>, request: Request, id: Str) -> Response {
   database.write(request, caller, (state, tx) => {
-    (viewer, now) = (access.writer_for(tx), plan_time(tx.now))
-    check_status(state, viewer, id, now, [:confirmed, :at_risk])
-    revised = plan.revise(edit state, now, draft => close(edit draft, viewer, id, :canceled, now))
-    http.json_of(200, TripReply { trip: trip_view(state, viewer, id, now), plan: revised })
+    http.json_of(200, cancel_trip(edit state, access.writer_for(tx), id, plan_time(tx.now)))
   })
+}
+
+pub fn cancel_trip(edit state: State, viewer: Viewer, id: Str, now: Moment) -> TripReply {
+  check_status(state, viewer, id, now, [:confirmed, :at_risk])
+  revised = plan.revise(edit state, now, draft => close(edit draft, viewer, id, :canceled, now))
+  TripReply { trip: trip_view(state, viewer, id, now), plan: revised }
 }
 
 // Cancels each of an employee's trips that hasn't left. One that has is for a manager to return.

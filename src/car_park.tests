@@ -1,0 +1,263 @@
+// Plays generated days in a car park, where people do just what the replies say and the batteries
+// are real ones, counted in watt-seconds. It never looks at a schedule, and its times and powers
+// aren't round. Every change has to pass `State.rules`, so this also tests that they allow fair
+// ones.
+import error
+import random
+import server/saved_state
+import ./access { Viewer }
+import ./battery { Battery, Watts }
+import ./car { Car }
+import ./plan { MoveView, PlanView }
+import ./state { Charger, State, manager_role }
+import ./trip_routes { NewTrip, add_booking, cancel_trip, end_trip, start_trip }
+import ./trip_view { TripView, trip_view }
+
+type Seconds = Int where 0 <= it <= 7_200
+type Distance = Int where 1 <= it <= 120
+type Pick = Int where 0 <= it <= 2
+type Percent = Int where 0 <= it <= 100
+type Power = Int where 1 <= it <= 30_000
+type Capacity = Int where 2_001 <= it <= 40_000
+
+type Event =
+  | book(Seconds, Seconds, Distance)
+  | wait(Seconds)
+  | take_cars(Bool)      // Each driver whose time has come tries, and may accept a low charge.
+  | read(Pick, Percent)  // If the car is out, this is its return.
+  | cancel(Pick)
+  | toggle_service(Pick)
+  | set_charger(Pick, Power?)
+  | set_battery(Pick, Capacity, Power)
+
+// The charge of a car that's out is what it should come back with.
+data RealCar { battery: Battery, watt_seconds: Int, trip: Text? = none }
+
+data Site {
+  now: Moment = Moment.epoch(),
+  cars: Map<Text, RealCar> = Map(),
+  chargers: Map<Text, Watts> = Map(),
+  cables: Map<Text, Text> = Map(),  // with the car that's at each charger
+}
+
+fn Site.car(self, name: Str) -> edit RealCar { @cars.get(name) else panic("it's in the fleet") }
+
+fn Site.charge_until(edit self, until: Moment) {
+  for charger, name in @cables {
+    charger_w = @chargers.get(charger) else panic("a car was left at a charger that's gone")
+    edit car = @cars.get(name) else panic("it's in the fleet")
+    gain = min(charger_w, car.battery.max_charge_w) * (until - @now).seconds()
+    car.watt_seconds = min(car.watt_seconds + gain, car.battery.capacity_wh * 3600)
+  }
+
+  @now = until
+}
+
+// Lets time pass, and makes each move when it's due. Nobody can plug in a car that's out.
+fn Site.follow(edit self, moves: [MoveView], until: Moment) {
+  for move in moves {
+    at = move.at.moment()
+    if at < @now or at > until { continue }
+    if at > @now { @charge_until(at) }
+    _ = @cables.swap_remove(move.charger)
+    if move.plug_in is some(name) and @car(name).trip is none { @cables[move.charger] = name }
+  }
+
+  if until > @now { @charge_until(until) }
+}
+
+// Returns whether the trip ends above the reserve.
+fn Site.drive(edit self, name: Str, distance_km: Int) -> Bool {
+  expect not @cables.any((_, plugged) => plugged == name)
+  edit car = @car(name)
+  car.watt_seconds = max(car.watt_seconds - distance_km * car.battery.wh_per_km * 3600, 0)
+  car.watt_seconds > car.battery.reserve_wh * 3600
+}
+
+type CarPark { site: Site = Site {}, state: State = State {}, ids: List<Text> = [] }
+
+fn CarPark.transaction(self, user_id: Str) -> saved_state.Tx {
+  saved_state.fake_tx(user_id, @site.now, role: if user_id == "max" { manager_role } else { 0 })
+}
+
+// Returns each trip as its driver sees it, earliest first.
+fn CarPark.trips(self) -> List<TripView> {
+  viewer = access.writer_for(@transaction("ann"))
+  @ids.map(id => trip_view(@state, viewer, id, @site.now)).sorted_by(it => it.departs.moment())
+}
+
+fn CarPark.waiting_trips(self) -> List<TripView> {
+  @trips().filter(trip => trip.status is :confirmed | :at_risk)
+}
+
+// Saves a change as the store would, and returns its plan.
+fn CarPark.change<E>(
+  edit self,
+  user_id: Str,
+  act: fn(edit State, Viewer) -> PlanView fails E,
+) -> PlanView {
+  var after = copy @state, tx = @transaction(user_id)
+  served = act(edit after, access.writer_for(tx))
+  saved_state.run_rules(@state, after, edit tx)
+  expect tx.broken_rule.map(rule => "{rule.text()}") is none
+  @state = after
+  served
+}
+
+fn CarPark.move_cables(edit self, served: PlanView) {
+  @site.follow(served.cable_moves, @site.now)
+  expect @site.cables == served.plugged_in
+}
+
+fn CarPark.manage(edit self, make_edit: fn(edit State)) {
+  now = @site.now
+  @move_cables(@change("max", (state, _) => plan.revise(edit state, now, make_edit)))
+}
+
+fn CarPark.change_car(edit self, name: Str, make_edit: fn(edit Car)) {
+  var car = plan.car_at(@state, name, @site.now)
+  make_edit(edit car)
+  @manage(state => state.cars.put(name, car))
+}
+
+fn CarPark.book(edit self, new: NewTrip) {
+  (id, now) = ("trip {@ids.size}", @site.now)
+  served = @change(
+    "ann",
+    (state, ann) => add_booking(edit state, ann, id, new, now).plan,
+  ) catch error.Error { status: 409, .. } {
+    return
+  }
+
+  @ids.push(id)
+  @move_cables(served)
+}
+
+fn CarPark.take_car(edit self, trip: TripView, accepts_low_charge: Bool) {
+  now = @site.now
+  served = @change(
+    "ann",
+    (state, ann) => start_trip(edit state, ann, trip.id, accepts_low_charge, now).plan,
+  ) catch error.Error { status: 409, .. } {
+    expect trip.status is :at_risk or @site.car(trip.car else "").trip is not none
+    return
+  }
+
+  @move_cables(served)
+  name = @trips().first_where(it => it.id == trip.id)?.car else panic("it left in a car")
+  expect @site.car(name).trip is none
+  @site.car(name).trip = trip.id
+  is_enough = @site.drive(name, trip.distance_km)
+  expect is_enough or (accepts_low_charge and trip.status is :at_risk)
+}
+
+fn CarPark.read(edit self, name: Str, percent: Percent) {
+  (now, charge_wh) = (@site.now, @site.car(name).battery.capacity_wh * percent / 100)
+  @site.car(name).watt_seconds = charge_wh * 3600
+  if @site.car(name).trip.take() is some(id) {
+    @move_cables(@change("ann", (state, ann) => end_trip(edit state, ann, id, charge_wh, now).plan))
+  } else {
+    @change_car(name, car => car.record_reading(charge_wh, now))
+  }
+}
+
+fn CarPark.wait(edit self, time: Duration) {
+  @site.follow(plan.current(@state, @site.now).cable_moves, @site.now + time)
+  expect @site.cables == plan.current(@state, @site.now).plugged_in
+}
+
+fn CarPark.act(edit self, event: Event) {
+  now = @site.now
+  match event {
+    :book(lead, length, distance_km) => {
+      departs = now + Duration.from_seconds(lead * 2)
+      @book(NewTrip { departs, returns: departs + Duration.from_seconds(length + 1), distance_km })
+    }
+    :wait(seconds) => @wait(Duration.from_seconds(seconds))
+    :take_cars(accepts) => for id in copy @ids {
+      trip = @waiting_trips().first_where(it => it.id == id) else continue
+      if trip.departs.moment() <= @site.now { @take_car(trip, accepts) }
+    }
+    :read(pick, percent) => @read("car-{pick}", percent)
+    :cancel(pick) => if @waiting_trips().get(pick) is some(trip) {
+      @move_cables(@change("ann", (state, ann) => cancel_trip(edit state, ann, trip.id, now).plan))
+    }
+    :toggle_service(pick) => @change_car("car-{pick}", car => car.in_service = not car.in_service)
+    :set_charger(pick, some(power_w)) => {
+      @site.chargers["bay-{pick}"] = power_w
+      @manage(state => state.chargers.put("bay-{pick}", Charger { power_w }))
+    }
+    :set_charger(pick, none) => {
+      _ = @site.chargers.swap_remove("bay-{pick}")
+      @manage(state => state.chargers.remove("bay-{pick}"))
+    }
+    :set_battery(pick, capacity_wh, max_charge_w) => {
+      edit real = @site.car("car-{pick}")
+      battery = Battery { ..real.battery, capacity_wh, max_charge_w }
+      real.battery = battery
+      real.watt_seconds = min(real.watt_seconds, capacity_wh * 3600)
+      @change_car("car-{pick}", car => car.set_battery(battery))
+    }
+  }
+}
+
+// Plays out the rest of the plan, in which each trip leaves on time and goes as far as was booked.
+// No driver whose trip is confirmed may end at or below the reserve, nor may any who follows them.
+fn CarPark.check_promises(self) {
+  served = plan.current(@state, @site.now)
+  trips = @waiting_trips()
+  expect served.trips_at_risk.map(it => it.trip).sorted()
+    == trips.filter(it => it.status is :at_risk).map(it => it.id).sorted()
+
+  // Nobody knows when a car that's due will be back. The others come back on time.
+  due = @trips()
+    .filter(it => it.status is :under_way | :overdue and it.returns.moment() <= @site.now)
+  var site = copy @site, promised = Set<Text>()
+  for _, edit car in site.cars { car.trip = none }
+  for trip in trips {
+    name = trip.car else panic("a waiting trip has a car")
+    if due.any(it => it.car == name) { continue }
+    site.follow(served.cable_moves, max(trip.departs.moment(), site.now))
+    expect trip.projected is some(it) and it.departure_wh * 3600 <= site.car(name).watt_seconds
+    if trip.status is :confirmed { promised.add(name) }
+    is_enough = site.drive(name, trip.distance_km)
+    expect is_enough or not promised.has(name)
+  }
+}
+
+fn play(events: [Event]) {
+  var park = CarPark {}
+  for pick, capacity_wh in [12_007, 20_011, 30_013] {
+    battery = Battery { capacity_wh, reserve_wh: 2_000, wh_per_km: 157, max_charge_w: 11_003 }
+    park.site.cars["car-{pick}"] = RealCar { battery, watt_seconds: 5_000 * 3600 }
+    park.manage(state => state.cars.put("car-{pick}", Car { battery, charge_wh: 5_000 }))
+  }
+
+  park.act(:set_charger(0, 7_001))
+  park.act(:set_charger(1, 22_003))
+  for event in events {
+    park.wait(1s)
+    park.act(event)
+    park.check_promises()
+  }
+}
+
+test "a driver who is told that a trip is confirmed gets the charge for it" (events: List<Event>) {
+  play(events)
+}
+
+test "that holds on a busy day too" (seed: u16, events: List<Event>) {
+  var rng = random.new(seed), day = List<Event>()
+  for round in 0..4 {
+    for _ in 0..3 {
+      day.push(:book(rng.below(4_000), rng.below(4_000), 1 + rng.below(100)))
+    }
+
+    day.push(:wait(rng.below(4_000)))
+    day.push(:take_cars(rng.below(2) == 0))
+    day.push(:read(rng.below(3), rng.below(50)))
+    if events.get(round) is some(event) { day.push(event) }
+  }
+
+  play(day + events)
+}
