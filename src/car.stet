@@ -127,6 +127,16 @@ pub fn Car.advanced(take self, now: Moment) -> Car {
   self
 }
 
+// Does what `advance` does, and also counts the part of a session that's been had so far.
+pub fn Car.settle(edit self, now: Moment) {
+  @advance(now)
+  Entry { span, what } = @steps.entries.first() else return
+  if what is :trip(_) or span.starts >= now { return }
+  so_far = Entry { span: Span { starts: span.starts, ends: now }, what }
+  @charge_wh = charge_after(@battery, @charge_wh, so_far)
+  @stop_charging(Span.until(now))
+}
+
 // Replaces the projection up to `now` with what the car's display says.
 pub fn Car.record_reading(edit self, charge_wh: WattHours, now: Moment) {
   require charge_wh <= @battery.capacity_wh
@@ -136,7 +146,10 @@ pub fn Car.record_reading(edit self, charge_wh: WattHours, now: Moment) {
   @readings += 1
 }
 
-pub fn Car.set_battery(edit self, battery: Battery) {
+pub fn Car.set_battery(edit self, battery: Battery, now: Moment) {
+  // A larger battery doesn't get what a session offered to the old one after it was full.
+  if battery.capacity_wh > @battery.capacity_wh { @settle(now) }
+
   @charge_wh = min(@charge_wh, battery.capacity_wh)  // A smaller battery can't hold as much.
   @battery = battery
 }

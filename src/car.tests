@@ -48,3 +48,10 @@ test "a reading replaces the charging before it" {
   car.record_reading(2_000, hour(1))
   expect car.charge_wh == 2_000 and spans(car) == [hours(1, 2)]
 }
+
+test "a larger battery doesn't get the charge that the old one had no room for" {
+  var car = parked(39_950)
+  add_session(edit car, "a", minutes(0, 2), 6_000)
+  car.set_battery(Battery { ..car.battery, capacity_wh: 50_000 }, minute(1))
+  expect car.charge_wh == 40_000 and spans(car) == [minutes(1, 2)]
+}

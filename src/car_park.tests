@@ -196,7 +196,7 @@ fn CarPark.act(edit self, event: Event) {
       battery = Battery { ..real.battery, capacity_wh, max_charge_w }
       real.battery = battery
       real.watt_seconds = min(real.watt_seconds, capacity_wh * 3600)
-      @change_car("car-{pick}", car => car.set_battery(battery))
+      @change_car("car-{pick}", car => car.set_battery(battery, now))
     }
   }
 }
@@ -260,4 +260,16 @@ test "that holds on a busy day too" (seed: u16, events: List<Event>) {
   }
 
   play(day + events)
+}
+
+test "a battery that's enlarged just after it fills up is no fuller than it was" {
+  play([
+    :set_battery(2, 2_001, 1),
+    :book(0, 0, 1),
+    :book(3_597, 3, 56),
+    :wait(7_196),
+    :book(1_680, 0, 64),
+    :wait(3_052),
+    :set_battery(1, 20_012, 1),
+  ])
 }

@@ -10,7 +10,6 @@ import ./forecast
 import ./names { Name }
 import ./plan { PlanView, plan_time }
 import ./state { State, database }
-import ./timeline { Span }
 
 pub fn add_routes(edit router: http.Router<Text>) {
   router.read("GET /cars", list)
@@ -58,8 +57,7 @@ fn whereabouts(car: Car, now: Moment) -> Whereabouts {
 
 fn summary(name: Str, car: Car, now: Moment) -> CarView {
   var so_far = copy car
-  so_far.stop_charging(Span.onward(now))
-  so_far.advance(now)
+  so_far.settle(now)
   CarView {
     name,
     capacity_wh: car.battery.capacity_wh,
@@ -182,7 +180,7 @@ fn change(
 
     battery = checked_battery(new.capacity_wh, new.reserve_wh, new.wh_per_km, new.max_charge_w)
     var car = Car { ..was, in_service: new.in_service }
-    car.set_battery(battery)
+    car.set_battery(battery, now)
     http.json_of(200, save_car(edit state, name, car, now))
   })
 }

@@ -197,7 +197,7 @@ fn Day.act_on(edit self, pick: Pick, event: Event) {
 
       car.record_reading(car.battery.capacity_wh * percent / 100, minute(@clock))
     }
-    :set_battery(_, which) => car.set_battery(other_batteries[which])
+    :set_battery(_, which) => car.set_battery(other_batteries[which], minute(@clock))
     else => if next is some((trip, _)) and not trip.has_left {
       car.remove_trip(trip.id)
       _ = @open_trips.swap_remove(trip.id)

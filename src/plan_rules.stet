@@ -121,7 +121,7 @@ pub fn charge_is_accounted_for(before: State, after: State, is_manager: Bool, no
     }
 
     if car.readings != was.readings { return is_manager }
-    car.battery.capacity_wh != was.battery.capacity_wh or charge_at(car, now) == charge_at(was, now)
+    charge_at(car, now) == min(charge_at(was, now), car.battery.capacity_wh)
   })
 }
 
