@@ -161,9 +161,11 @@ fn CarPark.read(edit self, name: Str, percent: Percent) {
   }
 }
 
+// The moves that fall due as the wait ends are left for the plan that's served in that second.
 fn CarPark.wait(edit self, time: Duration) {
-  @site.follow(plan.current(@state, @site.now).cable_moves, @site.now + time)
-  expect @site.cables == plan.current(@state, @site.now).plugged_in
+  (served, until) = (plan.current(@state, @site.now), @site.now + time)
+  @move_cables(served)
+  @site.follow(served.cable_moves.filter(move => move.at.moment() < until), until)
 }
 
 fn CarPark.act(edit self, event: Event) {
@@ -176,7 +178,9 @@ fn CarPark.act(edit self, event: Event) {
     :wait(seconds) => @wait(Duration.from_seconds(seconds))
     :take_cars(accepts) => for id in copy @ids {
       trip = @waiting_trips().first_where(it => it.id == id) else continue
-      if trip.departs.moment() <= @site.now { @take_car(trip, accepts) }
+      if trip.departs.moment() > @site.now { continue }
+      @take_car(trip, accepts)
+      @wait(1s)
     }
     :read(pick, percent) => @read("car-{pick}", percent)
     :cancel(pick) => if @waiting_trips().get(pick) is some(trip) {
