@@ -63,6 +63,12 @@ pub fn Car.add_trip(edit self, span: Span, take trip: Trip) {
 
 // Returns the position of a trip's step.
 pub fn Car.find_trip(self, id: Str) -> Int? {
+  claim if result is some(at) { 0 <= at < @steps.entries.size }
+  claim every at, step in @steps.entries {
+    is_it = step.what is :trip(trip) and trip.id == id
+    if result == at { is_it } else { not is_it or (result is some(first) and first < at) }
+  }
+
   @steps.entries.find_where(step => step.what is :trip(trip) and trip.id == id)
 }
 
@@ -154,8 +160,23 @@ pub fn Car.set_battery(edit self, battery: Battery, now: Moment) {
   @battery = battery
 }
 
+// Whether the only difference is that the car has left on trip `id`, which was its first step.
+pub spec fn has_set_off(was: Car, car: Car, id: Str) -> Bool {
+  was.steps.entries.size > 0
+    and car.steps.entries.size == was.steps.entries.size
+    and was.steps.entries[0].what is :trip(trip)
+    and trip.id == id
+    and car.steps.entries[0].what == :trip(Trip { ..trip, has_left: true })
+    and car.steps.entries[0].span == was.steps.entries[0].span
+    and car.steps.entries[1..] == was.steps.entries[1..]
+    and car == Car { ..was, steps: car.steps }
+}
+
 // Marks a trip as under way. Returns false if the car has something to finish first.
 pub fn Car.depart(edit self, id: Str) -> Bool {
+  claim result == ((old self).find_trip(id) == 0)
+  claim if result { has_set_off(old self, self, id) } else { self == old self }
+
   if @find_trip(id) != 0 { return false }
   Entry { span, what } = @steps.remove(0)
   :trip(trip) = what else panic("it was found as a trip")

@@ -76,6 +76,13 @@ fn standing(
 
 // Returns how much more charge a trip needs at its departure, to end above the reserve.
 pub fn shortfall(car: Car, trip: Trip, departure_wh: WattHours) -> Int {
+  // It's the least that would do.
+  claim result >= 0
+  claim departure_wh + result - trip.distance_km * car.battery.wh_per_km > car.battery.reserve_wh
+  claim result == 0
+    or departure_wh + result - trip.distance_km * car.battery.wh_per_km
+      == car.battery.reserve_wh + 1
+
   max(car.battery.needed_wh(trip.distance_km) - departure_wh, 0)
 }
 
@@ -95,12 +102,18 @@ pub fn outlooks(car: Car, now: Moment) -> List<Outlook> {
   claim result.size == car.steps.entries.count(step => step.what is :trip(_))
   claim every i in 1..result.size { result[i - 1].step < result[i].step }
   claim every outlook in result { is_true_of(car, outlook, now) }
+  claim every at, step in car.steps.entries {
+    step.what is :session(_) or any outlook in result { outlook.step == at }
+  }
 
   charges = levels(car)
   covered_from = first_covered(car, charges)
   var found = List<Outlook>()
   for at, step in car.steps.entries {
     invariant every outlook in found { outlook.step < at and is_true_of(car, outlook, now) }
+    invariant every i in 0..at {
+      car.steps.entries[i].what is :session(_) or any outlook in found { outlook.step == i }
+    }
 
     :trip(trip) = step.what else continue
     shortfall_wh = shortfall(car, trip, charges[at])
@@ -118,25 +131,44 @@ pub fn outlooks(car: Car, now: Moment) -> List<Outlook> {
   found
 }
 
-spec fn is_true_of(car: Car, outlook: Outlook, now: Moment) -> Bool {
+// All that an outlook says, in the spec's words.
+pub spec fn is_true_of(car: Car, outlook: Outlook, now: Moment) -> Bool {
   is_confirmed = outlook.standing is :confirmed
-  is_covered = stays_above_reserve(car, outlook.step)
-  is_waiting = car.in_service and not car.is_overdue(now) and not outlook.trip.has_left
   trip_wh = outlook.trip.distance_km * car.battery.wh_per_km
 
   outlook.step < car.steps.entries.size
     and car.steps.entries[outlook.step].what == :trip(outlook.trip)
+    and car.steps.entries[outlook.step].span == outlook.span
     and outlook.departure_wh == projected_wh(car, outlook.step)
     and outlook.return_wh == projected_wh(car, outlook.step + 1)
     and outlook.return_wh <= outlook.departure_wh <= car.battery.capacity_wh
+    // The shortfall is the least extra charge with which the trip would end above the reserve.
+    and outlook.shortfall_wh == max(car.battery.reserve_wh + 1 + trip_wh - outlook.departure_wh, 0)
+    and (outlook.shortfall_wh == 0) == (outlook.return_wh > car.battery.reserve_wh)
     // A trip is confirmed only if it and all the later ones end above the reserve.
-    and (not is_confirmed or is_covered)
-    // And then it is confirmed, unless the car itself can't be had.
-    and (is_confirmed or not is_covered or not is_waiting)
+    and (not is_confirmed or stays_above_reserve(car, outlook.step))
     // Nobody is promised a car that's off the road, or that would run flat on the way.
     and (not is_confirmed or (car.in_service and outlook.departure_wh > trip_wh))
+    and outlook.standing == standing_of(car, outlook.step, now)
+}
+
+// Says of the trip at step `at` whether it's confirmed, and if not, why.
+pub spec fn standing_of(car: Car, at: Int, now: Moment) -> Standing? {
+  step = try car.steps.entries.get(at)
+  :trip(trip) = step.what else return none
+  first = car.steps.entries[0]
+  is_overdue = first.what is :trip(out) and out.has_left and first.span.ends < now
+
+  if trip.has_left { return :under_way }
+  if not car.in_service { return :at_risk(:car_out_of_service) }
+  if is_overdue and step.span.starts < now + 1h { return :at_risk(:car_not_back) }
+  if projected_wh(car, at + 1) <= car.battery.reserve_wh { return :at_risk(:low_charge) }
+  if stays_above_reserve(car, at) { :confirmed } else { :at_risk(:later_trip_short) }
 }
 
 pub fn outlook_of(car: Car, trip_id: Str, now: Moment) -> Outlook? {
+  claim if result is some(outlook) { outlook.trip.id == trip_id and is_true_of(car, outlook, now) }
+  claim result?.step == car.find_trip(trip_id)
+
   outlooks(car, now).first_where(outlook => outlook.trip.id == trip_id)
 }

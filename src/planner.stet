@@ -1,11 +1,11 @@
 // Chooses a car for each trip, and shares the chargers among the cars. This is a heuristic. It only
 // proposes schedules, and forecast.stet says what they're worth.
 import ./battery { Watts }
-import ./car { Car, Trip }
+import ./car { Car, Trip, has_set_off }
 import ./charging { Search, Style, release_surplus, top_up }
 import ./depot { Depot }
 import ./effort { Effort, step_cost }
-import ./forecast { Outlook, outlook_of, outlooks }
+import ./forecast { Outlook, is_true_of, outlook_of, outlooks, projected_wh, standing_of }
 import ./timeline { Span }
 
 // Planning a car takes time that grows with the square of its trips.
@@ -33,6 +33,8 @@ pub fn Fleet.new(take cars: Map<Text, Car>, chargers: [(Text, Watts)], now: Mome
 fn Fleet.car(self, name: Str) -> read Car { @cars.get(name) else panic("it's one of the fleet") }
 
 fn Fleet.put(edit self, name: Str, take car: Car) {
+  claim @cars.get(name) == car and @now == old @now
+
   edit current = @cars.get(name) else panic("it's one of the fleet")
   @depot.exchange(name, current.steps, car.steps)
   current = car
@@ -178,16 +180,62 @@ pub fn Fleet.book(edit self, span: Span, trip: Trip) {
   @place(span, trip, edit budget)
 }
 
+spec fn is_listed(found: [(Text, Outlook)], name: Str, step: Int) -> Bool {
+  any listed in found { listed.0 == name and listed.1.step == step }
+}
+
+spec fn lists_each_risk(found: [(Text, Outlook)], name: Str, car: Car, now: Moment) -> Bool {
+  every at in 0..car.steps.entries.size {
+    if standing_of(car, at, now) is some(:at_risk(_)) { is_listed(found, name, at) }
+  }
+}
+
 // Returns the trips that are at risk, each with its car's name, earliest first.
 pub fn Fleet.at_risk(self) -> List<(Text, Outlook)> {
+  claim every (name, outlook) in result {
+    outlook.standing is :at_risk(_)
+      and @cars.get(name) is some(car)
+      and is_true_of(car, outlook, @now)
+  }
+
+  // None is left out.
+  claim every name, car in @cars { lists_each_risk(result, name, car, @now) }
+  claim every i in 1..result.size { result[i - 1].1.span.starts <= result[i].1.span.starts }
+
   var found = List<(Text, Outlook)>()
   for name, car in @cars {
-    for outlook in outlooks(car, @now) {
+    invariant every done, other in @cars {
+      _rest.has(done) or lists_each_risk(found, done, other, @now)
+    }
+
+    spec earlier = found
+    all = outlooks(car, @now)
+    for at, outlook in all {
+      invariant earlier.is_prefix_of(found)
+      invariant every i in 0..at {
+        if all[i].standing is :at_risk(_) { is_listed(found, name, all[i].step) }
+      }
+
       if outlook.standing is :at_risk(_) { found.push((name, outlook)) }
+    }
+
+    prove lists_each_risk(found, name, car, @now)
+    prove every other: Text {
+      every step: Int {
+        if is_listed(earlier, other, step) { is_listed(found, other, step) }
+      }
     }
   }
 
+  spec unsorted = found
   found.sort_by(((_, outlook)) => outlook.span.starts)
+  prove every listed in unsorted { found.has(listed) }
+  prove every other: Text {
+    every step: Int {
+      if is_listed(unsorted, other, step) { is_listed(found, other, step) }
+    }
+  }
+
   found
 }
 
@@ -254,14 +302,28 @@ pub type Holdup = too_early | car_not_back | car_out_of_service | low_charge
 // Hands a car to its driver. A trip that would end at or below the reserve only leaves if the
 // driver accepts that, since it may have been confirmed when they last looked.
 pub fn Fleet.depart(edit self, id: Str, accepts_low_charge: Bool) {
+  claim if succeeds {
+    any name, car in @cars {
+      (old @cars).get(name) is some(was)
+        and has_set_off(was.advanced(@now), car, id)
+        and car.in_service
+        and car.steps.entries[0].span.starts <= @now
+        and (accepts_low_charge or projected_wh(car, 1) > car.battery.reserve_wh)
+    }
+  }
+
+  claim if fails { identical(self, old self) }
+
   name = @cars.keys().first_where(it => @car(it).find_trip(id) is not none)
     else panic("it's in the plan")
-  var car = copy @car(name)
-  car.advance(@now)
+  var car = @car(name).advanced(@now)
+  spec waiting = car
   outlook = outlook_of(car, id, @now) else panic("the car has that trip")
   if outlook.span.starts > @now { fail Holdup.too_early }
   if not car.in_service { fail Holdup.car_out_of_service }
   if not car.depart(id) { fail Holdup.car_not_back }
   if outlook.shortfall_wh > 0 and not accepts_low_charge { fail Holdup.low_charge }
+  prove outlook.step == 0
+  prove projected_wh(car, 1) == projected_wh(waiting, 1)
   @put(name, car)
 }
