@@ -96,20 +96,63 @@ pub fn Car.is_plugged_until(self, moment: Moment, session: Session) -> Bool {
   previous.span.ends == moment and previous.what == :session(session)
 }
 
+// Whether `part` is left of `step`, once the charger time within `span` is given up.
+pub spec fn is_left_of(part: Entry<Step>, step: Entry<Step>, span: Span) -> Bool {
+  is_outside = step.span.ends <= span.starts or span.ends <= step.span.starts
+  if step.what is :trip(_) or is_outside { return part == step }
+  is_before = part.span.starts == step.span.starts and part.span.ends == span.starts
+  is_after = part.span.starts == span.ends and part.span.ends == step.span.ends
+  part.what == step.what and (is_before or is_after)
+}
+
+pub spec fn remains(part: Entry<Step>, steps: [Entry<Step>], span: Span) -> Bool {
+  any step in steps { is_left_of(part, step, span) }
+}
+
+// Whether `steps` has all that's left of `were`, and nothing else. A timeline settles their order.
+pub spec fn are_cut(were: [Entry<Step>], steps: [Entry<Step>], span: Span) -> Bool {
+  every part: Entry<Step> { steps.has(part) == remains(part, were, span) }
+}
+
 // Gives up all the charger time within `span`, and keeps the parts of sessions that are outside it.
 pub fn Car.stop_charging(edit self, span: Span) {
+  claim are_cut((old @steps).entries, @steps.entries, span)
+  claim self == Car { ..old self, steps: @steps }
+
   var at = @steps.first_after(span.starts)
   while @steps.entries.get(at) is some(step) and step.span.starts < span.ends {
+    invariant at <= @steps.entries.size
+    invariant every i, it in @steps.entries {
+      if i < at {
+        it.what is :trip(_) or it.span.ends <= span.starts
+      } else {
+        it.span.ends > span.starts
+      }
+    }
+
+    invariant every part: Entry<Step> {
+      remains(part, @steps.entries, span) == remains(part, (old @steps).entries, span)
+    }
+
     if step.what is :trip(_) {
       at += 1
       continue
     }
 
+    spec were = @steps.entries
     Entry { span: whole, what } = @steps.remove(at)
     if Span.between(span.ends, whole.ends) is some(rest) { @steps.add(rest, what) }
     if Span.between(whole.starts, span.starts) is some(start) {
       @steps.add(start, what)
       at += 1
+    }
+
+    prove every part: Entry<Step> {
+      if remains(part, were, span) { remains(part, @steps.entries, span) }
+    }
+
+    prove every part: Entry<Step> {
+      if remains(part, @steps.entries, span) { remains(part, were, span) }
     }
   }
 }
@@ -146,6 +189,12 @@ pub fn Car.settle(edit self, now: Moment) {
 // Replaces the projection up to `now` with what the car's display says.
 pub fn Car.record_reading(edit self, charge_wh: WattHours, now: Moment) {
   require charge_wh <= @battery.capacity_wh
+  claim self == Car { ..old self, charge_wh, steps: @steps, readings: @readings }
+  claim @readings > old @readings
+  claim are_cut((old @steps).entries, @steps.entries, Span.until(now))
+
+  // No charge that's in the reading is counted again.
+  claim every step in @steps.entries { step.what is :trip(_) or step.span.starts >= now }
 
   @stop_charging(Span.until(now))
   @charge_wh = charge_wh

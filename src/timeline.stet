@@ -11,10 +11,11 @@ pub fn Span.between(starts: Moment, ends: Moment) -> Span? {
 
 pub fn Span.overlaps(self, other: Span) -> Bool { @starts < other.ends and other.starts < @ends }
 
+const start_of_time = Moment.checked_from_micros(-(1 << 59)) else panic("it's the first Moment")
 const end_of_time = Moment.from_seconds(1 << 38)
 
 pub fn Span.onward(from: Moment) -> Span { Span { starts: from, ends: end_of_time } }
-pub fn Span.until(to: Moment) -> Span { Span { starts: Moment.from_seconds(-(1 << 38)), ends: to } }
+pub fn Span.until(to: Moment) -> Span { Span { starts: start_of_time, ends: to } }
 
 pub data Entry<T> { span: Span, what: T }
 
