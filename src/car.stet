@@ -157,33 +157,120 @@ pub fn Car.stop_charging(edit self, span: Span) {
   }
 }
 
+// The charge after the sessions among a car's first `count` steps, if it took none of the trips.
+pub spec fn parked_wh(car: Car, count: Int) -> Int {
+  if count <= 0 or count > car.steps.entries.size { return car.charge_wh }
+  before = parked_wh(car, count - 1)
+  step = car.steps.entries[count - 1]
+  :session(session) = step.what else return before
+  seconds = (step.span.ends - step.span.starts).seconds()
+  min(before + session.power_w * seconds / 3600, car.battery.capacity_wh)
+}
+
+pub spec fn is_out(car: Car) -> Bool {
+  car.steps.entries.first() is some(step) and step.what is :trip(trip) and trip.has_left
+}
+
+// Whether `car` is what `was` has become by `now`.
+pub spec fn is_advanced(was: Car, car: Car, now: Moment) -> Bool {
+  (were, steps) = (was.steps.entries, car.steps.entries)
+  if car != Car { ..was, charge_wh: car.charge_wh, steps: car.steps } { return false }
+
+  // A car that's out keeps that trip, and gains nothing from the sessions that it has missed.
+  if is_out(was) {
+    return car.charge_wh == was.charge_wh and steps.first() == were[0] and every part: Entry<Step> {
+      steps.has(part)
+        == (part == were[0] or (part.span.ends > now and remains(part, were, Span.until(now))))
+    }
+  }
+
+  // Any other loses just the steps that are over, and gains just what their sessions delivered.
+  done = were.size - steps.size
+  done >= 0
+    and steps == were[done..]
+    and every i, step in were { (i < done) == (step.span.ends <= now) }
+    and car.charge_wh == parked_wh(was, done)
+}
+
 // Brings the schedule up to `now`. Finished sessions are added to the charge, and a trip that never
 // left is dropped once its return time comes. A session that's in progress is kept whole, since
 // splitting it would round away a watt-hour that a trip may depend on.
 pub fn Car.advance(edit self, now: Moment) {
-  // A car that isn't back can't have been charging.
-  if @away() is not none { @stop_charging(Span.until(now)) }
+  claim is_advanced(old self, self, now)
 
+  // A car that isn't back can't have been charging.
+  if @away() is not none {
+    @stop_charging(Span.until(now))
+    prove @steps.entries.has((old @steps).entries[0])
+    prove @steps.entries[0] == (old @steps).entries[0] by {
+      prove remains(@steps.entries[0], (old @steps).entries, Span.until(now))
+    }
+
+    prove every step in @steps.entries { step.what is :trip(_) or step.span.starts >= now }
+  }
+
+  spec start = self
   first = if @away() is not none { 1 } else { 0 }
   while @steps.entries.get(first) is some(step) and step.span.ends <= now {
+    spec done = start.steps.entries.size - @steps.entries.size
+
+    invariant self == Car { ..start, charge_wh: @charge_wh, steps: @steps }
+    invariant 0 <= done and first <= @steps.entries.size
+    invariant @steps.entries == start.steps.entries[..first] + start.steps.entries[first + done..]
+    invariant every i in first..first + done { start.steps.entries[i].span.ends <= now }
+    invariant @charge_wh == if first == 1 { start.charge_wh } else { parked_wh(start, done) }
+
     if step.what is :session(_) { @charge_wh = charge_after(@battery, @charge_wh, step) }
     _ = @steps.remove(first)
+  }
+
+  prove every i in first..@steps.entries.size { @steps.entries[i].span.ends > now }
+  prove if first == 1 {
+    every part: Entry<Step> {
+      @steps.entries.has(part)
+        == (start.steps.entries.has(part)
+          and (part == start.steps.entries[0] or part.span.ends > now))
+    }
   }
 }
 
 pub fn Car.advanced(take self, now: Moment) -> Car {
+  claim is_advanced(old self, result, now)
+
   @advance(now)
   self
 }
 
-// Does what `advance` does, and also counts the part of a session that's been had so far.
-pub fn Car.settle(edit self, now: Moment) {
-  @advance(now)
-  Entry { span, what } = @steps.entries.first() else return
-  if what is :trip(_) or span.starts >= now { return }
-  so_far = Entry { span: Span { starts: span.starts, ends: now }, what }
-  @charge_wh = charge_after(@battery, @charge_wh, so_far)
-  @stop_charging(Span.until(now))
+// Returns the session that began before `now`, in a car that's been advanced to then.
+pub fn Car.session_in_progress(self, now: Moment) -> Session? {
+  first = try @steps.entries.first()
+  if first.what is :session(session) and first.span.starts < now { session } else { none }
+}
+
+// Whether `car` is `was`, with the part of its first step that's before `now` counted as charge.
+pub spec fn is_settled(was: Car, car: Car, now: Moment) -> Bool {
+  step = was.steps.entries.first() else return car == was
+  :session(session) = step.what else return car == was
+  if step.span.starts >= now { return car == was }
+  so_far_wh = session.power_w * (now - step.span.starts).seconds() / 3600
+  car == Car { ..was, charge_wh: car.charge_wh, steps: car.steps }
+    and car.charge_wh == min(was.charge_wh + so_far_wh, was.battery.capacity_wh)
+    and are_cut(was.steps.entries, car.steps.entries, Span.until(now))
+}
+
+// Advances the car, and also counts the part of a session that it has had so far.
+pub fn Car.settled(take self, now: Moment) -> Car {
+  claim is_settled((old self).advanced(now), result, now)
+
+  var car = @advanced(now)
+  if car.session_in_progress(now) is some(session) {
+    so_far = Span { starts: car.steps.entries[0].span.starts, ends: now }
+    step = Entry { span: so_far, what: Step.session(session) }
+    car.charge_wh = charge_after(car.battery, car.charge_wh, step)
+    car.stop_charging(Span.until(now))
+  }
+
+  car
 }
 
 // Replaces the projection up to `now` with what the car's display says.
@@ -202,8 +289,16 @@ pub fn Car.record_reading(edit self, charge_wh: WattHours, now: Moment) {
 }
 
 pub fn Car.set_battery(edit self, battery: Battery, now: Moment) {
+  spec was = if battery.capacity_wh > old @battery.capacity_wh {
+    (old self).settled(now)
+  } else {
+    old self
+  }
+
+  claim self == Car { ..was, battery, charge_wh: min(was.charge_wh, battery.capacity_wh) }
+
   // A larger battery doesn't get what a session offered to the old one after it was full.
-  if battery.capacity_wh > @battery.capacity_wh { @settle(now) }
+  if battery.capacity_wh > @battery.capacity_wh { self = @settled(now) }
 
   @charge_wh = min(@charge_wh, battery.capacity_wh)  // A smaller battery can't hold as much.
   @battery = battery

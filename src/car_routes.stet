@@ -56,8 +56,6 @@ fn whereabouts(car: Car, now: Moment) -> Whereabouts {
 }
 
 fn summary(name: Str, car: Car, now: Moment) -> CarView {
-  var so_far = copy car
-  so_far.settle(now)
   CarView {
     name,
     capacity_wh: car.battery.capacity_wh,
@@ -66,7 +64,7 @@ fn summary(name: Str, car: Car, now: Moment) -> CarView {
     max_charge_w: car.battery.max_charge_w,
     in_service: car.in_service,
     status: whereabouts(car, now),
-    charge_wh: if car.away() is none { so_far.charge_wh } else { none },
+    charge_wh: if car.away() is none { car.settled(now).charge_wh } else { none },
     schedule: none,
   }
 }

@@ -1,7 +1,7 @@
 // Projects a car's battery through its schedule, and decides which of its trips are confirmed.
 // Every status that a caller sees comes from here, whatever the planner has done.
 import ./battery { WattHours }
-import ./car { Car, Trip, charge_after }
+import ./car { Car, Trip, charge_after, is_advanced, is_out, parked_wh }
 import ./timeline { Span }
 
 // The charge after a car's first `count` steps, in the spec's words. It calls none of the code's
@@ -171,4 +171,32 @@ pub fn outlook_of(car: Car, trip_id: Str, now: Moment) -> Outlook? {
   claim result?.step == car.find_trip(trip_id)
 
   outlooks(car, now).first_where(outlook => outlook.trip.id == trip_id)
+}
+
+// The passing of time takes no charge from the trips of a car that isn't out, and it only adds some
+// if a trip was missed. So `Car.advance` agrees with what was forecast before it.
+pub proof fn time_keeps_the_forecast(was: Car, car: Car, now: Moment, count: Int) {
+  require is_advanced(was, car, now), not is_out(was), 0 <= count <= car.steps.entries.size
+
+  spec done = was.steps.entries.size - car.steps.entries.size
+  claim projected_wh(car, count) >= projected_wh(was, done + count)
+  claim if every i in 0..done { was.steps.entries[i].what is :session(_) } {
+    projected_wh(car, count) == projected_wh(was, done + count)
+  }
+
+  if count > 0 {
+    time_keeps_the_forecast(was, car, now, count - 1)
+  } else {
+    parking_saves_charge(was, done)
+  }
+}
+
+proof fn parking_saves_charge(car: Car, count: Int) {
+  require 0 <= count <= car.steps.entries.size
+  claim parked_wh(car, count) >= projected_wh(car, count) >= 0
+  claim if every i in 0..count { car.steps.entries[i].what is :session(_) } {
+    parked_wh(car, count) == projected_wh(car, count)
+  }
+
+  if count > 0 { parking_saves_charge(car, count - 1) }
 }
