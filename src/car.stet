@@ -328,18 +328,54 @@ pub fn Car.depart(edit self, id: Str) -> Bool {
   true
 }
 
-// Applies a change of the car's or a charger's power to what's left of each session, and ends the
-// sessions at a charger that's gone.
-pub fn Car.match_chargers(edit self, chargers: Map<Text, Watts>, now: Moment) {
-  for step in copy @steps.entries {
-    :session(session) = step.what else continue
-    power_w = chargers.get(session.charger).map(charger_w => min(charger_w, @battery.max_charge_w))
-    if power_w == session.power_w { continue }
+// Returns none if the charger is gone.
+fn power_at(battery: Battery, chargers: Map<Text, Watts>, charger: Str) -> Watts? {
+  min(try chargers.get(charger), battery.max_charge_w)
+}
 
-    rest = Span.between(max(step.span.starts, now), step.span.ends) else continue
-    @stop_charging(rest)
-    if power_w is some(new_w) { @add_session(rest, Session { ..session, power_w: new_w }) }
-  }
+// A step at the power that it can get, or none if its charger is gone.
+pub spec fn repowered(
+  step: Entry<Step>,
+  battery: Battery,
+  chargers: Map<Text, Watts>,
+) -> Entry<Step>? {
+  :session(session) = step.what else return step
+  charger_w = try chargers.get(session.charger)
+  power_w = if charger_w < battery.max_charge_w { charger_w } else { battery.max_charge_w }
+  Entry { span: step.span, what: :session(Session { charger: session.charger, power_w }) }
+}
+
+// Brings the car up to `now`. Then it applies a change of the car's or a charger's power to what's
+// left of each session, and ends the sessions at a charger that's gone.
+pub fn Car.match_chargers(edit self, chargers: Map<Text, Watts>, now: Moment) {
+  // A session in progress is only split if its power changes, and its past counts at the old power.
+  spec advanced = (old self).advanced(now)
+  spec is_split = advanced.steps.entries.first() is some(first)
+    and first.span.starts < now
+    and repowered(first, old @battery, chargers) != first
+  spec was = if is_split { advanced.settled(now) } else { advanced }
+  claim self == Car { ..was, steps: @steps }
+  claim @steps.entries
+    == was.steps.entries.filter_map(step => repowered(step, old @battery, chargers))
 
   @advance(now)
+  if @session_in_progress(now) is some(session)
+      and power_at(@battery, chargers, session.charger) != session.power_w {
+    self = @settled(now)
+  }
+
+  spec start = self
+  for at in reverse 0..@steps.entries.size {
+    invariant self == Car { ..start, steps: @steps }
+    invariant @steps.entries
+      == start.steps.entries[..at]
+        + start.steps.entries[at..].filter_map(step => repowered(step, start.battery, chargers))
+
+    :session(session) = @steps.entries[at].what else continue
+    power_w = power_at(@battery, chargers, session.charger)
+    if power_w == session.power_w { continue }
+    changed = power_w.map(new_w => Session { ..session, power_w: new_w })
+    span = @steps.remove(at).span
+    if changed is some(it) { @steps.add(span, :session(it)) }
+  }
 }

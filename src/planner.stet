@@ -22,7 +22,6 @@ pub fn Fleet.new(take cars: Map<Text, Car>, chargers: [(Text, Watts)], now: Mome
   powers = Map.of_pairs(chargers)
   var depot = Depot(chargers)
   for name, edit car in cars {
-    car.advance(now)
     car.match_chargers(powers, now)
     depot.reserve(name, car)
   }
