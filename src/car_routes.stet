@@ -56,6 +56,9 @@ fn whereabouts(car: Car, now: Moment) -> Whereabouts {
 }
 
 fn summary(name: Str, car: Car, now: Moment) -> CarView {
+  claim result.capacity_wh == car.battery.capacity_wh
+  claim if result.charge_wh is some(charge_wh) { 0 <= charge_wh <= result.capacity_wh }
+
   CarView {
     name,
     capacity_wh: car.battery.capacity_wh,
@@ -70,6 +73,12 @@ fn summary(name: Str, car: Car, now: Moment) -> CarView {
 }
 
 fn details(state: State, name: Str, now: Moment) -> CarView {
+  claim if succeeds {
+    result.schedule is some(steps) and every step in steps {
+      step.start_wh <= result.capacity_wh and step.end_wh <= result.capacity_wh
+    }
+  }
+
   car = plan.car_at(state, name, now)
   charges = forecast.levels(car)
   var schedule = List<StepView>()

@@ -5,7 +5,7 @@ import json { Json }
 import time { Timestamp }
 import ./cables
 import ./car { Car }
-import ./forecast { Risk }
+import ./forecast { Outlook, Risk }
 import ./planner { Fleet }
 import ./state { State }
 import ./timeline { Span }
@@ -25,6 +25,8 @@ fn load(state: State, now: Moment) -> Fleet {
 }
 
 fn save(edit state: State, fleet: Fleet) {
+  claim every name, car in fleet.cars { state.cars.row(name) == car }
+
   for name, car in fleet.cars {
     if state.cars.get(name) != car { state.cars.put(name, car) }
   }
@@ -81,7 +83,19 @@ pub data PlanView is Json {
   overdue_cars: List<Text>,
 }
 
+spec fn shows(listed: RiskView, car: Text, outlook: Outlook) -> Bool {
+  listed.trip == outlook.trip.id
+    and listed.car == car
+    and listed.departs == Timestamp.of(outlook.span.starts)
+    and listed.returns == Timestamp.of(outlook.span.ends)
+    and outlook.standing == :at_risk(listed.risk)
+    and listed.shortfall_wh == outlook.shortfall_wh
+}
+
 fn view(fleet: Fleet, holders: Map<Text, Text>) -> PlanView {
+  claim result.trips_at_risk.size == fleet.at_risk().size
+  claim every i, (car, outlook) in fleet.at_risk() { shows(result.trips_at_risk[i], car, outlook) }
+
   now = fleet.now
   moves = cables.moves(holders, fleet.cars, Span { starts: now, ends: now + cable_horizon })
   PlanView {

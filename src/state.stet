@@ -41,6 +41,10 @@ pub data CarIndexes { trip: store.Index<Text> }
 
 pub CarIndexes is store.Indexes<Text, Car> {
   fn add_keys(edit self, _name: Text, car: Car) {
+    claim every id: Text {
+      @trip.has(id) == ((old @trip).has(id) or car.find_trip(id) is not none)
+    }
+
     for step in car.steps.entries {
       if step.what is :trip(trip) { @trip.add_unique(trip.id) }
     }
@@ -57,7 +61,15 @@ pub type State {
 pub State is store.Tables
 
 // Returns the name of the car that has a trip.
-pub fn State.car_for(self, trip_id: Str) -> Text? { (try @cars.find(it => it.trip, trip_id)).0 }
+pub fn State.car_for(self, trip_id: Str) -> Text? {
+  claim if result is none {
+    every name: Text {
+      not (@cars.row(name) is some(car) and car.find_trip(trip_id) is not none)
+    }
+  }
+
+  (try @cars.find(it => it.trip, trip_id)).0
+}
 
 // Returns the ids of an employee's bookings that have no outcome, and aren't due back yet.
 pub fn State.upcoming(self, employee: Str, now: Moment) -> List<Text> {

@@ -25,6 +25,9 @@ pub fn add_routes(edit router: http.Router<Text>) {
 }
 
 data TripList is Json { trips: List<TripView>, next: Text? }
+
+// Each change's claim says that `trip` is a view of the data that's saved, and not of an earlier
+// plan.
 pub data TripReply is Json { trip: TripView, plan: PlanView }
 
 // Lists the caller's bookings, or for a manager everyone's, with the latest booked first.
@@ -109,6 +112,10 @@ pub fn add_booking(
   new: NewTrip,
   now: Moment,
 ) -> TripReply {
+  claim if succeeds {
+    trip_view(state, viewer, id, now) returns view and result.trip == view
+  }
+
   span = checked_span(new, now)
   revised = plan.revise_then(edit state, now, fleet => {
     fleet.book(span, Trip { id, distance_km: new.distance_km }) catch refusal {
@@ -160,6 +167,10 @@ pub fn start_trip(
   accepts_low_charge: Bool,
   now: Moment,
 ) -> TripReply {
+  claim if succeeds {
+    trip_view(state, viewer, id, now) returns view and result.trip == view
+  }
+
   check_status(state, viewer, id, now, [:confirmed, :at_risk])
   revised = plan.revise_then(edit state, now, fleet => {
     fleet.depart(id, accepts_low_charge) catch holdup { fail held_up(holdup) }
@@ -197,6 +208,10 @@ pub fn end_trip(
   charge_wh: WattHours,
   now: Moment,
 ) -> TripReply {
+  claim if succeeds {
+    trip_view(state, viewer, id, now) returns view and result.trip == view
+  }
+
   check_status(state, viewer, id, now, [:under_way, :overdue])
   car = state.car_for(id) else panic("a trip that's under way has a car")
   outcome = Outcome.returned(Return { car, at: now, charge_wh })
@@ -211,6 +226,10 @@ fn cancel(caller: SignedIn<Text>, request: Request, id: Str) -> Response {
 }
 
 pub fn cancel_trip(edit state: State, viewer: Viewer, id: Str, now: Moment) -> TripReply {
+  claim if succeeds {
+    trip_view(state, viewer, id, now) returns view and result.trip == view
+  }
+
   check_status(state, viewer, id, now, [:confirmed, :at_risk])
   revised = plan.revise(edit state, now, draft => close(edit draft, viewer, id, :canceled, now))
   TripReply { trip: trip_view(state, viewer, id, now), plan: revised }

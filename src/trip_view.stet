@@ -2,7 +2,8 @@
 import json { Json }
 import time { Timestamp }
 import ./access { Viewer }
-import ./forecast { Outlook, Risk }
+import ./car { Car }
+import ./forecast { Outlook, Risk, projected_wh, standing_of, stays_above_reserve }
 import ./plan
 import ./state { State }
 
@@ -11,27 +12,76 @@ pub type Status = confirmed | at_risk | under_way | overdue | returned | cancele
 pub data Projection { departure_wh: Int, return_wh: Int, shortfall_wh: Int }
 pub data ReturnView { at: Timestamp, charge_wh: Int }
 
-pub data TripView is Json {
-  id: Text,
-  employee: Text,
-  departs: Timestamp,
-  returns: Timestamp,
-  distance_km: Int,
-  status: Status,
-  risk: Risk? = none,
-  car: Text? = none,
-  projected: Projection? = none,
-  returned: ReturnView? = none,
+// Only `trip_view` makes one, so its claims cover whichever route sends it.
+pub type TripView {
+  pub readonly id: Text,
+  pub readonly employee: Text,
+  pub readonly departs: Timestamp,
+  pub readonly returns: Timestamp,
+  pub readonly distance_km: Int,
+  pub readonly status: Status,
+  pub readonly risk: Risk? = none,
+  pub readonly car: Text? = none,
+  pub readonly projected: Projection? = none,
+  pub readonly returned: ReturnView? = none,
+}
+
+pub TripView is Json
+
+// Whether a view says what the forecast does of its trip, in a car that's been brought up to `now`.
+spec fn shows_forecast(view: TripView, car: Car, due: Moment, now: Moment) -> Bool {
+  at = car.find_trip(view.id) else return false
+  :trip(trip) = car.steps.entries[at].what else return false
+  Projection { departure_wh, return_wh, shortfall_wh } = view.projected else return false
+  needed_wh = trip.distance_km * car.battery.wh_per_km + car.battery.reserve_wh + 1
+  departure_wh == projected_wh(car, at)
+    and return_wh == projected_wh(car, at + 1)
+    and shortfall_wh == max(needed_wh - departure_wh, 0)
+    and match standing_of(car, at, now) {
+      some(:confirmed) => view.status is :confirmed and view.risk is none
+      some(:at_risk(risk)) => view.status is :at_risk and view.risk == risk
+      some(:under_way) => view.status == if due < now { Status.overdue } else { :under_way }
+      none => false
+    }
+}
+
+// What a driver relies on when they're told that a trip is confirmed on this car.
+pub spec fn can_rely_on(car: Car, id: Str) -> Bool {
+  car.in_service and car.find_trip(id) is some(at) and stays_above_reserve(car, at)
 }
 
 // Returns a trip's car and outlook, or none if it's no longer in the plan.
-pub fn planned(state: State, id: Str, now: Moment) -> (Text, Outlook)? {
+fn planned(state: State, id: Str, now: Moment) -> (Text, Outlook)? {
   name = try state.car_for(id)
   outlook = try forecast.outlook_of(plan.car_at(state, name, now), id, now)
   (name, outlook)
 }
 
 pub fn trip_view(state: State, viewer: Viewer, id: Str, now: Moment) -> TripView {
+  claim if succeeds and result.status is :confirmed {
+    result.car is some(name)
+      and state.cars.row(name) is some(saved)
+      and can_rely_on(saved.advanced(now), id)
+  }
+
+  claim if succeeds and access.booking(state, viewer, id) returns (_, booked) {
+    result.id == id
+      and result.departs == Timestamp.of(booked.span.starts)
+      and result.returns == Timestamp.of(booked.span.ends)
+      and result.distance_km == booked.distance_km
+      and match booked.outcome {
+        some(:canceled) => result.status is :canceled
+        some(:returned(_)) => result.status is :returned
+        none => if state.car_for(id) is some(name)
+            and state.cars.row(name) is some(saved)
+            and saved.advanced(now).find_trip(id) is not none {
+          result.car == name and shows_forecast(result, saved.advanced(now), booked.span.ends, now)
+        } else {
+          result.status is :missed
+        }
+      }
+  }
+
   (employee, booking) = access.booking(state, viewer, id)
   var view = TripView {
     id,
