@@ -45,7 +45,7 @@ data CarView is Json {
   schedule: List<StepView>?,
 }
 
-data CarList is Json { cars: List<CarView> }
+pub data CarList is Json { cars: List<CarView> }
 data CarReply is Json { car: CarView?, plan: PlanView }
 
 fn whereabouts(car: Car, now: Moment) -> Whereabouts {
@@ -98,11 +98,13 @@ fn details(state: State, name: Str, now: Moment) -> CarView {
 
 fn list(_: SignedIn<Text>, request: Request) -> CarList {
   now = plan_time(Clock.now())
-  database.read(request, state => {
-    CarList {
-      cars: state.cars.all().keys().map(name => summary(name, plan.car_at(state, name, now), now)),
-    }
-  })
+  database.read(request, state => summaries(state, now))
+}
+
+pub fn summaries(state: State, now: Moment) -> CarList {
+  CarList {
+    cars: state.cars.all().to_list().map(((name, car)) => summary(name, car.advanced(now), now)),
+  }
 }
 
 // The schedule gives away each trip's times and distance, so only a manager sees it.

@@ -21,6 +21,7 @@ import ./accounts
 import ./car_routes
 import ./charger_routes
 import ./plan_routes
+import ./privacy
 import ./state { database, manager_role }
 import ./trip_routes
 

@@ -2,6 +2,7 @@ import tasks
 import server/access_test { Customer }
 import server/request_search
 import server/scenarios { Reply, TestClient, anonymous }
+import server/two_worlds
 import ./scenes { book_trip, hire, open_depot, return_car, sign_in_as, take_car, with_server }
 
 with scenarios
@@ -87,6 +88,27 @@ test "each route keeps employees' bookings apart" {
 
   // The cars are a pool, so everyone sees what charge each has.
   access_test.run(with_fleet, set_up_employee, [:shared_reply("GET /cars")])
+}
+
+// Everyone sees this trip in the plan, since it's at risk, but they mustn't learn whose it is.
+test "nobody else can tell who drives" {
+  two_worlds.run(with_server, worlds => {
+    manager = open_depot([("red", 40_000)])
+    (ann, bo, cy) = (hire(manager, "ann"), hire(manager, "bo"), hire(manager, "cy"))
+    _ = worlds.secretly_either(
+      owner: manager,
+      outsiders: [cy, anonymous()],
+      () => book_trip(ann, "10:00", "11:00", 300),
+      () => book_trip(bo, "10:00", "11:00", 300),
+    )
+
+    reading = manager.post("/cars/red/readings", `{"charge_wh":0}`)
+    id = reading.text_at("plan.trips_at_risk.0.trip")
+    expect cy.get("/plan").text_at("trips_at_risk.0.trip") == id
+    expect cy.get("/trips/{id}").status() == 404
+    expect take_car(cy, id).status() == 404 and cy.post("/trips/{id}/cancel", "").status() == 404
+    expect return_car(cy, id, 0).status() == 404
+  })
 }
 
 // This sends generated requests, and fails if one breaks a rule in state.stet or gets a 500.
