@@ -86,7 +86,8 @@ pub State is saved_state.Stored {
 
     is_manager = tx.role >= manager_role
     only_managers = chargers.all_changes(before.chargers, (_, _, _) => is_manager)
-    tx.guard_rule("only a manager changes a charger", only_managers)
+    kept_only_managers = tx.keeps_rule("only a manager changes a charger", only_managers)
+    proved require kept_only_managers
 
     tx.guard_rule(
       "the chargers are within their quota",
@@ -111,7 +112,11 @@ pub State is saved_state.Stored {
       new?.owner == owner and (is_manager or owner == tx.user_id)
     })
 
-    tx.guard_rule("a booking stays its employee's, and only they or a manager change it", only_own)
+    kept_only_own = tx.keeps_rule(
+      "a booking stays its employee's, and only they or a manager change it",
+      only_own,
+    )
+    proved require kept_only_own
 
     // The rest look at the whole plan, so a login doesn't wait for them.
     is_plan_unchanged = cars.all_changes(before.cars, (_, _, _) => false)

@@ -235,13 +235,29 @@ pub fn cancel_trip(edit state: State, viewer: Viewer, id: Str, now: Moment) -> T
   TripReply { trip: trip_view(state, viewer, id, now), plan: revised }
 }
 
+spec fn changes_only_own(before: State, after: State, viewer: Viewer) -> Bool {
+  every id: Text {
+    (was, new) = (before.bookings.row(id), after.bookings.row(id))
+    identical(was, new)
+      or (new?.owner == was?.owner and (viewer.is_manager or was?.owner == viewer.id))
+  }
+}
+
 // Cancels each of an employee's trips that hasn't left. One that has is for a manager to return.
 pub fn cancel_all(edit state: State, viewer: Viewer, employee: Str, now: Moment) -> PlanView {
-  plan.revise(edit state, now, draft => {
-    for id in draft.upcoming(employee, now) {
-      if trip_view(draft, viewer, id, now).status is :confirmed | :at_risk {
-        close(edit draft, viewer, id, :canceled, now)
-      }
+  claim if succeeds { changes_only_own(old state, state, viewer) }
+
+  plan.revise(edit state, now, draft => cancel_each(edit draft, viewer, employee, now))
+}
+
+fn cancel_each(edit state: State, viewer: Viewer, employee: Str, now: Moment) {
+  claim if succeeds { changes_only_own(old state, state, viewer) }
+
+  for id in state.upcoming(employee, now) {
+    invariant changes_only_own(old state, state, viewer)
+
+    if trip_view(state, viewer, id, now).status is :confirmed | :at_risk {
+      close(edit state, viewer, id, :canceled, now)
     }
-  })
+  }
 }
