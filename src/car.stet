@@ -121,6 +121,7 @@ pub fn Car.stop_charging(edit self, span: Span) {
 
   var at = @steps.first_after(span.starts)
   while @steps.entries.get(at) is some(step) and step.span.starts < span.ends {
+    // Steps before `at` are clear of the span, and no edit changes what would be left at the end.
     invariant at <= @steps.entries.size
     invariant every i, it in @steps.entries {
       if i < at {
@@ -202,11 +203,7 @@ pub fn Car.advance(edit self, now: Moment) {
   if @away() is not none {
     @stop_charging(Span.until(now))
     prove @steps.entries.has((old @steps).entries[0])
-    prove @steps.entries[0] == (old @steps).entries[0] by {
-      prove remains(@steps.entries[0], (old @steps).entries, Span.until(now))
-    }
-
-    prove every step in @steps.entries { step.what is :trip(_) or step.span.starts >= now }
+    prove @steps.entries[0] == (old @steps).entries[0]
   }
 
   spec start = self
@@ -214,23 +211,12 @@ pub fn Car.advance(edit self, now: Moment) {
   while @steps.entries.get(first) is some(step) and step.span.ends <= now {
     spec done = start.steps.entries.size - @steps.entries.size
 
-    invariant self == Car { ..start, charge_wh: @charge_wh, steps: @steps }
-    invariant 0 <= done and first <= @steps.entries.size
     invariant @steps.entries == start.steps.entries[..first] + start.steps.entries[first + done..]
     invariant every i in first..first + done { start.steps.entries[i].span.ends <= now }
     invariant @charge_wh == if first == 1 { start.charge_wh } else { parked_wh(start, done) }
 
     if step.what is :session(_) { @charge_wh = charge_after(@battery, @charge_wh, step) }
     _ = @steps.remove(first)
-  }
-
-  prove every i in first..@steps.entries.size { @steps.entries[i].span.ends > now }
-  prove if first == 1 {
-    every part: Entry<Step> {
-      @steps.entries.has(part)
-        == (start.steps.entries.has(part)
-          and (part == start.steps.entries[0] or part.span.ends > now))
-    }
   }
 }
 

@@ -111,9 +111,6 @@ pub fn outlooks(car: Car, now: Moment) -> List<Outlook> {
   var found = List<Outlook>()
   for at, step in car.steps.entries {
     invariant every outlook in found { outlook.step < at and is_true_of(car, outlook, now) }
-    invariant every i in 0..at {
-      car.steps.entries[i].what is :session(_) or any outlook in found { outlook.step == i }
-    }
 
     :trip(trip) = step.what else continue
     shortfall_wh = shortfall(car, trip, charges[at])

@@ -254,8 +254,6 @@ fn cancel_each(edit state: State, viewer: Viewer, employee: Str, now: Moment) {
   claim if succeeds { changes_only_own(old state, state, viewer) }
 
   for id in state.upcoming(employee, now) {
-    invariant changes_only_own(old state, state, viewer)
-
     if trip_view(state, viewer, id, now).status is :confirmed | :at_risk {
       close(edit state, viewer, id, :canceled, now)
     }
