@@ -229,7 +229,7 @@ fn CarPark.check_promises(self) {
   }
 }
 
-fn play(events: [Event]) {
+fn open_car_park() -> CarPark {
   var park = CarPark {}
   for pick, capacity_wh in [12_007, 20_011, 30_013] {
     battery = Battery { capacity_wh, reserve_wh: 2_000, wh_per_km: 157, max_charge_w: 11_003 }
@@ -239,6 +239,11 @@ fn play(events: [Event]) {
 
   park.act(:set_charger(0, 7_001))
   park.act(:set_charger(1, 22_003))
+  park
+}
+
+fn play(events: [Event]) {
+  var park = open_car_park()
   for event in events {
     park.wait(1s)
     park.act(event)
@@ -276,4 +281,35 @@ test "a battery that's enlarged just after it fills up is no fuller than it was"
     :wait(3_052),
     :set_battery(1, 20_012, 1),
   ])
+}
+
+// A real battery can't go back in time, so this only has `change` test the rules.
+test "the rules refuse no driver's request, though the clock jumps both ways" (seed: u32) {
+  var rng = random.new(seed), park = open_car_park()
+  for number in 0..60 {
+    park.site.now += Duration.from_seconds(rng.below(3_000) - 1_200)
+    (now, trips) = (park.site.now, park.trips().filter(it => it.projected is not none))
+    _ = park.change("ann", (state, ann) => {
+      if trips.is_empty() or number % 3 == 0 {
+        departs = now + Duration.from_seconds(rng.below(4_000))
+        new = NewTrip { departs, returns: departs + 1h, distance_km: 1 + rng.below(60) }
+        return add_booking(edit state, ann, "trip {number}", new, now).plan
+      }
+
+      trip = trips[rng.below(trips.size)]
+      if trip.status is :under_way | :overdue {
+        end_trip(edit state, ann, trip.id, rng.below(8_000), now).plan
+      } else if rng.below(5) == 0 {
+        cancel_trip(edit state, ann, trip.id, now).plan
+      } else {
+        start_trip(edit state, ann, trip.id, true, now).plan
+      }
+    }) catch error.Error { status: 409, .. } {
+      continue
+    }
+
+    park.ids = park.state.bookings.all().keys()
+  }
+
+  expect not park.ids.is_empty()
 }
