@@ -5,7 +5,8 @@
 // - forecast projects a schedule, and alone decides whether a trip is confirmed.
 // - depot, charging and planner propose schedules, and cables turns those into moves.
 //
-// plan joins those to the stored data, and `State.rules` checks whatever is about to be saved.
+// plan joins those to the stored data, and `State.rules` checks whatever is about to be saved, with
+// the help of plan_rules. privacy only holds a proof.
 
 import cores
 import settings
