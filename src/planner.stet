@@ -217,9 +217,27 @@ pub fn Fleet.at_risk(self) -> List<(Text, Outlook)> {
 
       if outlook.standing is :at_risk(_) { found.push((name, outlook)) }
     }
+
+    // This car's risks are in, and the earlier cars' still are. Saying so keeps the proof quick.
+    prove lists_each_risk(found, name, car, @now)
+    prove every other: Text {
+      every step: Int {
+        if is_listed(earlier, other, step) { is_listed(found, other, step) }
+      }
+    }
   }
 
+  spec unsorted = found
   found.sort_by(((_, outlook)) => outlook.span.starts)
+
+  // Sorting loses none of them.
+  prove every listed in unsorted { found.has(listed) }
+  prove every other: Text {
+    every step: Int {
+      if is_listed(unsorted, other, step) { is_listed(found, other, step) }
+    }
+  }
+
   found
 }
 
