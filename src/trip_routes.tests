@@ -121,6 +121,23 @@ test "the next driver is told that a car is late, and gets another if there is o
   })
 }
 
+test "a driver who comes in the second that the car is due back gets another" {
+  with_server(() => {
+    manager = open_depot([("red", 40_000)])
+    (ann, bo) = (hire(manager, "ann"), hire(manager, "bo"))
+    first = book_trip(ann, "09:00", "10:00", 10).text_at("trip.id")
+    second = book_trip(bo, "10:00", "11:00", 10).text_at("trip.id")
+    _ = take_car(ann, first)
+    _ = add_car(manager, "blue", 40_000)
+
+    skip_to("10:00")
+    taken = take_car(bo, second)
+    expect taken.status() == 200
+    expect taken.text_at("trip.car") == "blue" and taken.text_at("plan.as_of") == today("10:00")
+    expect ann.get("/trips/{first}").text_at("status") == "overdue"
+  })
+}
+
 test "a trip that nobody takes is missed, and uses no charge" {
   with_server(() => {
     ann = hire(open_depot([("red", 40_000)]), "ann")
