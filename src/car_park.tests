@@ -139,7 +139,7 @@ fn CarPark.take_car(edit self, trip: TripView, accepts_low_charge: Bool) {
     "ann",
     (state, ann) => start_trip(edit state, ann, trip.id, accepts_low_charge, now).plan,
   ) catch error.Error { status: 409, .. } {
-    expect trip.status is :at_risk or @site.car(trip.car else "").trip is not none
+    expect trip.status is :at_risk
     return
   }
 

@@ -301,6 +301,12 @@ pub fn Fleet.replan(edit self, units: Int = search_effort) {
 
 pub type Holdup = too_early | car_not_back | car_out_of_service | low_charge
 
+spec fn is_early_or_unconfirmed(car: Car, id: Str, now: Moment) -> Bool {
+  car.find_trip(id) is some(at)
+    and (car.steps.entries[at].span.starts > now
+      or standing_of(car, at, now) is not some(:confirmed))
+}
+
 // Hands a car to its driver. A trip that would end at or below the reserve only leaves if the
 // driver accepts that, since it may have been confirmed when they last looked.
 pub fn Fleet.depart(edit self, id: Str, accepts_low_charge: Bool) {
@@ -312,6 +318,11 @@ pub fn Fleet.depart(edit self, id: Str, accepts_low_charge: Bool) {
         and car.steps.entries[0].span.starts <= @now
         and (accepts_low_charge or projected_wh(car, 1) > car.battery.reserve_wh)
     }
+  }
+
+  // Nobody is turned away from a confirmed trip whose time has come.
+  claim if fails {
+    any _, was in old @cars { is_early_or_unconfirmed(was.advanced(@now), id, @now) }
   }
 
   claim if fails { identical(self, old self) }
