@@ -37,8 +37,9 @@
   shows that later time.
 - A trip that's projected to run the battery flat is taken to bring it back empty.
 - A trip can't leave early. One that hasn't left by its return time is missed, and uses no charge.
-- An overdue car gets no new trips, and isn't counted as charging. Its trips that leave within an
-  hour are at risk. Time alone doesn't make a new plan, but any change or departure does.
+- A car that's out is overdue from its return time on. It gets no new trips, and isn't counted as
+  charging. Its trips that leave within an hour are at risk.
+- Time alone doesn't make a new plan, but any change or departure does.
 - A plan replaces an earlier one's cable moves from its `as_of` on, including that very second. It
   takes those before then as made, and `plugged_in` says where each cable should be regardless.
 - A car that's still out when its charging should have begun has no cable moves for that session,

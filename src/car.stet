@@ -27,7 +27,8 @@ pub fn Car.away(self) -> Span? {
   if first.what is :trip(trip) and trip.has_left { first.span } else { none }
 }
 
-pub fn Car.is_overdue(self, now: Moment) -> Bool { @away() is some(span) and span.ends < now }
+// A span doesn't include its end, so the car may be wanted for another trip from that very moment.
+pub fn Car.is_overdue(self, now: Moment) -> Bool { @away() is some(span) and span.ends <= now }
 
 pub fn Car.trip_count(self) -> Int { @steps.entries.count(step => step.what is :trip(_)) }
 

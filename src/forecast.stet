@@ -154,7 +154,7 @@ pub spec fn standing_of(car: Car, at: Int, now: Moment) -> Standing? {
   step = try car.steps.entries.get(at)
   :trip(trip) = step.what else return none
   first = car.steps.entries[0]
-  is_overdue = first.what is :trip(out) and out.has_left and first.span.ends < now
+  is_overdue = first.what is :trip(out) and out.has_left and first.span.ends <= now
 
   if trip.has_left { return :under_way }
   if not car.in_service { return :at_risk(:car_out_of_service) }

@@ -95,7 +95,7 @@ fn Day.could_make(self, name: Str, car: Car, from: Int, to: Int, distance: Int) 
         charge_wh += session.power_w / 60 * (@clock - starts)
       }
       :trip(trip) => {
-        if (starts < to and from < ends) or (trip.has_left and ends < @clock) { return false }
+        if (starts < to and from < ends) or (trip.has_left and ends <= @clock) { return false }
         trips.push((starts, ends, trip.distance_km))
       }
     }
@@ -258,7 +258,7 @@ fn Day.replan(edit self) {
 fn check_plan(served: PlanView, earlier: Map<Text, Car>, cars: Map<Text, Car>, clock: Int) {
   expect served.as_of.moment() == minute(clock)
   check_cables(served, at_chargers(earlier, clock - 1, clock), cars, clock)
-  overdue = cars.filter((_, car) => due_back(car) is some(due) and due < minute(clock)).keys()
+  overdue = cars.filter((_, car) => due_back(car) is some(due) and due <= minute(clock)).keys()
   expect served.overdue_cars.sorted() == overdue.sorted()
 
   endings = model(cars)

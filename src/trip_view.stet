@@ -40,7 +40,7 @@ spec fn shows_forecast(view: TripView, car: Car, due: Moment, now: Moment) -> Bo
     and match standing_of(car, at, now) {
       some(:confirmed) => view.status is :confirmed and view.risk is none
       some(:at_risk(risk)) => view.status is :at_risk and view.risk == risk
-      some(:under_way) => view.status == if due < now { Status.overdue } else { :under_way }
+      some(:under_way) => view.status == if due <= now { Status.overdue } else { :under_way }
       none => false
     }
 }
@@ -107,7 +107,7 @@ pub fn trip_view(state: State, viewer: Viewer, id: Str, now: Moment) -> TripView
       view.status = match outlook.standing {
         :confirmed => :confirmed
         :at_risk(_) => :at_risk
-        :under_way => if booking.span.ends < now { :overdue } else { :under_way }
+        :under_way => if booking.span.ends <= now { :overdue } else { :under_way }
       }
     }
   }
