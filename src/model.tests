@@ -139,11 +139,7 @@ fn Day.book(edit self, id: Str, from: Int, to: Int, distance_km: Distance) {
 
   after = model(fleet.cars)
   expect after.get(id)?.is_covered == true
-  for other, was in before {
-    expect after.get(other) is some(now)
-      and now.car == was.car
-      and now.shortfall_wh <= was.shortfall_wh
-  }
+  expect_no_harm(before, after, id)
 
   @cars = fleet.cars
   @open_trips[id] = minute(to)
@@ -168,15 +164,42 @@ fn Day.depart(edit self, name: Str, accepts_low_charge: Bool) {
     none
   }
 
+  has_spare = expected is not some(:too_early) and @cars.any((other, it) => {
+    other != name
+      and @could_make(other, it, @clock, step.span.ends.seconds() / 60, trip.distance_km)
+  })
+
   var fleet = Fleet(@cars, @chargers, minute(@clock))
   fleet.depart(trip.id, accepts_low_charge) catch holdup {
     expect expected == holdup and fleet.cars == @cars
+    expect not has_spare
     return
   }
 
-  expect expected is none and model(fleet.cars) == before
-  expect fleet.cars.get(name) is some(taken) and due_back(taken) == step.span.ends
+  after = model(fleet.cars)
+  ending = after.get(trip.id) else panic("the trip was dropped")
+  expect fleet.cars.get(ending.car) is some(taken) and due_back(taken) == step.span.ends
+  if ending.car == name {
+    expect expected is none and after == before
+    expect ending.shortfall_wh == 0 or not has_spare
+  } else {
+    // It only changes cars if its own won't do, and at no cost to any other trip.
+    expect expected is not none or before.get(trip.id)?.shortfall_wh != 0
+    expect expected is not some(:too_early) and ending.is_covered
+    expect_no_harm(before, after, trip.id)
+  }
+
   @cars = fleet.cars
+}
+
+// Each trip but `id` has the car that it had, and is no shorter of charge.
+fn expect_no_harm(before: Map<Text, Ending>, after: Map<Text, Ending>, id: Str) {
+  for other, was in before {
+    if other == id { continue }
+    expect after.get(other) is some(now)
+      and now.car == was.car
+      and now.shortfall_wh <= was.shortfall_wh
+  }
 }
 
 // Returns none if the car isn't out.
@@ -320,7 +343,7 @@ fn check_cables(served: PlanView, take holders: Map<Text, Text>, cars: Map<Text,
   }
 }
 
-fn play(percent: Percent, events: [Event]) {
+fn play(percent: Percent, events: [Event]) -> Day {
   cars = [
     new_car(12_000, 6_000, percent),
     new_car(20_000, 12_000, percent),
@@ -350,9 +373,13 @@ fn play(percent: Percent, events: [Event]) {
 
     day.replan()
   }
+
+  day
 }
 
-test "every plan keeps the rules" (percent: Percent, events: List<Event>) { play(percent, events) }
+test "every plan keeps the rules" (percent: Percent, events: List<Event>) {
+  _ = play(percent, events)
+}
 
 // Generated lists are mostly short, so this fills the chargers first.
 test "every plan for a busy day keeps the rules" (seed: u16, events: List<Event>) {
@@ -361,7 +388,7 @@ test "every plan for a busy day keeps the rules" (seed: u16, events: List<Event>
     day.push(:book(rng.below(13), rng.below(5), 1 + rng.below(100)))
   }
 
-  play(rng.below(50), day + events)
+  _ = play(rng.below(50), day + events)
 }
 
 // A generated list seldom takes a car at just the time that it's due, so this tries them all often.
@@ -381,5 +408,25 @@ test "every plan for a day of late and empty cars keeps the rules" (
     day.push(:wait(rng.below(4)))
   }
 
-  play(20 + rng.below(50), day + events)
+  _ = play(20 + rng.below(50), day + events)
+}
+
+// No plan follows the bad news here, which is as if each had run out of effort.
+test "a driver is only held up if no car can go, whatever the plan has missed" (seed: u16) {
+  var rng = random.new(seed), bookings = List<Event>()
+  for _ in 0..6 {
+    bookings.push(:book(rng.below(4), rng.below(4), 1 + rng.below(60)))
+  }
+
+  var day = play(40 + rng.below(60), bookings)
+  for _ in 0..6 {
+    pick: Pick = rng.below(3)
+    day.act_on(
+      pick,
+      if rng.below(3) == 0 { :toggle_service(pick) } else { :read(pick, rng.below(60)) },
+    )
+    day.clock += rng.below(3) * 15
+    day.cars = Fleet(day.cars, day.chargers, minute(day.clock)).cars
+    for name in car_names { day.depart(name, rng.below(2) == 0) }
+  }
 }
