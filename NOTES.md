@@ -44,9 +44,11 @@
   takes those before then as made, and `plugged_in` says where each cable should be regardless.
 - A car that's still out when its charging should have begun has no cable moves for that session,
   and isn't in `plugged_in`. The charger is kept for it, and its return says to plug it in.
-- A plan's search is bounded. With hundreds of trips at risk, it only tries the earliest, and the
-  rest wait for later plans. With thousands of trips and busy chargers, it may give up on a hard
-  booking, which then gets `no_charging_time`.
+- A plan's search is bounded, and starts with the earliest trips at risk. With thousands of trips
+  booked it may only try to move about 20, so if those can't be helped, the rest wait until they've
+  gone. A driver who would be held up at departure always gets a search of their own.
+- With thousands of trips and busy chargers, the search may give up on a hard booking, which then
+  gets `no_charging_time`.
 - Removing an employee cancels their trips that haven't left. A manager returns one that has.
 - There's no password reset. A manager removes the account and adds it again.
 - The quotas are 300 cars, 100 chargers and 5,000 open trips, with 250 on one car. An employee may

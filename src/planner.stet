@@ -31,6 +31,10 @@ pub fn Fleet.new(take cars: Map<Text, Car>, chargers: [(Text, Watts)], now: Mome
 
 fn Fleet.car(self, name: Str) -> read Car { @cars.get(name) else panic("it's one of the fleet") }
 
+fn Fleet.car_for(self, id: Str) -> Text {
+  @cars.keys().first_where(it => @car(it).find_trip(id) is not none) else panic("it's in the plan")
+}
+
 fn Fleet.put(edit self, name: Str, take car: Car) {
   claim @cars.get(name) == car and @now == old @now
 
@@ -145,6 +149,10 @@ fn Fleet.step_count(self) -> Int { @cars.map((_, car) => car.steps.entries.size 
 // Rescheduling has an effort of its own, so that one hard trip can't use up that of the easy ones.
 data Budget { free_time: Effort, rescheduling: Effort }
 
+fn Budget.new(units: Int) -> Budget {
+  Budget { free_time: Effort(units), rescheduling: Effort(units) }
+}
+
 fn Fleet.place(edit self, wanted: Span, trip: Trip, edit budget: Budget) {
   span = Span { starts: max(wanted.starts, @now), ends: wanted.ends }
   candidates = @candidates(span, trip, edit budget.free_time)
@@ -175,7 +183,7 @@ fn Fleet.place(edit self, wanted: Span, trip: Trip, edit budget: Budget) {
 pub fn Fleet.book(edit self, span: Span, trip: Trip) {
   require span.ends > @now
 
-  var budget = Budget { free_time: Effort(search_effort), rescheduling: Effort(search_effort) }
+  var budget = Budget(search_effort)
   @place(span, trip, edit budget)
 }
 
@@ -288,7 +296,7 @@ pub fn Fleet.replan(edit self, units: Int = search_effort) {
 
   // Move the trips that have a problem of their own first, since that may mend the others.
   var troubled = @at_risk()
-  var budget = Budget { free_time: Effort(units), rescheduling: Effort(units) }
+  var budget = Budget(units)
   if troubled.is_empty() { return }
   troubled.sort_by(((_, outlook)) => outlook.standing == :at_risk(:later_trip_short))
   for (name, outlook) in troubled {
@@ -307,9 +315,40 @@ spec fn is_early_or_unconfirmed(car: Car, id: Str, now: Moment) -> Bool {
       or standing_of(car, at, now) is not some(:confirmed))
 }
 
-// Hands a car to its driver. A trip that would end at or below the reserve only leaves if the
-// driver accepts that, since it may have been confirmed when they last looked.
+// Starts a trip, in another car if its own won't do. One that would end at or below the reserve
+// only leaves if the driver accepts that, since it may have been confirmed when they last looked.
 pub fn Fleet.depart(edit self, id: Str, accepts_low_charge: Bool) {
+  claim if succeeds {
+    any _, car in @cars {
+      car.steps.entries.first() is some(step)
+        and step.what is :trip(trip)
+        and trip.id == id
+        and trip.has_left
+        and car.in_service
+        and step.span.starts <= @now
+        and (accepts_low_charge or projected_wh(car, 1) > car.battery.reserve_wh)
+    }
+  }
+
+  // Nobody is turned away from a confirmed trip whose time has come.
+  claim if fails {
+    any _, was in old @cars {
+      is_early_or_unconfirmed(was.advanced(old @now), id, old @now)
+    }
+  }
+
+  @hand_over(id, false) catch holdup {
+    if holdup is :too_early { fail holdup }
+
+    // The last plan may have spent all its effort on earlier trips, so this one gets its own.
+    var budget = Budget(search_effort)
+    @rescue(@car_for(id), id, edit budget)
+    @hand_over(id, accepts_low_charge)
+  }
+}
+
+// Hands a driver the car that their trip has.
+fn Fleet.hand_over(edit self, id: Str, accepts_low_charge: Bool) {
   claim if succeeds {
     any name, car in @cars {
       (old @cars).get(name) is some(was)
@@ -320,15 +359,13 @@ pub fn Fleet.depart(edit self, id: Str, accepts_low_charge: Bool) {
     }
   }
 
-  // Nobody is turned away from a confirmed trip whose time has come.
   claim if fails {
     any _, was in old @cars { is_early_or_unconfirmed(was.advanced(@now), id, @now) }
   }
 
   claim if fails { identical(self, old self) }
 
-  name = @cars.keys().first_where(it => @car(it).find_trip(id) is not none)
-    else panic("it's in the plan")
+  name = @car_for(id)
   var car = @car(name).advanced(@now)
   spec waiting = car
   outlook = outlook_of(car, id, @now) else panic("the car has that trip")
