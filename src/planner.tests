@@ -133,6 +133,23 @@ test "a trip that no car can make keeps its car, and gets what charge it can" {
   expect fleet.at_risk().map(((_, outlook)) => outlook.shortfall_wh) == [22_001]
 }
 
+test "a trip that no car can make gets even ten minutes at a charger" {
+  var fleet = fleet_of([("a", parked(40_000))])
+  expect fleet.take_booking("long", minutes(70, 200), 300) == "a"
+  fleet.change("a", hour(1), car => car.record_reading(30_001, hour(1)))
+  expect fleet.charger_time("a") == [minutes(60, 70)] and fleet.shortfalls().get("long") == 3_000
+}
+
+test "a short trip moves to a faster charger, though a later one is short even then" {
+  var a = parked(4_001)
+  samples.add_session(edit a, "slow", hours(0, 1), 3_000)
+  add_trip(edit a, "first", hours(1, 2), 100)
+  add_trip(edit a, "second", hours(2, 3), 100)
+  var fleet = fleet_of([("a", a)], [("slow", 3_000), ("fast", 12_000)])
+  fleet.replan()
+  expect fleet.shortfalls() == Map.of_pairs([("first", 0), ("second", 8_000)])
+}
+
 test "one car's low reading doesn't take the charger from another's confirmed trip" {
   var fleet = fleet_of([("a", parked(16_001)), ("b", parked(4_001))])
   expect fleet.take_booking("a's", hours(2, 9), 120) == "a"
