@@ -84,35 +84,57 @@ fn model(cars: Map<Text, Car>) -> Map<Text, Ending> {
   endings
 }
 
-// Whether a car could make a new trip and all its later ones, if it took the fastest charger that
-// no other car has in every minute that it's parked.
-fn Day.could_make(self, name: Str, car: Car, from: Int, to: Int, distance: Int) -> Bool {
-  var trips: List<(Int, Int, Int)> = [(from, to, distance)], charge_wh = Int(car.charge_wh)
+// A trip's first minute, the minute that it ends and its distance.
+type Drive = (Int, Int, Int)
+
+fn drives(car: Car) -> List<Drive> {
+  car.steps.entries.filter_map(step => {
+    :trip(trip) = step.what else return none
+    (step.span.starts.seconds() / 60, step.span.ends.seconds() / 60, Int(trip.distance_km))
+  })
+}
+
+// Returns what each of these trips would lack, if the car took the fastest charger that no other
+// car has in every minute that it's parked.
+fn Day.least_shortfalls(self, name: Str, car: Car, trips: [Drive]) -> List<Int> {
+  var charge_wh = Int(car.charge_wh), parked = @clock, shortfalls = List<Int>()
   for step in car.steps.entries {
-    (starts, ends) = (step.span.starts.seconds() / 60, step.span.ends.seconds() / 60)
-    match step.what {
-      :session(session) => if starts < @clock {
-        charge_wh += session.power_w / 60 * (@clock - starts)
-      }
-      :trip(trip) => {
-        if (starts < to and from < ends) or (trip.has_left and ends <= @clock) { return false }
-        trips.push((starts, ends, trip.distance_km))
-      }
+    if step.what is :session(session) and step.span.starts < minute(@clock) {
+      charge_wh += session.power_w / 60 * (@clock - step.span.starts.seconds() / 60)
     }
   }
 
-  var parked = @clock
   for (starts, ends, trip_km) in trips.sorted() {
     for at in parked..starts {
       charge_wh += min(@free_power(name, at), car.battery.max_charge_w) / 60
     }
 
-    charge_wh = min(charge_wh, car.battery.capacity_wh) - trip_km * car.battery.wh_per_km
-    if charge_wh <= car.battery.reserve_wh { return false }
+    left_wh = min(charge_wh, car.battery.capacity_wh) - trip_km * car.battery.wh_per_km
+    shortfalls.push(max(car.battery.reserve_wh + 1 - left_wh, 0))
+    charge_wh = max(left_wh, 0)
     parked = max(ends, @clock)
   }
 
-  car.in_service
+  shortfalls
+}
+
+// Whether a car could make a new trip and all its others, on the charger time that's free.
+fn Day.could_make(self, name: Str, car: Car, from: Int, to: Int, distance: Int) -> Bool {
+  if not car.in_service or (due_back(car) is some(due) and due <= minute(@clock)) { return false }
+  var trips = drives(car)
+  if trips.any(((starts, ends, _)) => starts < to and from < ends) { return false }
+  trips.push((from, to, distance))
+  @least_shortfalls(name, car, trips).all(shortfall_wh => shortfall_wh == 0)
+}
+
+// No trip lacks charge that its car could have had from a free charger.
+fn Day.check_shortfalls(self, endings: Map<Text, Ending>) {
+  for name, car in @cars {
+    planned = endings.values().filter(it => it.car == name).map(it => it.shortfall_wh)
+    if car.in_service and planned.any(shortfall_wh => shortfall_wh > 0) {
+      expect planned == @least_shortfalls(name, car, drives(car))
+    }
+  }
 }
 
 fn Day.free_power(self, for_car: Str, at: Int) -> Int {
@@ -275,6 +297,7 @@ fn Day.replan(edit self) {
   @saved = state
   @cars = cars
   for _, edit car in @cars { car.advance(now) }
+  @check_shortfalls(after)
 }
 
 // `earlier` has the schedules that people have followed up to now.
