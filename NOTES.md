@@ -32,7 +32,8 @@
 - A booking may move other cars' charging, but never moves another trip to a different car.
 - Charger time is first come, first served. A trip at risk can't take what another trip relies on.
 - A new plan moves a trip at risk to any car on which it's confirmed, so the car is only final at
-  departure. If there's none, it keeps its car and gets what free charger time there is.
+  departure. If there's none, it keeps its car and gets as much charge as the free chargers can give
+  before its departure time, even in sessions of a minute.
 - A trip that gets a car after its departure time only holds it from then on, and `trips_at_risk`
   shows that later time.
 - A trip that's projected to run the battery flat is taken to bring it back empty.

@@ -274,6 +274,46 @@ fn Fleet.share_out(edit self, edit effort: Effort) {
   }
 }
 
+// Plans a car's charging afresh, on the fastest chargers that are free. That's only kept if some
+// trip is less short for it and none is shorter. Returns whether it was.
+fn Fleet.charge_faster(edit self, name: Str, edit effort: Effort) -> Bool {
+  if effort.is_spent() { return false }
+  var car = copy @car(name)
+  effort.spend(car.steps.entries.size * step_cost)
+  before = outlooks(car, @now)
+  car.stop_charging(Span.onward(@now))
+  search = Search { depot: @depot, car_name: name, now: @now, style: :fastest }
+  for outlook in before {
+    if not outlook.trip.has_left {
+      _ = top_up(edit car, outlook.span.starts, 0, search, edit effort)
+    }
+  }
+
+  after = outlooks(car, @now)
+  gains = List.filled_by(before.size, at => before[at].shortfall_wh - after[at].shortfall_wh)
+  is_better = gains.all(gain => gain >= 0) and gains.any(gain => gain > 0)
+  if is_better { @put(name, car) }
+  is_better
+}
+
+// Gets the trips that are still short as near as it can, even if that takes more cable moves. A car
+// that changes chargers may free time for another, so this goes on until none gains.
+fn Fleet.narrow_shortfalls(edit self, edit effort: Effort) {
+  var short_cars = Set<Text>()
+  for (name, outlook) in @at_risk() {
+    if outlook.shortfall_wh > 0 and @car(name).in_service { short_cars.add(name) }
+  }
+
+  loop {
+    var has_gained = false
+    for name in short_cars {
+      if @charge_faster(name, edit effort) { has_gained = true }
+    }
+
+    if not has_gained { return }
+  }
+}
+
 // Books a trip that's at risk again, on any car. If none will do, it keeps the one that it has.
 fn Fleet.rescue(edit self, name: Str, id: Str, edit budget: Budget) {
   original = copy @car(name)
@@ -305,6 +345,7 @@ pub fn Fleet.replan(edit self, units: Int = search_effort) {
   }
 
   @share_out(edit sharing)
+  @narrow_shortfalls(edit sharing)
 }
 
 pub type Holdup = too_early | car_not_back | car_out_of_service | low_charge
