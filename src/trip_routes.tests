@@ -212,6 +212,20 @@ test "canceling a trip frees its car and its charger" {
   })
 }
 
+test "a plan still says to unplug a car, if an earlier one was made in the same second" {
+  with_server(() => {
+    manager = open_depot([("red", 4_000)])
+    ann = hire(manager, "ann")
+    id = book_trip(ann, "12:00", "13:00", 100).text_at("trip.id")
+    skip_to("09:30")
+    _ = manager.post("/cars/red/readings", `{"charge_wh":4000}`)
+    canceled = ann.post("/trips/{id}/cancel", "")
+    unplug = `[{"at":"2027-03-01T09:30:00Z","charger":"bay","unplug":"red"}]`
+    expect canceled.json_at("plan.cable_moves") == unplug
+    expect manager.get("/plan").json_at("cable_moves") == unplug
+  })
+}
+
 test "nobody is asked to plug in a car that's still out" {
   with_server(() => {
     ann = hire(open_depot([("red", 30_000)]), "ann")
