@@ -74,7 +74,12 @@ fn Site.drive(edit self, name: Str, distance_km: Int) -> Bool {
   car.watt_seconds > car.battery.reserve_wh * 3600
 }
 
-type CarPark { site: Site = Site {}, state: State = State {}, ids: List<Text> = [] }
+type CarPark {
+  site: Site = Site {},
+  state: State = State {},
+  ids: List<Text> = [],
+  cables_before: Map<Text, Text> = Map(),  // where they were when this second began
+}
 
 fn CarPark.transaction(self, user_id: Str) -> saved_state.Tx {
   saved_state.fake_tx(user_id, @site.now, role: if user_id == "max" { manager_role } else { 0 })
@@ -104,7 +109,13 @@ fn CarPark.change<E>(
   served
 }
 
+// Only the last plan of each second is followed, so each starts from the same cables.
 fn CarPark.move_cables(edit self, served: PlanView) {
+  @site.cables = @cables_before
+  for move in served.cable_moves {
+    if move.at.moment() == @site.now { expect move.unplug == @cables_before.get(move.charger) }
+  }
+
   @site.follow(served.cable_moves, @site.now)
   expect @site.cables == served.plugged_in
 }
@@ -166,6 +177,7 @@ fn CarPark.wait(edit self, time: Duration) {
   (served, until) = (plan.current(@state, @site.now), @site.now + time)
   @move_cables(served)
   @site.follow(served.cable_moves.filter(move => move.at.moment() < until), until)
+  if time > 0s { @cables_before = @site.cables }
 }
 
 fn CarPark.act(edit self, event: Event) {
@@ -178,9 +190,7 @@ fn CarPark.act(edit self, event: Event) {
     :wait(seconds) => @wait(Duration.from_seconds(seconds))
     :take_cars(accepts) => for id in copy @ids {
       trip = @waiting_trips().first_where(it => it.id == id) else continue
-      if trip.departs.moment() > @site.now { continue }
-      @take_car(trip, accepts)
-      @wait(1s)
+      if trip.departs.moment() <= @site.now { @take_car(trip, accepts) }
     }
     :read(pick, percent) => @read("car-{pick}", percent)
     :cancel(pick) => if @waiting_trips().get(pick) is some(trip) {
@@ -242,17 +252,18 @@ fn open_car_park() -> CarPark {
   park
 }
 
-fn play(events: [Event]) {
+// In a rush, all the events between two waits come in the same second.
+fn play(events: [Event], is_rush: Bool = false) {
   var park = open_car_park()
   for event in events {
-    park.wait(1s)
+    if not is_rush { park.wait(1s) }
     park.act(event)
     park.check_promises()
   }
 }
 
 test "a driver who is told that a trip is confirmed gets the charge for it" (events: List<Event>) {
-  play(events)
+  play(events, is_rush: each(false, true))
 }
 
 test "that holds on a busy day too" (seed: u16, events: List<Event>) {
@@ -268,7 +279,7 @@ test "that holds on a busy day too" (seed: u16, events: List<Event>) {
     if events.get(round) is some(event) { day.push(event) }
   }
 
-  play(day + events)
+  play(day + events, is_rush: each(false, true))
 }
 
 test "a battery that's enlarged just after it fills up is no fuller than it was" {

@@ -32,6 +32,7 @@ const car_names: List<Text> = ["small", "medium", "large"]
 type Day {
   saved: State = State {},
   cars: Map<Text, Car>,
+  followed: Map<Text, Car> = Map(),  // the schedules that were in force just before this minute
   chargers: List<(Text, Watts)> = [("slow", 3_000), ("fast", 12_000)],
   clock: Int = 0,                         // in minutes
   open_trips: Map<Text, Moment> = Map(),  // with when each is due back
@@ -255,7 +256,7 @@ fn cars_in(state: State) -> Map<Text, Car> { Map.of_pairs(state.cars.all().to_li
 // Checks the plan that's served after time has passed, when nothing has made a new one.
 fn Day.look_at_plan(self) {
   fleet = Fleet(@cars, @chargers, minute(@clock))
-  check_plan(plan.current(@saved, minute(@clock)), cars_in(@saved), fleet.cars, @clock)
+  check_plan(plan.current(@saved, minute(@clock)), @followed, fleet.cars, @clock)
 }
 
 fn Day.replan(edit self) {
@@ -293,7 +294,7 @@ fn Day.replan(edit self) {
     }
   }
 
-  check_plan(served, cars_in(@saved), cars, @clock)
+  check_plan(served, @followed, cars, @clock)
   @saved = state
   @cars = cars
   for _, edit car in @cars { car.advance(now) }
@@ -381,6 +382,7 @@ fn play(percent: Percent, events: [Event]) -> Day {
         day.book("trip {number}", from, from + 15 + length * 15, distance)
       }
       :wait(quarters) => {
+        if quarters > 0 { day.followed = cars_in(day.saved) }
         day.clock += quarters * 15
         day.look_at_plan()
       }
