@@ -5,6 +5,9 @@ import ./timeline { Span }
 // At `at`, take this charger's cable out of one car, or put it in another, or both.
 pub data Move { at: Moment, charger: Text, unplug: Text? = none, plug_in: Text? = none }
 
+// The car that was at each charger just before `as_of`.
+pub data Positions { as_of: Moment, holders: Map<Text, Text> }
+
 // Returns the car that's at each charger just before `now`, if the plan has been followed.
 pub fn plugged_in(cars: Map<Text, Car>, now: Moment) -> Map<Text, Text> {
   var holders = Map<Text, Text>()

@@ -3,7 +3,7 @@
 import error
 import json { Json }
 import time { Timestamp }
-import ./cables
+import ./cables { Positions }
 import ./car { Car }
 import ./forecast { Outlook, Risk }
 import ./planner { Fleet }
@@ -24,12 +24,21 @@ fn load(state: State, now: Moment) -> Fleet {
   Fleet(saved_cars(state), chargers, now)
 }
 
-fn save(edit state: State, fleet: Fleet) {
+// Returns the car that was at each charger just before `now`. A plan drops the past from the
+// schedules, so once one has been made in this second, they can't say.
+fn holders_before(state: State, now: Moment) -> Map<Text, Text> {
+  if state.cables_at_last_plan is some(noted) and noted.as_of == now { return noted.holders }
+  cables.plugged_in(saved_cars(state), now)
+}
+
+fn save(edit state: State, fleet: Fleet, holders: Map<Text, Text>) {
   claim every name, car in fleet.cars { state.cars.row(name) == car }
 
   for name, car in fleet.cars {
     if state.cars.get(name) != car { state.cars.put(name, car) }
   }
+
+  state.cables_at_last_plan = Positions { as_of: fleet.now, holders }
 }
 
 // Returns a car as it stands at `now`, or fails with 404.
@@ -39,27 +48,27 @@ pub fn car_at(state: State, name: Str, now: Moment) -> Car {
 
 // Makes a change, and then saves and returns a new plan.
 pub fn revise<E>(edit state: State, now: Moment, change: fn(edit State) fails E) -> PlanView {
-  holders = cables.plugged_in(saved_cars(state), now)
+  holders = holders_before(state, now)
   change(edit state)
   var fleet = load(state, now)
   fleet.replan()
-  save(edit state, fleet)
+  save(edit state, fleet, holders)
   view(fleet, holders)
 }
 
 // Makes a new plan first, and then acts on it. So the trips at risk get their pick of the cars and
 // the chargers before a new booking does.
 pub fn revise_then<E>(edit state: State, now: Moment, act: fn(edit Fleet) fails E) -> PlanView {
-  holders = cables.plugged_in(saved_cars(state), now)
+  holders = holders_before(state, now)
   var fleet = load(state, now)
   fleet.replan()
   act(edit fleet)
-  save(edit state, fleet)
+  save(edit state, fleet, holders)
   view(fleet, holders)
 }
 
 pub fn current(state: State, now: Moment) -> PlanView {
-  view(load(state, now), cables.plugged_in(saved_cars(state), now))
+  view(load(state, now), holders_before(state, now))
 }
 
 pub data MoveView { at: Timestamp, charger: Text, unplug: Text?, plug_in: Text? }

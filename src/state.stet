@@ -3,6 +3,7 @@ import server/private_rows { Private }
 import server/saved_state { Tx }
 import server/store
 import ./battery { Kilometers, WattHours, Watts }
+import ./cables { Positions }
 import ./car { Car }
 import ./clashes { chargers_are_exclusive }
 import ./forecast
@@ -56,6 +57,7 @@ pub type State {
   pub chargers: store.Table<Text, Charger> = store.Table(),
   pub cars: store.Table<Text, Car, store.InMemory, CarIndexes> = store.Table(),
   pub bookings: store.Table<Text, Private<Booking>, store.InMemory, BookingIndexes> = store.Table(),
+  pub cables_at_last_plan: Positions? = none,
 }
 
 pub State is store.Tables
@@ -82,7 +84,8 @@ pub State is saved_state.Stored {
   keeps_members = true
 
   fn rules(before: State, after: State, edit tx: Tx) {
-    State { chargers, cars, bookings } = after  // A new table won't compile until it's listed here.
+    // A new table won't compile until it's listed here.
+    State { chargers, cars, bookings, cables_at_last_plan: _ } = after
 
     is_manager = tx.role >= manager_role
     only_managers = chargers.all_changes(before.chargers, (_, _, _) => is_manager)
