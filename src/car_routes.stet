@@ -5,8 +5,8 @@ import time { Timestamp }
 import server/http { Request, Response, SignedIn, Staff }
 import server/verbs { Verbs }
 import ./battery { Battery, WattHours, WattHoursPerKm, Watts }
-import ./car { Car }
-import ./forecast
+import ./car { Car, is_out }
+import ./forecast { projected_wh }
 import ./names { Name }
 import ./plan { PlanView, plan_time }
 import ./state { State, database }
@@ -58,6 +58,7 @@ fn whereabouts(car: Car, now: Moment) -> Whereabouts {
 fn summary(name: Str, car: Car, now: Moment) -> CarView {
   claim result.capacity_wh == car.battery.capacity_wh
   claim if result.charge_wh is some(charge_wh) { 0 <= charge_wh <= result.capacity_wh }
+  claim result.charge_wh == if is_out(car) { none } else { some(Int(car.settled(now).charge_wh)) }
 
   CarView {
     name,
@@ -72,7 +73,26 @@ fn summary(name: Str, car: Car, now: Moment) -> CarView {
   }
 }
 
+spec fn shows_step(shown: StepView, car: Car, at: Int) -> Bool {
+  step = car.steps.entries.get(at) else return false
+  shown.starts == Timestamp.of(step.span.starts)
+    and shown.ends == Timestamp.of(step.span.ends)
+    and shown.start_wh == projected_wh(car, at)
+    and shown.end_wh == projected_wh(car, at + 1)
+    and match step.what {
+      :trip(trip) => shown.trip == trip.id and shown.charger is none
+      :session(session) => shown.charger == session.charger and shown.trip is none
+    }
+}
+
 fn details(state: State, name: Str, now: Moment) -> CarView {
+  claim if succeeds {
+    state.cars.row(name) is some(saved)
+      and result.schedule is some(steps)
+      and steps.size == saved.advanced(now).steps.entries.size
+      and every at, shown in steps { shows_step(shown, saved.advanced(now), at) }
+  }
+
   claim if succeeds {
     result.schedule is some(steps) and every step in steps {
       step.start_wh <= result.capacity_wh and step.end_wh <= result.capacity_wh

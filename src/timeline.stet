@@ -15,7 +15,13 @@ const start_of_time = Moment.checked_from_micros(-(1 << 59)) else panic("it's th
 const end_of_time = Moment.from_seconds(1 << 38)
 
 pub fn Span.onward(from: Moment) -> Span { Span { starts: from, ends: end_of_time } }
-pub fn Span.until(to: Moment) -> Span { Span { starts: start_of_time, ends: to } }
+
+pub fn Span.until(to: Moment) -> Span {
+  // The claims on a car use this to mean all of the past.
+  claim every moment: Moment { (result.starts <= moment < result.ends) == (moment < to) }
+
+  Span { starts: start_of_time, ends: to }
+}
 
 pub data Entry<T> { span: Span, what: T }
 
