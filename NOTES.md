@@ -8,6 +8,19 @@
   If they don't, the projection is too high until the car's next reading.
 - **How does the service know that a car has left?** The spec only has returns. We have the driver
   report the departure too, so that a late car can be told from a trip that nobody took.
+- **When should a plan expect an overdue car back?** Each plan assumes at once, for its trips that
+  are over an hour away. They stay on it and keep its charger time, so by the time that one is
+  beyond saving, it can be too late to charge a spare. The alternative is to move every trip that
+  counts on its charging, even if it's only a minute late. For now, a manager can force that by
+  taking the car out of service.
+- **Should a car go on charging once its trip is due?** We unplug it at the departure time, even if
+  it's short. The driver can accept the low charge, or cancel and book for later. The alternative
+  is to offer a later departure.
+- **Who removes a manager?** Nobody can, not even another manager, so one who leaves the company or
+  loses their password keeps a working account. The alternative is a setting that removes one.
+- **How much of the fleet may one employee hold?** Anything within the quotas, so one person can
+  book every car of a small fleet for a year. A trip that nobody takes holds its car until its
+  return time, unless it's canceled. The alternative is a limit on length or overlap.
 
 ## Rules that must always hold
 1. My trip is confirmed only if it, and all that car's later trips, end above the reserve charge.
@@ -21,6 +34,7 @@
 8. The plan has my trip with the times and the distance that I booked.
 9. A trip that has left keeps its car, and only ends by a return. A booking's outcome is final.
 10. A car's charge only comes from its readings and from the charger time that it had.
+11. If my trip is confirmed and its time has come, I get a car.
 
 ## Other rules that a user would notice
 - A car charges at a steady rate, the lower of its own and the charger's, rounded down to whole
@@ -29,7 +43,7 @@
 - Booked times are widened to whole minutes. A departure may be up to 5 minutes past, and a return
   up to 366 days ahead. One person may hold trips that overlap, as for a visitor.
 - A trip gets the free car that lacks least charge, then the smallest battery, then the first name.
-- A booking may move other cars' charging, but never moves another trip to a different car.
+- A booking may move other cars' charging, but never moves a confirmed trip to a different car.
 - Charger time is first come, first served. A trip at risk can't take what another trip relies on.
 - A new plan moves a trip at risk to any car on which it's confirmed, so the car is only final at
   departure. If there's none, it keeps its car and gets as much charge as the free chargers can give
@@ -38,8 +52,8 @@
   shows that later time.
 - A trip that's projected to run the battery flat is taken to bring it back empty.
 - A trip can't leave early. One that hasn't left by its return time is missed, and uses no charge.
-- A car that's out is overdue from its return time on. It gets no new trips, and isn't counted as
-  charging. Its trips that leave within an hour are at risk.
+- A car that's out is overdue from its return time on. It gets no new trips, and loses the
+  charger time that it misses. Its trips that leave within an hour are at risk.
 - Time alone doesn't make a new plan, but any change or departure does.
 - A plan replaces an earlier one's cable moves from its `as_of` on, including that very second. It
   takes those before then as made, and `plugged_in` says where each cable should be regardless.
@@ -51,6 +65,7 @@
 - With thousands of trips and busy chargers, the search may give up on a hard booking, which then
   gets `no_charging_time`.
 - Removing an employee cancels their trips that haven't left. A manager returns one that has.
-- There's no password reset. A manager removes the account and adds it again.
+- There's no password reset. A manager removes the employee's account and adds it again.
+- The names of cars and chargers are case-sensitive, so `PUT /chargers/Bay` adds one beside `bay`.
 - The quotas are 300 cars, 100 chargers and 5,000 open trips, with 250 on one car. An employee may
   have 250 coming trips, and 100,000 bookings in all, since past bookings are kept.

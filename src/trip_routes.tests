@@ -123,6 +123,27 @@ test "the next driver is told that a car is late, and gets another if there is o
   })
 }
 
+// NOTES.md asks the owner whether this is what they want.
+test "a plan counts on an overdue car coming back at once, for trips over an hour away" {
+  with_server(() => {
+    manager = open_depot([("red", 30_000)])
+    ann = hire(manager, "ann")
+    first = book_trip(ann, "09:00", "10:00", 100).text_at("trip.id")
+    second = book_trip(ann, "14:00", "16:00", 300).text_at("trip.id")  // It needs 141 minutes.
+    _ = take_car(ann, first)
+    _ = add_car(manager, "blue", 20_000)
+
+    skip_to("10:30")
+    expect ann.get("/trips/{second}").text_at("risk") == "low_charge"
+    expect manager.post("/plan", "").json_at("trips_at_risk") == "[]"
+    expect ann.get("/trips/{second}").text_at("car") == "red"
+
+    // By now it's too late to charge the other car.
+    skip_to("11:40")
+    expect manager.post("/plan", "").text_at("trips_at_risk.0.car") == "red"
+  })
+}
+
 test "a driver who comes in the second that the car is due back gets another" {
   with_server(() => {
     manager = open_depot([("red", 40_000)])
