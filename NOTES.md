@@ -16,8 +16,8 @@
 - **Should a car go on charging once its trip is due?** We unplug it at the departure time, even if
   it's short. The driver can accept the low charge, or cancel and book for later. The alternative
   is to offer a later departure.
-- **Who removes a manager?** Nobody can, not even another manager, so one who leaves the company or
-  loses their password keeps a working account. The alternative is a setting that removes one.
+- **Who removes a manager?** Nobody can, not even another manager, so one who leaves the company
+  keeps a working account. The alternative is a setting that removes one.
 - **How much of the fleet may one employee hold?** Anything within the quotas, so one person can
   book every car of a small fleet for a year. A trip that nobody takes holds its car until its
   return time, unless it's canceled. The alternative is a limit on length or overlap.
