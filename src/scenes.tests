@@ -37,8 +37,10 @@ pub fn add_car(manager: TestClient, name: Str, charge_wh: Int) -> Reply {
   manager.post("/cars", body.finish())
 }
 
-// A time of day, such as "10:30", on the day that a scene begins.
-pub fn today(clock: Str) -> Text { "2027-03-01T{clock}:00Z" }
+// A time of day, such as "10:30" or "10:29:59", on the day that a scene begins.
+pub fn today(clock: Str) -> Text {
+  if clock.count(":") == 2 { "2027-03-01T{clock}Z" } else { "2027-03-01T{clock}:00Z" }
+}
 
 pub fn book_trip(employee: TestClient, departs: Str, returns: Str, distance_km: Int) -> Reply {
   body = json.object().put("departs", today(departs)).put("returns", today(returns))

@@ -1,6 +1,6 @@
 import tasks
 import server/saved_state
-import server/scenarios
+import server/scenarios { TestClient }
 import ./samples { add_trip, hour, hours, parked }
 import ./scenes {
   add_car, book_trip, hire, open_depot, return_car, skip_to, take_car, today, with_server,
@@ -141,6 +141,81 @@ test "a plan counts on an overdue car coming back at once, for trips over an hou
     // By now it's too late to charge the other car.
     skip_to("11:40")
     expect manager.post("/plan", "").text_at("trips_at_risk.0.car") == "red"
+  })
+}
+
+// Ann is out in red, which is due back at 10:00, and Bo's trip is the next on it.
+data LateCar { manager: TestClient, ann: TestClient, bo: TestClient, anns: Text, bos: Text }
+
+fn late_car(departs: Str, returns: Str, distance_km: Int) -> LateCar {
+  manager = open_depot([("red", 40_000)])
+  expect manager.put("/chargers/bay", `{"power_w":12000}`).status() == 200
+  (ann, bo) = (hire(manager, "ann"), hire(manager, "bo"))
+  anns = book_trip(ann, "09:00", "10:00", 10).text_at("trip.id")
+  expect take_car(ann, anns).status() == 200
+  body = json.object().put("departs", departs).put("returns", returns)
+  bos = bo.post("/trips", body.put("distance_km", distance_km).finish()).text_at("trip.id")
+  LateCar { manager, ann, bo, anns, bos }
+}
+
+// Returns what Bo is told of that trip: its status or its risk, and its car.
+fn LateCar.told(self) -> Text {
+  trip = @bo.get("/trips/{@bos}")
+  field = if trip.text_at("status") == "at_risk" { "risk" } else { "status" }
+  "{trip.text_at(field)} on {trip.text_at("car")}"
+}
+
+test "a car that's 30 minutes late gives up its next trip, in time to charge a spare" {
+  with_server(() => {
+    late = late_car(today("16:00"), today("18:00"), 300)
+    _ = add_car(late.manager, "blue", 5_000)
+    skip_to("10:29:59")
+    expect late.told() == "confirmed on red"
+    skip_to("10:30:00")
+    expect late.told() == "car_not_back on red"
+    expect late.manager.post("/plan", "").text_at("plugged_in.bay") == "blue"
+    expect late.told() == "confirmed on blue"
+
+    skip_to("16:00")
+    taken = take_car(late.bo, late.bos)
+    expect taken.text_at("trip.status") == "under_way" and taken.text_at("trip.car") == "blue"
+  })
+}
+
+test "a car that's less late than that keeps its next trip" {
+  with_server(() => {
+    late = late_car(today("16:00"), today("18:00"), 300)
+    _ = add_car(late.manager, "blue", 5_000)
+    skip_to("10:15")
+    expect late.manager.post("/plan", "").status() == 200
+    expect late.told() == "confirmed on red"
+    skip_to("10:20")
+    expect return_car(late.ann, late.anns, 39_000).status() == 200
+    expect late.told() == "confirmed on red"
+  })
+}
+
+test "with no spare, a late car's trip is at risk until the car is back" {
+  with_server(() => {
+    late = late_car(today("16:00"), today("18:00"), 300)
+    skip_to("10:30")
+    expect late.manager.post("/plan", "").text_at("trips_at_risk.0.trip") == late.bos
+    expect late.told() == "car_not_back on red"
+    skip_to("12:00")
+    expect return_car(late.ann, late.anns, 39_000).status() == 200
+    expect late.told() == "confirmed on red"
+  })
+}
+
+test "a late car's trip is only at risk once it leaves in less than 24 hours" {
+  with_server(() => {
+    late = late_car("2027-03-02T11:00:00Z", "2027-03-02T12:00:00Z", 10)
+    _ = add_car(late.manager, "blue", 5_000)
+    skip_to("11:00:00")
+    expect late.manager.post("/plan", "").status() == 200
+    expect late.told() == "confirmed on red"
+    skip_to("11:00:01")
+    expect late.told() == "car_not_back on red"
   })
 }
 
