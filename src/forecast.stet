@@ -159,6 +159,10 @@ pub spec fn standing_of(car: Car, at: Int, now: Moment) -> Standing? {
   if trip.has_left { return :under_way }
   if not car.in_service { return :at_risk(:car_out_of_service) }
   if is_overdue and step.span.starts < now + 1h { return :at_risk(:car_not_back) }
+  if is_overdue and now - first.span.ends >= 30m and step.span.starts - now < 24h {
+    return :at_risk(:car_not_back)
+  }
+
   if projected_wh(car, at + 1) <= car.battery.reserve_wh { return :at_risk(:low_charge) }
   if stays_above_reserve(car, at) { :confirmed } else { :at_risk(:later_trip_short) }
 }

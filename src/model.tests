@@ -230,6 +230,11 @@ fn due_back(car: Car) -> Moment? {
   car.steps.entries.first_where(step => step.what is :trip(trip) and trip.has_left)?.span.ends
 }
 
+fn is_not_back_for(car: Car, departs: Moment, clock: Int) -> Bool {
+  minutes_late = clock - (due_back(car) else return false).seconds() / 60
+  minutes_late >= 0 and departs < minute(clock + if minutes_late < 30 { 60 } else { 24 * 60 })
+}
+
 fn Day.act_on(edit self, pick: Pick, event: Event) {
   edit car = @cars.get(car_names[pick]) else panic("it's one of the three")
   next = forecast.outlooks(car, minute(@clock)).first().map(it => (copy it.trip, it.span))
@@ -299,6 +304,19 @@ fn Day.replan(edit self) {
   @cars = cars
   for _, edit car in @cars { car.advance(now) }
   @check_shortfalls(after)
+  if @cars == unplanned.cars { @check_spares(served) }
+}
+
+// A plan only leaves everything as it was if no other car could make a trip that's at risk.
+fn Day.check_spares(self, served: PlanView) {
+  for listed in served.trips_at_risk {
+    car = @cars.get(listed.car) else panic("it's one of the three")
+    (starts, ends, trip_km) = drives(car).first_where(it => minute(it.0) == listed.departs.moment())
+      else panic("the car has that trip")
+    expect not @cars.any((name, spare) => {
+      name != listed.car and @could_make(name, spare, max(starts, @clock), ends, trip_km)
+    })
+  }
 }
 
 // `earlier` has the schedules that people have followed up to now.
@@ -317,7 +335,7 @@ fn check_plan(served: PlanView, earlier: Map<Text, Car>, cars: Map<Text, Car>, c
       if trip.has_left { continue }
       risk: Risk = if not car.in_service {
         :car_out_of_service
-      } else if overdue.has(name) and step.span.starts < minute(clock + 60) {
+      } else if is_not_back_for(car, step.span.starts, clock) {
         :car_not_back
       } else if ending.shortfall_wh > 0 {
         :low_charge

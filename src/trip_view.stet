@@ -2,7 +2,7 @@
 import json { Json }
 import time { Timestamp }
 import ./access { Viewer }
-import ./car { Car }
+import ./car { Car, is_out }
 import ./forecast { Outlook, Risk, projected_wh, standing_of, stays_above_reserve }
 import ./plan
 import ./state { State }
@@ -50,6 +50,11 @@ pub spec fn can_rely_on(car: Car, id: Str) -> Bool {
   car.in_service and car.find_trip(id) is some(at) and stays_above_reserve(car, at)
 }
 
+// Whether a trip leaves in less than 24 hours, in a car that's 30 minutes overdue or more.
+spec fn waits_for_late_car(car: Car, departs: Moment, now: Moment) -> Bool {
+  is_out(car) and car.steps.entries[0].span.ends + 30m <= now and departs < now + 24h
+}
+
 // Returns a trip's car and outlook, or none if it's no longer in the plan.
 fn planned(state: State, id: Str, now: Moment) -> (Text, Outlook)? {
   name = try state.car_for(id)
@@ -62,6 +67,14 @@ pub fn trip_view(state: State, viewer: Viewer, id: Str, now: Moment) -> TripView
     result.car is some(name)
       and state.cars.row(name) is some(saved)
       and can_rely_on(saved.advanced(now), id)
+  }
+
+  // Nobody is left counting on a car that may not come back.
+  claim if succeeds and result.status is :confirmed {
+    result.car is some(name)
+      and state.cars.row(name) is some(saved)
+      and saved.advanced(now).find_trip(id) is some(at)
+      and not waits_for_late_car(saved, saved.advanced(now).steps.entries[at].span.starts, now)
   }
 
   claim if succeeds and access.booking(state, viewer, id) returns (_, booked) {
