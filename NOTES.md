@@ -8,11 +8,11 @@
   If they don't, the projection is too high until the car's next reading.
 - **How does the service know that a car has left?** The spec only has returns. We have the driver
   report the departure too, so that a late car can be told from a trip that nobody took.
-- **When should a plan expect an overdue car back?** Each plan assumes at once, for its trips that
-  are over an hour away. They stay on it and keep its charger time, so by the time that one is
-  beyond saving, it can be too late to charge a spare. The alternative is to move every trip that
-  counts on its charging, even if it's only a minute late. For now, a manager can force that by
-  taking the car out of service.
+- **Should a late car keep its charger time?** A trip that stays on one keeps the charging that it
+  would need if the car came back at once, like any other trip at risk. So a charger can stand idle
+  while a spare for a different trip needs it. The alternative is to free that time after 30
+  minutes, which can lose the trip if the car does come back. A manager can free it by taking the
+  car out of service.
 - **Should a car go on charging once its trip is due?** We unplug it at the departure time, even if
   it's short. The driver can accept the low charge, or cancel and book for later. The alternative
   is to offer a later departure.
@@ -35,6 +35,8 @@
 9. A trip that has left keeps its car, and only ends by a return. A booking's outcome is final.
 10. A car's charge only comes from its readings and from the charger time that it had.
 11. If my trip is confirmed and its time has come, I get a car.
+12. No trip that leaves in less than 24 hours is called confirmed on a car that's 30 minutes overdue
+    or more.
 
 ## Other rules that a user would notice
 - A car charges at a steady rate, the lower of its own and the charger's, rounded down to whole
@@ -53,7 +55,7 @@
 - A trip that's projected to run the battery flat is taken to bring it back empty.
 - A trip can't leave early. One that hasn't left by its return time is missed, and uses no charge.
 - A car that's out is overdue from its return time on. It gets no new trips, and loses the
-  charger time that it misses. Its trips that leave within an hour are at risk.
+  charger time that it misses.
 - Time alone doesn't make a new plan, but any change or departure does.
 - A plan replaces an earlier one's cable moves from its `as_of` on, including that very second. It
   takes those before then as made, and `plugged_in` says where each cable should be regardless.

@@ -56,8 +56,13 @@ fn first_covered(car: Car, charges: [WattHours]) -> Int {
 pub type Risk = low_charge | later_trip_short | car_not_back | car_out_of_service
 pub type Standing = confirmed | at_risk(Risk) | under_way
 
-// Once a car is overdue, its trips that leave within this time are at risk.
-const overdue_warning = 1h
+// Whether a car is too late to be counted on for a trip that leaves at `departs`. One that's only a
+// little late keeps most of its trips. After that they're given up while a spare can be charged.
+fn is_too_late_for(car: Car, departs: Moment, now: Moment) -> Bool {
+  due = (car.away() else return false).ends
+  warning = if now < due + 30m { 1h } else { 24h }
+  due <= now and departs < now + warning
+}
 
 fn standing(
   car: Car,
@@ -69,7 +74,7 @@ fn standing(
 ) -> Standing {
   if trip.has_left { return :under_way }
   if not car.in_service { return :at_risk(:car_out_of_service) }
-  if car.is_overdue(now) and span.starts < now + overdue_warning { return :at_risk(:car_not_back) }
+  if is_too_late_for(car, span.starts, now) { return :at_risk(:car_not_back) }
   if is_covered { return :confirmed }
   :at_risk(if shortfall_wh > 0 { :low_charge } else { :later_trip_short })
 }

@@ -39,6 +39,19 @@ test "an overdue car puts the next hour's trips at risk" {
   expect standings(car, minute(61)) == [:under_way, :at_risk(:car_not_back), :confirmed]
 }
 
+test "from 30 minutes on, it puts the next 24 hours' at risk, unless it's out of service" {
+  var car = parked(40_000)
+  add_trip(edit car, "out", hours(0, 1), 10, has_left: true)
+  add_trip(edit car, "today", hours(9, 10), 10)
+  add_trip(edit car, "tomorrow", hours(26, 27), 10)
+  not_back = Standing.at_risk(:car_not_back)
+  expect standings(car, minute(90) - 1s) == [:under_way, :confirmed, :confirmed]
+  expect standings(car, each(minute(90), hour(2))) == [:under_way, not_back, :confirmed]
+  expect standings(car, hour(2) + 1s) == [:under_way, not_back, not_back]
+  car.in_service = false
+  expect standings(car, hour(2))[1] == :at_risk(:car_out_of_service)
+}
+
 test "a car that's out of service has no confirmed trips" {
   var car = parked(40_000)
   add_trip(edit car, "t", hours(1, 2), 10)

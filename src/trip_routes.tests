@@ -123,8 +123,7 @@ test "the next driver is told that a car is late, and gets another if there is o
   })
 }
 
-// NOTES.md asks the owner whether this is what they want.
-test "a plan counts on an overdue car coming back at once, for trips over an hour away" {
+test "for its first 30 minutes, a plan counts on an overdue car coming back at once" {
   with_server(() => {
     manager = open_depot([("red", 30_000)])
     ann = hire(manager, "ann")
@@ -133,14 +132,16 @@ test "a plan counts on an overdue car coming back at once, for trips over an hou
     _ = take_car(ann, first)
     _ = add_car(manager, "blue", 20_000)
 
-    skip_to("10:30")
+    skip_to("10:29")
     expect ann.get("/trips/{second}").text_at("risk") == "low_charge"
     expect manager.post("/plan", "").json_at("trips_at_risk") == "[]"
     expect ann.get("/trips/{second}").text_at("car") == "red"
 
-    // By now it's too late to charge the other car.
-    skip_to("11:40")
-    expect manager.post("/plan", "").text_at("trips_at_risk.0.car") == "red"
+    // The spare then gets the charger that was kept for the late car.
+    skip_to("10:30")
+    moved = manager.post("/plan", "")
+    expect moved.json_at("trips_at_risk") == "[]" and moved.text_at("plugged_in.bay") == "blue"
+    expect ann.get("/trips/{second}").text_at("car") == "blue"
   })
 }
 
