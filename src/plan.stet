@@ -47,11 +47,11 @@ pub fn car_at(state: State, name: Str, now: Moment) -> Car {
 }
 
 // Makes a change, and then saves and returns a new plan.
-pub fn revise<E>(edit state: State, now: Moment, change: fn(edit State) fails E) -> PlanView {
+pub fn revise<E>(edit state: State, now: Moment, change: fn(edit State) fails E, units: Int = planner.search_effort) -> PlanView {
   holders = holders_before(state, now)
   change(edit state)
   var fleet = load(state, now)
-  fleet.replan()
+  fleet.replan(units)
   save(edit state, fleet, holders)
   view(fleet, holders)
 }

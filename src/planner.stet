@@ -12,7 +12,7 @@ import ./timeline { Span }
 pub const max_trips_per_car = 250
 
 // What each of a plan's searches may spend.
-const search_effort = 8_000_000
+pub const search_effort = 8_000_000
 
 // The depot always holds exactly the cars' sessions, so change a car only through `put`.
 pub type Fleet { pub readonly now: Moment, pub readonly cars: Map<Text, Car>, depot: Depot }

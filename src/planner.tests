@@ -1,6 +1,9 @@
+import random
 import ./battery { Battery, Kilometers }
 import ./forecast { Standing, outlook_of }
 import ./samples { add_trip, hour, hours, minute, minutes, parked, sample_battery }
+import ./plan
+import ./state { Charger, State }
 
 const one_charger: List<(Text, Watts)> = [("bay", 6_000)]  // 100 Wh, or 1 km, a minute
 
@@ -213,5 +216,64 @@ test "at any second and any power, planning costs no trip a watt-hour" (
     trip = Trip { id: "{number}", distance_km }
     fleet.book(Span { starts: departs, ends: departs + 1h }, trip) catch _ {}
     expect fleet.shortfalls().all((_, shortfall_wh) => shortfall_wh == 0)
+  }
+}
+
+// More trips than the cars have charge for, and too few chargers to make it up.
+fn troubled_fleet(edit rng: random.Rng) -> State {
+  var state = State {}
+  for number in 0..rng.below(4) {
+    state.chargers.put("bay-{number}", Charger { power_w: 3_000 * (1 + rng.below(4)) })
+  }
+
+  for number in 0..2 + rng.below(14) {
+    var car = Car { ..parked(rng.below(25_000)), in_service: rng.below(8) > 0 }, free_from = 0
+    for at in 0..rng.below(4) {
+      departs = free_from + rng.below(5)
+      free_from = departs + 1 + rng.below(3)
+      add_trip(edit car, "{number} {at}", hours(departs, free_from), 1 + rng.below(300))
+    }
+
+    state.cars.put("car-{number}", car)
+  }
+
+  state
+}
+
+fn saved_fleet(state: State) -> Fleet {
+  chargers = state.chargers.all().to_list().map(((name, charger)) => (name, charger.power_w))
+  fleet_of(state.cars.all().to_list(), chargers)
+}
+
+// Makes plans until there have been more in a row that changed nothing than there are trips at
+// risk.
+fn settle(edit state: State, units: Int) {
+  var idle_plans = 0
+  for _ in 0..2_000 {
+    before = saved_fleet(state)
+    if idle_plans > before.at_risk().size { return }
+    _ = plan.revise(edit state, hour(0), _ => {}, units)
+    idle_plans = if saved_fleet(state).cars == before.cars { idle_plans + 1 } else { 0 }
+  }
+
+  panic("the plans never settled")
+}
+
+test "however little a plan may search, repeated plans do all that they could for a trip alone" (
+  seed: u16,
+) {
+  var rng = random.new(seed)
+  var state = troubled_fleet(edit rng)
+  units = 200 << rng.below(8)
+  settle(edit state, units)
+
+  settled = saved_fleet(state)
+  for (name, outlook) in settled.at_risk() {
+    var alone = copy settled, budget = Budget(units), effort = Effort(units)
+    alone.rescue(name, outlook.trip.id, edit budget)
+    expect alone.cars == settled.cars
+    if outlook.shortfall_wh > 0 and settled.car(name).in_service {
+      expect not alone.charge_faster(name, edit effort)
+    }
   }
 }
