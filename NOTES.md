@@ -62,10 +62,12 @@
 - A car that's still out when its charging should have begun has no cable moves for that session,
   and isn't in `plugged_in`. The charger is kept for it, and its return says to plug it in.
 - A plan's search is bounded, and starts with the earliest trips at risk. With thousands of trips
-  booked it may only try to move about 20, so if those can't be helped, the rest wait until they've
-  gone. A driver who would be held up at departure always gets a search of their own.
+  booked it may only try about 30. It then tries up to half as many again, going on from where the
+  last plan stopped, so repeated plans get round to every trip. A later trip may then get a spare
+  before an earlier one. The plan for a booking or a departure leaves that second part out, and a
+  driver who would be held up at departure always gets a search of their own.
 - With thousands of trips and busy chargers, the search may give up on a hard booking, which then
-  gets `no_charging_time`.
+  gets `no_charging_time`. It may give up on moving a hard trip too, which then stays at risk.
 - Removing an employee cancels their trips that haven't left. A manager returns one that has.
 - There's no password reset. A manager removes the employee's account and adds it again.
 - The names of cars and chargers are case-sensitive, so `PUT /chargers/Bay` adds one beside `bay`.

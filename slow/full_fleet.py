@@ -1,5 +1,6 @@
 #!/usr/bin/env python3
 """Fills the built server to its quotas, and then takes its chargers away and brings some back.
+It also plays a morning on which forty hopeless trips come before one that can be helped.
 
 No request may fail or run out of time, however many trips are at risk. This takes a few minutes.
 Usage: slow/full_fleet.py PROGRAM
@@ -50,12 +51,15 @@ def book_any(server, token, days):
     return server.call(token, "POST", "/trips", trip | dict(distance_km=random.randrange(5, 200)))
 
 
-def exercise(server, cars, chargers, days):
-    manager = server.log_in("max")
-    employees = []
+def hire_all(server, manager):
     for i in range(EMPLOYEES):
         server.call(manager, "POST", "/employees", dict(name=f"driver{i}", password=PASSWORD))
-        employees.append(server.log_in(f"driver{i}"))
+    return [server.log_in(f"driver{i}") for i in range(EMPLOYEES)]
+
+
+def exercise(server, cars, chargers, days):
+    manager = server.log_in("max")
+    employees = hire_all(server, manager)
     for i in range(chargers):
         power_w = random.choice([7_000, 7_000, 11_000, 50_000])
         server.call(manager, "PUT", f"/chargers/bay-{i}", dict(power_w=power_w))
@@ -80,20 +84,63 @@ def exercise(server, cars, chargers, days):
         server.call(manager, "DELETE", f"/chargers/bay-{i}")
     for i in range(8):
         server.call(manager, "PUT", f"/chargers/bay-{i}", dict(power_w=7_000))
+    for _ in range(20):
+        server.call(manager, "POST", "/plan")
+    driver = server.call(manager, "GET", "/employees")["employees"][1]
+    server.call(manager, "DELETE", f"/employees/{driver['id']}")
     for path in ["/plan", "/cars", "/cars/car-9", "/trips?limit=200"]:
         server.call(manager, "GET", path)
     book_any(server, employees[-1], days)
 
 
-random.seed(1)
-for cars, chargers, days in [(300, 100, 10), (22, 8, 130)]:
+def hopeless_morning(server):
+    manager = server.log_in("max")
+    employees = hire_all(server, manager)
+    now = datetime.datetime.now(datetime.timezone.utc).replace(second=0, microsecond=0)
+
+    def add_car(name, charge_wh):
+        battery = dict(capacity_wh=40_000, reserve_wh=4_000, wh_per_km=100, max_charge_w=12_000)
+        server.call(manager, "POST", "/cars", dict(name=name, charge_wh=charge_wh) | battery)
+
+    def book(token, starts, ends, distance_km):
+        departs, returns = [(now + datetime.timedelta(hours=n)).isoformat() for n in (starts, ends)]
+        trip = dict(departs=departs, returns=returns, distance_km=distance_km)
+        return server.call(token, "POST", "/trips", trip)["trip"]["id"]
+
+    for i in range(20):
+        add_car(f"free{i:02}", 30_000)
+        for hour in range(24, 224):
+            book(employees[i], hour, hour + 1, 1)
+    flat = [f"flat{i:02}" for i in range(40)]
+    hopeless = []
+    for name in flat:
+        add_car(name, 40_000)
+        hopeless.append(book(employees[-1], 1, 9, 300))
+    add_car("anns", 40_000)
+    short = book(employees[-1], 3, 4, 10)
+
+    for name in flat + ["anns"]:
+        server.call(manager, "POST", f"/cars/{name}/readings", dict(charge_wh=0))
+    plans = [server.call(manager, "POST", "/plan") for _ in range(5)]
+    assert [listed["trip"] for listed in plans[-1]["trips_at_risk"]] == hopeless
+    trip = server.call(manager, "GET", f"/trips/{short}")
+    assert trip["status"] == "confirmed" and trip["car"].startswith("free"), trip
+
+
+def run(title, play, *sizes):
     with tempfile.TemporaryDirectory() as folder:
         server = Server(os.path.abspath(sys.argv[1]), folder)
         try:
-            exercise(server, cars, chargers, days)
+            play(server, *sizes)
         finally:
             server.process.terminate()
             server.process.wait()
-    print(f"The slowest requests, with {cars} cars and {chargers} chargers:")
+    print(f"The slowest requests, {title}:")
     for route, seconds in server.slowest.items():
         print(f"  {route}: {seconds * 1000:.0f} ms")
+
+
+random.seed(1)
+for cars, chargers, days in [(300, 100, 10), (22, 8, 130)]:
+    run(f"with {cars} cars and {chargers} chargers", exercise, cars, chargers, days)
+run("on the hopeless morning", hopeless_morning)

@@ -47,17 +47,23 @@ pub fn car_at(state: State, name: Str, now: Moment) -> Car {
 }
 
 // Makes a change, and then saves and returns a new plan.
-pub fn revise<E>(edit state: State, now: Moment, change: fn(edit State) fails E, units: Int = planner.search_effort) -> PlanView {
+pub fn revise<E>(
+  edit state: State,
+  now: Moment,
+  change: fn(edit State) fails E,
+  units: Int = planner.search_effort,
+) -> PlanView {
   holders = holders_before(state, now)
   change(edit state)
   var fleet = load(state, now)
-  fleet.replan(units)
+  state.turns = fleet.replan_in_turns(state.turns, units)
   save(edit state, fleet, holders)
   view(fleet, holders)
 }
 
 // Makes a new plan first, and then acts on it. So the trips at risk get their pick of the cars and
-// the chargers before a new booking does.
+// the chargers before a new booking does. The act has a search of its own, so to keep the request
+// short, this plan takes no turns.
 pub fn revise_then<E>(edit state: State, now: Moment, act: fn(edit Fleet) fails E) -> PlanView {
   holders = holders_before(state, now)
   var fleet = load(state, now)

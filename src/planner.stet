@@ -7,6 +7,7 @@ import ./depot { Depot }
 import ./effort { Effort, step_cost }
 import ./forecast { Outlook, is_true_of, outlook_of, outlooks, projected_wh, standing_of }
 import ./timeline { Span }
+import ./turns { Turn, Turns, take_turns }
 
 // Planning a car takes time that grows with the square of its trips.
 pub const max_trips_per_car = 250
@@ -153,6 +154,8 @@ fn Budget.new(units: Int) -> Budget {
   Budget { free_time: Effort(units), rescheduling: Effort(units) }
 }
 
+fn Budget.has_run_out(self) -> Bool { @free_time.is_spent() or @rescheduling.is_spent() }
+
 fn Fleet.place(edit self, wanted: Span, trip: Trip, edit budget: Budget) {
   span = Span { starts: max(wanted.starts, @now), ends: wanted.ends }
   candidates = @candidates(span, trip, edit budget.free_time)
@@ -296,18 +299,40 @@ fn Fleet.charge_faster(edit self, name: Str, edit effort: Effort) -> Bool {
   is_better
 }
 
+fn turn_of(name: Str, outlook: Outlook) -> Turn {
+  Turn {
+    is_only_for_later_trip: outlook.standing == :at_risk(:later_trip_short),
+    departs: outlook.span.starts,
+    car: name,
+    trip: outlook.trip.id,
+  }
+}
+
+// Returns the trips at risk, in the order that a plan tries to move them.
+fn Fleet.troubled(self) -> List<Turn> {
+  @at_risk().map(((name, outlook)) => turn_of(name, outlook)).sorted()
+}
+
+// Returns the first trip that lacks charge on each car that's in service, earliest first.
+fn Fleet.short_cars(self) -> List<Turn> {
+  var firsts = Map<Text, Turn>()
+  for (name, outlook) in @at_risk() {
+    if outlook.shortfall_wh > 0 and @car(name).in_service and not firsts.has(name) {
+      firsts[name] = turn_of(name, outlook)
+    }
+  }
+
+  firsts.values().sorted()
+}
+
 // Gets the trips that are still short as near as it can, even if that takes more cable moves. A car
 // that changes chargers may free time for another, so this goes on until none gains.
 fn Fleet.narrow_shortfalls(edit self, edit effort: Effort) {
-  var short_cars = Set<Text>()
-  for (name, outlook) in @at_risk() {
-    if outlook.shortfall_wh > 0 and @car(name).in_service { short_cars.add(name) }
-  }
-
+  short_cars = @short_cars()
   loop {
     var has_gained = false
-    for name in short_cars {
-      if @charge_faster(name, edit effort) { has_gained = true }
+    for turn in short_cars {
+      if @charge_faster(turn.car, edit effort) { has_gained = true }
     }
 
     if not has_gained { return }
@@ -330,22 +355,52 @@ fn Fleet.rescue(edit self, name: Str, id: Str, edit budget: Budget) {
 
 // Mends the plan after anything has changed. It leaves no trip shorter of charge than it found it,
 // and only moves a trip that's at risk, to a car on which it's confirmed.
-pub fn Fleet.replan(edit self, units: Int = search_effort) {
+pub fn Fleet.replan(edit self, units: Int = search_effort) { _ = @mend(units) }
+
+// Returns false if a search ran out of effort, so that some trip may not have had its chance.
+fn Fleet.mend(edit self, units: Int) -> Bool {
   var sharing = Effort(units)
   @share_out(edit sharing)
 
-  // Move the trips that have a problem of their own first, since that may mend the others.
-  var troubled = @at_risk()
+  troubled = @troubled()
   var budget = Budget(units)
-  if troubled.is_empty() { return }
-  troubled.sort_by(((_, outlook)) => outlook.standing == :at_risk(:later_trip_short))
-  for (name, outlook) in troubled {
+  if troubled.is_empty() { return true }
+  for turn in troubled {
     if budget.free_time.is_spent() { break }
-    @rescue(name, outlook.trip.id, edit budget)
+    @rescue(turn.car, turn.trip, edit budget)
   }
 
   @share_out(edit sharing)
   @narrow_shortfalls(edit sharing)
+  not budget.has_run_out() and not sharing.is_spent()
+}
+
+// Replans, which always begins with the same trips. If that can't try them all, this spends half as
+// much again on the ones whose turn it is, which is less than a booking may add. Returns whose turn
+// it is next.
+pub fn Fleet.replan_in_turns(edit self, turns: Turns, units: Int) -> Turns {
+  if @mend(units) { return Turns {} }
+
+  var next = copy turns, budget = Budget(units / 2), charging = Effort(units / 2)
+  next.full_search = take_turns(@troubled(), turns.full_search, turn => {
+    @rescue(turn.car, turn.trip, edit budget)
+    budget.has_run_out()
+  })
+
+  // One hard trip can use up the rescheduling, so those that only need free time don't wait for it.
+  if budget.rescheduling.is_spent() and not budget.free_time.is_spent() {
+    next.quick_search = take_turns(@troubled(), turns.quick_search, turn => {
+      @rescue(turn.car, turn.trip, edit budget)
+      budget.free_time.is_spent()
+    })
+  }
+
+  next.charging = take_turns(@short_cars(), turns.charging, turn => {
+    _ = @charge_faster(turn.car, edit charging)
+    charging.is_spent()
+  })
+
+  next
 }
 
 pub type Holdup = too_early | car_not_back | car_out_of_service | low_charge

@@ -259,13 +259,11 @@ fn settle(edit state: State, units: Int) {
   panic("the plans never settled")
 }
 
-test "however little a plan may search, repeated plans do all that they could for a trip alone" (
-  seed: u16,
-) {
+fn check_nobody_waits(seed: u16) {
   var rng = random.new(seed)
   var state = troubled_fleet(edit rng)
   units = 200 << rng.below(8)
-  settle(edit state, units)
+  settle(edit state, 2 * units)  // A turn gets half of a plan's effort.
 
   settled = saved_fleet(state)
   for (name, outlook) in settled.at_risk() {
@@ -276,4 +274,28 @@ test "however little a plan may search, repeated plans do all that they could fo
       expect not alone.charge_faster(name, edit effort)
     }
   }
+}
+
+test "however little a plan may search, repeated plans do all that they could for a trip alone" (
+  seed: u16,
+) {
+  check_nobody_waits(seed)
+}
+
+test "that holds if it's the rescheduling that runs out" { check_nobody_waits(12_001) }
+
+test "and if it's only the search for charger time" {
+  var state = State {}
+  for number in 0..100 {
+    state.chargers.put("bay-{number}", Charger { power_w: 6_000 })
+  }
+
+  for number in 0..10 {
+    var car = parked(0)
+    add_trip(edit car, "{number}", minutes(10, 60), 400)  // No car can go that far.
+    state.cars.put("car-{number}", car)
+  }
+
+  settle(edit state, 8_000)
+  expect saved_fleet(state).cars.all((_, car) => forecast.levels(car)[1] == 1_000)
 }

@@ -10,6 +10,7 @@ import ./forecast
 import ./plan { plan_time }
 import ./plan_rules
 import ./timeline { Span }
+import ./turns { Turns }
 
 pub const manager_role = 1
 pub const max_chargers = 100
@@ -58,6 +59,7 @@ pub type State {
   pub cars: store.Table<Text, Car, store.InMemory, CarIndexes> = store.Table(),
   pub bookings: store.Table<Text, Private<Booking>, store.InMemory, BookingIndexes> = store.Table(),
   pub cables_at_last_plan: Positions? = none,
+  pub turns: Turns = Turns {},
 }
 
 pub State is store.Tables
@@ -85,7 +87,7 @@ pub State is saved_state.Stored {
 
   fn rules(before: State, after: State, edit tx: Tx) {
     // A new table won't compile until it's listed here.
-    State { chargers, cars, bookings, cables_at_last_plan: _ } = after
+    State { chargers, cars, bookings, cables_at_last_plan: _, turns: _ } = after
 
     is_manager = tx.role >= manager_role
     only_managers = chargers.all_changes(before.chargers, (_, _, _) => is_manager)
