@@ -1,26 +1,11 @@
 # Notes
 
 ## Open questions about the spec
-- **Does "confirmed" have to stay true after the booking?** We take it that it does. If a reading
-  leaves one trip short, that car's earlier trips are at risk too, until one of them can be moved.
-- **Is a trip that ends exactly on the reserve above it?** We say no. It needs one more watt-hour.
-- **Who moves the cables, and when?** The plan assumes that someone does, at any hour and at once.
-  If they don't, the projection is too high until the car's next reading.
-- **How does the service know that a car has left?** The spec only has returns. We have the driver
-  report the departure too, so that a late car can be told from a trip that nobody took.
 - **Should a late car keep its charger time?** A trip that stays on one keeps the charging that it
   would need if the car came back at once, like any other trip at risk. So a charger can stand idle
   while a spare for a different trip needs it. The alternative is to free that time after 30
   minutes, which can lose the trip if the car does come back. A manager can free it by taking the
   car out of service.
-- **Should a car go on charging once its trip is due?** We unplug it at the departure time, even if
-  it's short. The driver can accept the low charge, or cancel and book for later. The alternative
-  is to offer a later departure.
-- **Who removes a manager?** Nobody can, not even another manager, so one who leaves the company
-  keeps a working account. The alternative is a setting that removes one.
-- **How much of the fleet may one employee hold?** Anything within the quotas, so one person can
-  book every car of a small fleet for a year. A trip that nobody takes holds its car until its
-  return time, unless it's canceled. The alternative is a limit on length or overlap.
 
 ## Rules that must always hold
 1. My trip is confirmed only if it, and all that car's later trips, end above the reserve charge.
@@ -37,8 +22,17 @@
 11. If my trip is confirmed and its time has come, I get a car.
 12. No trip that leaves in less than 24 hours is called confirmed on a car that's 30 minutes overdue
     or more.
+13. Only a manager removes an account, and no removal leaves the service without a manager, even if
+    two try to remove each other at once.
 
 ## Other rules that a user would notice
+- "Confirmed" has to stay true after the booking. If a reading leaves one trip short, that car's
+  earlier trips are at risk too, until one of them can be moved.
+- A trip that ends exactly on the reserve isn't above it. It needs one more watt-hour.
+- Cables are taken to be moved at any hour, and at once. If they aren't, the projection is too high
+  until the car's next reading.
+- A car is unplugged at its departure time, even if it's short. The driver can accept the low
+  charge, or cancel and book for later.
 - A car charges at a steady rate, the lower of its own and the charger's, rounded down to whole
   watt-hours for each session. There's no taper and no loss, so enter rates that allow for those.
 - Only the charge that booked trips need is reserved. An idle car isn't filled up.
@@ -53,7 +47,8 @@
 - A trip that gets a car after its departure time only holds it from then on, and `trips_at_risk`
   shows that later time.
 - A trip that's projected to run the battery flat is taken to bring it back empty.
-- A trip can't leave early. One that hasn't left by its return time is missed, and uses no charge.
+- The driver reports the departure, and can't leave early. A trip that hasn't left holds its car
+  until its return time. It's then missed, and uses no charge.
 - A car that's out is overdue from its return time on. It gets no new trips, and loses the
   charger time that it misses.
 - Time alone doesn't make a new plan, but any change or departure does.
@@ -68,8 +63,12 @@
   driver who would be held up at departure always gets a search of their own.
 - With thousands of trips and busy chargers, the search may give up on a hard booking, which then
   gets `no_charging_time`. It may give up on moving a hard trip too, which then stays at risk.
-- Removing an employee cancels their trips that haven't left. A manager returns one that has.
-- There's no password reset. A manager removes the employee's account and adds it again.
+- A manager may remove any account but their own, including another manager's. Its tokens and
+  password stop working at once, and its trips that haven't left are canceled. A manager returns one
+  that has. A removed manager's name in `MANAGER_NAME` doesn't bring them back.
+- There's no password reset. A manager removes the account and adds it again, which makes an
+  employee. A manager who loses their password needs a new `MANAGER_NAME`.
 - The names of cars and chargers are case-sensitive, so `PUT /chargers/Bay` adds one beside `bay`.
 - The quotas are 300 cars, 100 chargers and 5,000 open trips, with 250 on one car. An employee may
-  have 250 coming trips, and 100,000 bookings in all, since past bookings are kept.
+  have 250 coming trips, and 100,000 bookings in all, since past bookings are kept. Within those
+  they may hold anything, even the whole fleet, since a manager can cancel it.
