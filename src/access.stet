@@ -1,9 +1,11 @@
-// Who may see and change a booking. The routes that change the fleet take a `Staff` caller.
+// Who may see and change a booking, and remove an account. The routes that change the fleet take a
+// `Staff` caller.
 import error
 import server/http
+import server/members
 import server/private_rows { Private }
 import server/saved_state { Tx }
-import ./state { Booking, State, manager_role }
+import ./state { Booking, State, database, manager_role }
 
 // Who is asking. Only this module can make one.
 pub check Viewer { pub readonly id: Text, pub readonly is_manager: Bool }
@@ -31,4 +33,21 @@ pub fn read_booking(viewer: Viewer, stored: Private<Booking>) -> Booking? {
 pub fn booking(state: State, viewer: Viewer, id: Str) -> (Text, Booking) {
   stored = error.found(state.bookings.get(id))
   (stored.owner, error.found(read_booking(viewer, stored)))
+}
+
+// Removes an employee or a manager. Whoever does it is still a manager in this very change, and is
+// someone else, so there's always one left.
+pub fn remove_account(edit tx: Tx, id: Str) {
+  claim before members.remove_account(_, removed, _, _) {
+    removed == id
+      and removed != old tx.user_id
+      and (old tx.members).get(old tx.user_id) is some(remover)
+      and remover.role >= 1
+  }
+
+  is_manager = tx.members.get(tx.user_id) is some(remover) and remover.role >= manager_role
+  if not is_manager or id == tx.user_id { fail error.forbidden(code: "outranked") }
+
+  // `members.as_staff` wouldn't cover another manager.
+  members.remove_account(edit tx, id, members.allowed_by_app(), database)
 }

@@ -71,7 +71,7 @@ data Removed is Json { plan: PlanView }
 
 fn remove_employee(caller: Staff<Text>, request: Request, id: Str) -> Response {
   database.write(request, caller, (state, tx) => {
-    members.remove_account(edit tx, id, members.as_staff(caller), database)
+    access.remove_account(edit tx, id)
     revised = trip_routes.cancel_all(edit state, access.writer_for(tx), id, plan_time(tx.now))
     http.json_of(200, Removed { plan: revised })
   })

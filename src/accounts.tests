@@ -1,4 +1,5 @@
-import server/scenarios { anonymous }
+import tasks
+import server/scenarios { TestClient, anonymous, start }
 import ./scenes {
   book_trip, hire, make_account, open_depot, return_car, sign_in_as, take_car, with_server,
 }
@@ -40,5 +41,77 @@ test "an employee who is removed is signed out, and their coming trips are cance
     expect manager.get("/trips/{coming}").text_at("status") == "canceled"
     expect return_car(manager, out, 39_000).status() == 200
     expect ann.post("/logout", "").status() == 401
+  })
+}
+
+fn restart_with_manager(name: Str) {
+  start(["MANAGER_NAME={name}", "MANAGER_PASSWORD={name} password"])
+}
+
+// Returns Max and Mia, who are both managers, and their ids.
+fn two_managers() -> (List<TestClient>, List<Text>) {
+  restart_with_manager("mia")
+  managers: List<TestClient> = [sign_in_as("max"), sign_in_as("mia")]
+  listed = managers[0].get("/employees")
+  (managers, [listed.text_at("employees.0.id"), listed.text_at("employees.1.id")])
+}
+
+test "a manager who is removed loses their access for good, and their coming trips" {
+  with_server(() => {
+    leaver = open_depot([("red", 40_000)])
+    coming = book_trip(leaver, "12:00", "13:00", 10).text_at("trip.id")
+    (managers, ids) = two_managers()
+    removed = managers[1].delete("/employees/{ids[0]}")
+    expect removed.status() == 200 and removed.json_at("plan.trips_at_risk") == "[]"
+    expect managers[1].get("/trips/{coming}").text_at("status") == "canceled"
+
+    login = `{"name":"max","password":"max password"}`
+    expect leaver.get("/trips").status() == 401 and managers[0].get("/trips").status() == 401
+    expect anonymous().post("/login", login).status() == 401
+    restart_with_manager("max")
+    expect anonymous().post("/login", login).status() == 401
+    expect managers[1].get("/employees").int_at("employees.size") == 1
+  })
+}
+
+test "an employee can't remove a manager, and nobody can remove themselves" {
+  with_server(() => {
+    (managers, ids) = two_managers()
+    (mia, ann) = (managers[1], hire(managers[0], "ann"))
+    before = mia.get("/employees").body
+    expect ann.delete("/employees/{ids[1]}").status() == 403
+    refused = mia.delete("/employees/{ids[1]}")
+    expect refused.status() == 403 and refused.text_at("error") == "outranked"
+    expect mia.delete("/employees/nobody").status() == 404
+    expect mia.get("/employees").body == before
+  })
+}
+
+test "of two managers who remove each other at once, exactly one succeeds and stays" {
+  with_server(() => {
+    (managers, ids) = two_managers()
+    replies = simulate(
+      only: [],
+      () => tasks.map_index(2, i => managers[i].delete("/employees/{ids[1 - i]}")),
+    )
+    expect replies.count(reply => reply.status() == 200) == 1
+    winner = if replies[0].status() == 200 { 0 } else { 1 }
+
+    // The other is refused as they sign in, or else as their change begins.
+    expect replies[1 - winner].status() is 401 | 403
+    expect managers[1 - winner].get("/employees").status() == 401
+    left = managers[winner].get("/employees")
+    expect left.int_at("employees.size") == 1 and left.text_at("employees.0.id") == ids[winner]
+  })
+}
+
+test "a manager is left after that, whatever fails" {
+  with_server(() => {
+    (managers, ids) = two_managers()
+    replies = simulate(() => tasks.map_index(2, i => managers[i].delete("/employees/{ids[1 - i]}")))
+    expect managers.any(manager => manager.get("/employees").status() == 200)
+    for i, reply in replies {
+      if reply.end is :status(200) { expect managers[1 - i].get("/employees").status() == 401 }
+    }
   })
 }

@@ -30,6 +30,12 @@ import ./trip_routes
 // manager, whichever route tries. The rules read bookings too, but show them to nobody.
 claim never uses private_rows.read_as except [access.read_booking, state.State.rules]
 
+// No route has another way to remove an account, or to take a manager's rights away.
+claim never uses members.remove_account except [access.remove_account]
+claim never uses members.allowed_by_app except [access.remove_account]
+claim never uses members.as_self
+claim never uses members.delete_account
+
 fn add_routes(edit router: http.Router<Text>) {
   accounts.add_routes(edit router)
   car_routes.add_routes(edit router)
