@@ -1,11 +1,10 @@
 # Notes
 
 ## Open questions about the spec
-- **Should a late car keep its charger time?** A trip that stays on one keeps the charging that it
-  would need if the car came back at once, like any other trip at risk. So a charger can stand idle
-  while a spare for a different trip needs it. The alternative is to free that time after 30
-  minutes, which can lose the trip if the car does come back. A manager can free it by taking the
-  car out of service.
+- **Is whoever reports a return always at the car?** Out of hours, the plan takes it that they plug
+  the car in if their reply says so, even if it's a manager who closes someone else's trip. If they
+  do that from home, the projection is too high until the car's next reading. The alternative is to
+  count only on the trip's own driver, which can cost the car its night.
 
 ## Rules that must always hold
 1. My trip is confirmed only if it, and all that car's later trips, end above the reserve charge.
@@ -13,9 +12,11 @@
 3. A car is in one place at a time: on one trip, at one charger, or parked.
 4. Projected charge is whole watt-hours, and never more than the battery holds.
 5. Somebody else's booking never puts my confirmed trip at risk. Nor does any other change, unless
-   it's a reading of my trip's car, or a manager changes that car or a charger that it was to use.
+   it's a reading of my trip's car, or a manager changes that car or a charger that it was to use,
+   or new hours rule out a moment at which it was to be plugged in. Wider hours put none at risk.
 6. My booking is never dropped. If it can't be covered any more, it's listed as at risk.
-7. Only I and a fleet manager can see or change my booking, and only a manager can change the fleet.
+7. Only I and a fleet manager can see or change my booking, and only a manager can change the fleet
+   or the hours.
 8. The plan has my trip with the times and the distance that I booked.
 9. A trip that has left keeps its car, and only ends by a return. A booking's outcome is final.
 10. A car's charge only comes from its readings and from the charger time that it had.
@@ -24,18 +25,30 @@
     or more.
 13. Only a manager removes an account, and no removal leaves the service without a manager, even if
     two try to remove each other at once.
+14. No plan lists or counts on a cable move out of hours, except that a driver unplugs their car as
+    they leave, a driver plugs theirs into an empty charger as they return it, and a manager unplugs
+    a car as they delete it or its charger, or take it out of service.
+15. Out of hours, a charger is never promised to one car while another may still be on it.
+16. With no hours set, every moment is staffed, and the hours change no answer.
 
 ## Other rules that a user would notice
 - "Confirmed" has to stay true after the booking. If a reading leaves one trip short, that car's
   earlier trips are at risk too, until one of them can be moved.
 - A trip that ends exactly on the reserve isn't above it. It needs one more watt-hour.
-- Cables are taken to be moved at any hour, and at once. If they aren't, the projection is too high
-  until the car's next reading.
-- A car is unplugged at its departure time, even if it's short. The driver can accept the low
-  charge, or cancel and book for later.
+- Cables are taken to be moved at once, when the plan says. If they aren't, the projection is too
+  high until the car's next reading.
+- In staffed hours, a car is unplugged at its departure time, even if it's short. The driver can
+  accept the low charge, or cancel and book for later.
+- Out of hours, once a departure time has come and the driver hasn't, the plan lists that car's
+  unplugging at opening, or at its next departure if that's sooner. The car shows as `parked`, and
+  its charge isn't counted again until a plan is made after that trip is canceled, moved or missed.
+- Closing time is staffed to the second, so 19:00:00 is and 19:00:01 isn't. When the clocks change,
+  a time that's shown twice is staffed twice, and one that's skipped never is.
+- The hours are shown as they were sent, and a null in them gets 400.
 - A car charges at a steady rate, the lower of its own and the charger's, rounded down to whole
   watt-hours for each session. There's no taper and no loss, so enter rates that allow for those.
-- Only the charge that booked trips need is reserved. An idle car isn't filled up.
+- Only the charge that booked trips need is reserved, plus the rest of any night that a car is left
+  plugged in for. An idle car isn't plugged in to fill it up.
 - Booked times are widened to whole minutes. A departure may be up to 5 minutes past, and a return
   up to 366 days ahead. One person may hold trips that overlap, as for a visitor.
 - A trip gets the free car that lacks least charge, then the smallest battery, then the first name.
@@ -54,8 +67,12 @@
 - Time alone doesn't make a new plan, but any change or departure does.
 - A plan replaces an earlier one's cable moves from its `as_of` on, including that very second. It
   takes those before then as made, and `plugged_in` says where each cable should be regardless.
+  So new hours that leave us out of hours find the cables where they were as that second began. But
+  out of hours, a move that a driver or a manager has made stands, and that second's plans repeat it.
 - A car that's still out when its charging should have begun has no cable moves for that session,
   and isn't in `plugged_in`. The charger is kept for it, and its return says to plug it in.
+- However late a car is, a trip that stays on it keeps the charger time that it would need if the
+  car came back at once. A manager can free that by taking the car out of service.
 - A plan's search is bounded, and starts with the earliest trips at risk. With thousands of trips
   booked it may only try about 30. It then tries up to half as many again, going on from where the
   last plan stopped, so repeated plans get round to every trip. A later trip may then get a spare
