@@ -1,6 +1,8 @@
 // Round numbers for tests. A sample car uses 100 Wh a kilometer, and takes up to 200 Wh a minute.
+import tzdata
 import ./battery { Battery, Kilometers, WattHours, Watts }
 import ./car { Car, Session, Trip }
+import ./office_hours { ClockTime, Day, Hours, Week }
 import ./timeline { Span }
 
 pub const sample_battery = Battery {
@@ -29,4 +31,23 @@ pub fn add_trip(
 
 pub fn add_session(edit car: Car, charger: Str, span: Span, power_w: Watts) {
   car.steps.add(span, :session(Session { charger, power_w }))
+}
+
+// The same hours on every day of the week.
+pub fn daily(opens: ClockTime, closes: ClockTime, zone_name: Str = "UTC") -> Hours {
+  day: Day = [opens, closes]
+  Hours {
+    zone: zone_name,
+    week: Week { mon: day, tue: day, wed: day, thu: day, fri: day, sat: day, sun: day },
+  }
+}
+
+// Whether a moment is staffed, in the ticket's words. It calls nothing in office_hours.stet.
+pub fn is_staffed_by(staffed: Hours?, moment: Moment) -> Bool {
+  Hours { zone: name, week, holidays } = staffed else return true
+  wall = (tzdata.load(name) else panic("that isn't a zone")).to_local(moment)
+  days = [week.mon, week.tue, week.wed, week.thu, week.fri, week.sat, week.sun]
+  day = days[wall.date.weekday() - 1] else return false
+  clock = "{wall.time.hour.zero_pad(2)}:{wall.time.minute.zero_pad(2)}:{wall.time.second.zero_pad(2)}"
+  not (holidays is some(dates) and dates.has(wall.date)) and "{day[0]}:00" <= clock <= "{day[1]}:00"
 }
