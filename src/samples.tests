@@ -2,7 +2,8 @@
 import tzdata
 import ./battery { Battery, Kilometers, WattHours, Watts }
 import ./car { Car, Session, Trip }
-import ./office_hours { ClockTime, Day, Hours, Week }
+import ./office_hours { ClockTime, Day, Hours, Nights, Week }
+import ./staffing { Staffing }
 import ./timeline { Span }
 
 pub const sample_battery = Battery {
@@ -50,4 +51,9 @@ pub fn is_staffed_by(staffed: Hours?, moment: Moment) -> Bool {
   day = days[wall.date.weekday() - 1] else return false
   clock = "{wall.time.hour.zero_pad(2)}:{wall.time.minute.zero_pad(2)}:{wall.time.second.zero_pad(2)}"
   not (holidays is some(dates) and dates.has(wall.date)) and "{day[0]}:00" <= clock <= "{day[1]}:00"
+}
+
+// An office that's open from 7 to 19 each day, so that its first night is `hours(19, 31)`.
+pub fn office_at(now: Moment) -> Staffing {
+  Staffing { nights: Nights(daily("07:00", "19:00"), hours(0, 240)), now }
 }
