@@ -24,18 +24,21 @@ data Slot { span: Span, session: Session, rank: (Bool, Int, Bool, Moment, Int) }
 
 // Returns the best session in `window`, which delivers `wanted_wh` or as much of it as fits.
 fn best_slot(car: Car, window: Span, wanted_wh: Int, search: Search, edit effort: Effort) -> Slot? {
+  staffing = search.depot.staffing
   var best: Slot? = none
   car.steps.each_gap(
     window,
     _ => false,
     idle => {
+      earliest = staffing.first_plug_in(search.car_name, car, idle.starts)
       search.depot.each_opening(
         search.car_name,
-        idle,
+        Span.between(earliest, idle.ends) else return,
         edit effort,
         (charger, charger_w, opening) => {
           power_w = min(charger_w, car.battery.max_charge_w)
-          span = enough_of(opening, power_w, wanted_wh)
+          done = staffing.nights.next_staffed(enough_of(opening, power_w, wanted_wh).ends)
+          span = Span { starts: opening.starts, ends: min(done, opening.ends) }
           gain_wh = delivered_wh(power_w, span)
           is_brief = opening.ends - opening.starts < shortest_opening(search.style)
           if gain_wh == 0 or (is_brief and gain_wh < wanted_wh) { return }
@@ -114,7 +117,7 @@ pub fn top_up(
 }
 
 // Gives up the charger time that none of the car's trips needs, and keeps the earliest. No trip
-// ends up shorter of charge than it was.
+// ends up shorter of charge than it was. This ignores the hours, so follow it with `Staffing.fit`.
 pub fn release_surplus(edit car: Car, now: Moment) {
   charges = levels(car)
   var needed_wh = 0, surplus = List<Span>()

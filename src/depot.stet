@@ -3,19 +3,39 @@
 import ./battery { Watts }
 import ./car { Car, Step }
 import ./effort { Effort, opening_cost }
+import ./staffing { Staffing }
 import ./timeline { Entry, Span, Timeline }
 
-// Each entry in the calendar is a car's name.
-type Bay { power_w: Watts, calendar: Timeline<Text> = Timeline() }
+// Each entry in the calendar is a car's name. `taken_until` is for a car that nobody can unplug
+// yet, which may have no session while it waits for its driver.
+type Bay { power_w: Watts, calendar: Timeline<Text> = Timeline(), taken_until: Moment? = none }
 
-pub type Depot { bays: Map<Text, Bay> = Map() }
+pub type Depot { bays: Map<Text, Bay>, pub readonly staffing: Staffing }
 
-pub fn Depot.new(chargers: [(Text, Watts)]) -> Depot {
-  Depot { bays: Map.of(chargers, ((name, power_w)) => (name, Bay { power_w })) }
+pub fn Depot.new(chargers: [(Text, Watts)], take staffing: Staffing = Staffing.always()) -> Depot {
+  var bays = Map.of(chargers, ((name, power_w)) => (name, Bay { power_w }))
+  for _, tether in staffing.tethers {
+    edit bay = bays.get(tether.charger) else panic("a tether's charger exists")
+    bay.taken_until = tether.until
+  }
+
+  Depot { bays, staffing }
 }
 
-// Returns the same chargers, with nothing reserved.
-pub fn Depot.vacated(self) -> Depot { Depot(@bays.map((name, bay) => (name, bay.power_w))) }
+// Returns the same chargers, with nothing reserved that a plan could give up.
+pub fn Depot.vacated(self) -> Depot {
+  Depot(@bays.map((name, bay) => (name, bay.power_w)), @staffing)
+}
+
+// Whether a session could be reserved.
+pub fn Depot.is_free(self, charger: Str, span: Span) -> Bool {
+  bay = @bays.get(charger) else panic("a session's charger exists")
+  bay.usable(span) == span and bay.calendar.is_free(@staffing.held(span))
+}
+
+fn Bay.usable(self, window: Span) -> Span? {
+  Span.between(max(window.starts, @taken_until else window.starts), window.ends)
+}
 
 // Reserves each of a car's sessions. They have to be free.
 pub fn Depot.reserve(edit self, car_name: Str, car: Car) {
@@ -34,7 +54,8 @@ pub fn Depot.exchange(edit self, car_name: Str, was: Timeline<Step>, new: Timeli
 
   for step in new.entries {
     if step.what is :session(session) and not has_step(was, step) {
-      @calendar(session.charger).add(step.span, car_name)
+      held = @staffing.held(step.span)
+      @calendar(session.charger).add(held, car_name)
     }
   }
 }
@@ -62,7 +83,7 @@ pub fn Depot.each_opening(
       opening_cost + calendar.first_after(window.ends) - calendar.first_after(window.starts)
     )
     calendar.each_gap(
-      window,
+      bay.usable(window) else continue,
       holder => holder == car_name,
       gap => {
         effort.spend(opening_cost)

@@ -1,11 +1,12 @@
 // Chooses a car for each trip, and shares the chargers among the cars. This is a heuristic. It only
 // proposes schedules, and forecast.stet says what they're worth.
 import ./battery { Watts }
-import ./car { Car, Trip, has_set_off }
+import ./car { Car, Session, Trip, has_set_off }
 import ./charging { Search, Style, release_surplus, top_up }
 import ./depot { Depot }
 import ./effort { Effort, step_cost }
 import ./forecast { Outlook, is_true_of, outlook_of, outlooks, projected_wh, standing_of }
+import ./staffing { Staffing }
 import ./timeline { Span }
 import ./turns { Turn, Turns, take_turns }
 
@@ -18,16 +19,61 @@ pub const search_effort = 8_000_000
 // The depot always holds exactly the cars' sessions, so change a car only through `put`.
 pub type Fleet { pub readonly now: Moment, pub readonly cars: Map<Text, Car>, depot: Depot }
 
-// Takes the cars as they were saved, and brings them up to `now` and into line with the chargers.
-pub fn Fleet.new(take cars: Map<Text, Car>, chargers: [(Text, Watts)], now: Moment) -> Fleet {
+// A session that was to begin out of hours. `span` is the rest of that night.
+data NightStart { car: Text, span: Span, session: Session, is_on_arrival: Bool }
+
+// Takes the cars as they were saved, and brings them up to `now` and into line with the chargers
+// and the hours.
+pub fn Fleet.new(
+  take cars: Map<Text, Car>,
+  chargers: [(Text, Watts)],
+  now: Moment,
+  staffing: Staffing = Staffing.always(),
+) -> Fleet {
   powers = Map.of_pairs(chargers)
-  var depot = Depot(chargers)
+  var depot = Depot(chargers, staffing), night_starts = List<NightStart>()
   for name, edit car in cars {
     car.match_chargers(powers, now)
+
+    // New hours may have left another car on these sessions' chargers, so they're reserved last.
+    for (span, session) in staffing.night_starts(car) {
+      is_on_arrival = staffing.arrival(name, car) == span.starts
+      night_starts.push(NightStart { car: name, span, session, is_on_arrival })
+      car.stop_charging(span)
+    }
+
+    staffing.fit(name, edit car)
     depot.reserve(name, car)
   }
 
-  Fleet { now, cars, depot }
+  var fleet = Fleet { now, cars, depot }
+  night_starts.sort_by(it => (not it.is_on_arrival, it.span.starts))
+  for wanted in night_starts { fleet.keep_night(wanted) }
+  fleet
+}
+
+// Gives a car back its night, if the charger is free and someone can plug it in by the time that
+// was planned. So a car that's back early goes on its charger at closing time, or as it comes in.
+fn Fleet.keep_night(edit self, wanted: NightStart) {
+  night = @depot.staffing.nights.around(wanted.span.starts) else panic("it begins out of hours")
+  var car = copy @car(wanted.car), found: Span? = none
+  rest = Span { starts: max(night.starts, @now), ends: night.ends }
+  car.steps.each_gap(
+    rest,
+    _ => false,
+    idle => {
+      if @depot.staffing.first_plug_in(wanted.car, car, idle.starts)
+          <= wanted.span.starts
+          < idle.ends {
+        found = idle
+      }
+    },
+  )
+
+  if found is some(span) and @depot.is_free(wanted.session.charger, span) {
+    car.add_session(span, wanted.session)
+    @put(wanted.car, car)
+  }
 }
 
 fn Fleet.car(self, name: Str) -> read Car { @cars.get(name) else panic("it's one of the fleet") }
@@ -61,11 +107,13 @@ fn goals(car: Car, now: Moment, covered_from: Moment? = none) -> List<Goal> {
 // A car with a new trip added, and not yet charged for.
 data Candidate { name: Text, car: Car, goals: List<Goal>, missing_wh: Int }
 
-fn Candidate.new(name: Str, take car: Car, span: Span, trip: Trip, now: Moment) -> Candidate {
+fn Fleet.candidate(self, name: Str, span: Span, trip: Trip) -> Candidate {
+  var car = copy @car(name)
   car.add_trip(span, trip)
-  from_trip = outlooks(car, now).filter(outlook => outlook.span.starts >= span.starts)
+  @depot.staffing.fit(name, edit car)
+  from_trip = outlooks(car, @now).filter(outlook => outlook.span.starts >= span.starts)
   missing_wh = from_trip.map(outlook => outlook.shortfall_wh).max() else panic("it has the trip")
-  Candidate { name, goals: goals(car, now, covered_from: span.starts), car, missing_wh }
+  Candidate { name, goals: goals(car, @now, covered_from: span.starts), car, missing_wh }
 }
 
 // Returns the car with enough charging for its goals, if the depot's free time can give it.
@@ -74,7 +122,7 @@ fn Candidate.charged(self, depot: Depot, now: Moment, edit effort: Effort) -> Ca
     if effort.is_spent() { break }
     effort.spend(@car.steps.entries.size * step_cost)
     var car = copy @car
-    if style is :fastest { car.stop_charging(Span.onward(now)) }
+    if style is :fastest { depot.staffing.unplug(@name, edit car, now) }
     search = Search { depot, car_name: @name, now, style }
     if @goals.all(goal => top_up(edit car, goal.departs, goal.allowed_wh, search, edit effort)) {
       return car
@@ -96,7 +144,7 @@ fn Fleet.candidates(self, span: Span, trip: Trip, edit effort: Effort) -> List<C
     effort.spend(step_cost)
     if car.is_available(span, @now) and car.trip_count() < max_trips_per_car {
       effort.spend(car.steps.entries.size * step_cost)
-      found.push(Candidate(name, car, span, trip, @now))
+      found.push(@candidate(name, span, trip))
     }
   }
 
@@ -121,7 +169,7 @@ fn Fleet.rescheduled(self, candidate: Candidate, style: Style, edit effort: Effo
       queue.push((name, goal))
     }
 
-    car.stop_charging(Span.onward(@now))
+    @depot.staffing.unplug(name, edit car, @now)
     fleet.depot.reserve(name, car)
     fleet.cars[name] = car
   }
@@ -252,12 +300,17 @@ pub fn Fleet.at_risk(self) -> List<(Text, Outlook)> {
   found
 }
 
+fn Fleet.release_surplus(self, name: Str, edit car: Car) {
+  release_surplus(edit car, @now)
+  @depot.staffing.fit(name, edit car)
+}
+
 // Frees the charger time that isn't needed, and then gives what's free to the trips that are short.
 fn Fleet.share_out(edit self, edit effort: Effort) {
   for name in @cars.keys() {
     var car = copy @car(name)
     if car.in_service {
-      release_surplus(edit car, @now)
+      @release_surplus(name, edit car)
     } else {
       car.stop_charging(Span.onward(@now))
     }
@@ -284,7 +337,7 @@ fn Fleet.charge_faster(edit self, name: Str, edit effort: Effort) -> Bool {
   var car = copy @car(name)
   effort.spend(car.steps.entries.size * step_cost)
   before = outlooks(car, @now)
-  car.stop_charging(Span.onward(@now))
+  @depot.staffing.unplug(name, edit car, @now)
   search = Search { depot: @depot, car_name: name, now: @now, style: :fastest }
   for outlook in before {
     if not outlook.trip.has_left {
@@ -348,7 +401,7 @@ fn Fleet.rescue(edit self, name: Str, id: Str, edit budget: Budget) {
 
   var relieved = copy original
   relieved.remove_trip(id)
-  release_surplus(edit relieved, @now)
+  @release_surplus(name, edit relieved)
   @put(name, relieved)
   @place(outlook.span, outlook.trip, edit budget) catch _ { @put(name, original) }
 }

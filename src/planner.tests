@@ -1,7 +1,7 @@
 import random
 import ./battery { Battery, Kilometers }
 import ./forecast { Standing, outlook_of }
-import ./samples { add_trip, hour, hours, minute, minutes, parked, sample_battery }
+import ./samples { add_trip, hour, hours, minute, minutes, office_at, parked, sample_battery }
 import ./plan
 import ./state { Charger, State }
 
@@ -298,4 +298,41 @@ test "and if it's only the search for charger time" {
 
   settle(edit state, 8_000)
   expect saved_fleet(state).cars.all((_, car) => forecast.levels(car)[1] == 1_000)
+}
+
+fn office_fleet(now: Moment, cars: [(Text, Car)]) -> Fleet {
+  Fleet(Map.of_pairs(cars), one_charger, now, office_at(now))
+}
+
+test "one car has the charger for the whole night" {
+  var fleet = office_fleet(hour(18), [("a", parked(4_001)), ("b", parked(4_001))])
+  expect fleet.take_booking("1", hours(29, 40), 200) == "a"
+  expect fleet.charger_time("a") == [hours(18, 29)]
+  expect fleet.take_booking("2", hours(31, 40), 200) fails :no_charging_time
+  expect fleet.take_booking("3", hours(33, 40), 120) == "b"
+  expect fleet.charger_time("b") == [hours(31, 33)]
+}
+
+test "a trip at night takes the rest of that night's charging from its car" {
+  var fleet = office_fleet(hour(18), [("a", parked(4_001))])
+  expect fleet.take_booking("morning", hours(32, 40), 200) == "a"
+  expect fleet.take_booking("too far", hours(22, 23), 101) fails :no_charging_time
+  expect fleet.take_booking("night", hours(22, 23), 100) == "a"
+  expect fleet.charger_time("a") == [hours(18, 22), hours(31, 32)]
+}
+
+test "under new hours, a night goes to the car that's on the charger, then to one that comes back" {
+  var stays = parked(0), idle = parked(0), out = parked(0)
+  samples.add_session(edit stays, "bay", hours(18, 20), 6_000)
+  samples.add_session(edit idle, "bay", hours(20, 22), 6_000)
+  add_trip(edit out, "out", hours(12, 22), 10, has_left: true)
+  samples.add_session(edit out, "bay", hours(22, 24), 6_000)
+
+  cars: List<(Text, Car)> = [("idle", idle), ("out", out), ("stays", stays)]
+  (count, name, span) =
+    each((3, "stays", hours(18, 31)), (2, "out", hours(22, 31)), (1, "idle", hours(19, 31)))
+  fleet = office_fleet(hour(18), cars[..count])
+  for other in fleet.cars.keys() {
+    expect fleet.charger_time(other).get(0) == if other == name { span } else { none }
+  }
 }

@@ -49,7 +49,8 @@ pub fn is_staffed_by(staffed: Hours?, moment: Moment) -> Bool {
   wall = (tzdata.load(name) else panic("that isn't a zone")).to_local(moment)
   days = [week.mon, week.tue, week.wed, week.thu, week.fri, week.sat, week.sun]
   day = days[wall.date.weekday() - 1] else return false
-  clock = "{wall.time.hour.zero_pad(2)}:{wall.time.minute.zero_pad(2)}:{wall.time.second.zero_pad(2)}"
+  clock =
+    "{wall.time.hour.zero_pad(2)}:{wall.time.minute.zero_pad(2)}:{wall.time.second.zero_pad(2)}"
   not (holidays is some(dates) and dates.has(wall.date)) and "{day[0]}:00" <= clock <= "{day[1]}:00"
 }
 
