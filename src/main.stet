@@ -21,6 +21,7 @@ import ./access
 import ./accounts
 import ./car_routes
 import ./charger_routes
+import ./hours_routes
 import ./plan_routes
 import ./privacy
 import ./state { database, manager_role }
@@ -40,6 +41,7 @@ fn add_routes(edit router: http.Router<Text>) {
   accounts.add_routes(edit router)
   car_routes.add_routes(edit router)
   charger_routes.add_routes(edit router)
+  hours_routes.add_routes(edit router)
   plan_routes.add_routes(edit router)
   trip_routes.add_routes(edit router)
   router.health("/healthz", () => true)

@@ -63,6 +63,11 @@ fn with_fleet(scene: fn()) {
 fn set_up_employee(name: Str) -> Customer {
   manager = sign_in_as("max")
   employee = hire(manager, name)
+
+  // This shows the search a request that puts the scene out of hours.
+  _ = manager.put("/hours", `{"zone":"UTC","week":{"mon":["14:00","19:00"]}}`)
+  _ = manager.delete("/hours")
+
   done = book_trip(employee, "09:00", "10:00", 10).text_at("trip.id")
   _ = take_car(employee, done)
   _ = return_car(employee, done, 5_000)
@@ -79,6 +84,7 @@ fn set_up_employee(name: Str) -> Customer {
       "PUT DELETE /chargers/*",
       "GET /cars/:name",
       "POST /plan",
+      "PUT DELETE /hours",
     ],
   }
 }
@@ -108,6 +114,7 @@ test "nobody else can tell who drives" {
     expect cy.get("/trips/{id}").status() == 404
     expect take_car(cy, id).status() == 404 and cy.post("/trips/{id}/cancel", "").status() == 404
     expect return_car(cy, id, 0).status() == 404
+    expect cy.put("/hours", `{"zone":"UTC","week":{"mon":["07:00","19:00"]}}`).status() == 403
   })
 }
 

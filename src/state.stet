@@ -7,6 +7,7 @@ import ./cables { Positions }
 import ./car { Car }
 import ./clashes { chargers_are_exclusive }
 import ./forecast
+import ./office_hours { Hours }
 import ./plan { plan_time }
 import ./plan_rules
 import ./timeline { Span }
@@ -60,6 +61,7 @@ pub type State {
   pub bookings: store.Table<Text, Private<Booking>, store.InMemory, BookingIndexes> = store.Table(),
   pub cables_at_last_plan: Positions? = none,
   pub turns: Turns = Turns {},
+  pub hours: Hours? = none,
 }
 
 pub State is store.Tables
@@ -87,13 +89,14 @@ pub State is saved_state.Stored {
 
   fn rules(before: State, after: State, edit tx: Tx) {
     // A new table won't compile until it's listed here.
-    State { chargers, cars, bookings, cables_at_last_plan: _, turns: _ } = after
+    State { chargers, cars, bookings, cables_at_last_plan: _, turns: _, hours } = after
 
     is_manager = tx.role >= manager_role
     only_managers = chargers.all_changes(before.chargers, (_, _, _) => is_manager)
     kept_only_managers = tx.keeps_rule("only a manager changes a charger", only_managers)
     proved require kept_only_managers
 
+    tx.guard_rule("only a manager changes the hours", is_manager or hours == before.hours)
     tx.guard_rule(
       "the chargers are within their quota",
       chargers.size() <= max_chargers,

@@ -1,6 +1,6 @@
 // These tests break each rule in `State.rules` on purpose. The routes never do, so nothing else
 // would notice if a rule were weakened or removed.
-import ./samples { add_session, add_trip, hour, hours, minute, parked }
+import ./samples { add_session, add_trip, daily, hour, hours, minute, parked }
 import ./timeline { Span }
 
 // Returns the rule that refuses this edit, if there is one.
@@ -24,6 +24,13 @@ test "only a manager changes a charger" {
   expect broken_rule(State {}, "manager", state => add_chargers(edit state, 1)) is none
   expect broken_rule(State {}, "ann", state => add_chargers(edit state, 1))
     == "only a manager changes a charger"
+}
+
+test "only a manager changes the hours" {
+  (user_id, expected) = each(("manager", none), ("ann", some("only a manager changes the hours")))
+  office = daily("07:00", "19:00")
+  expect broken_rule(State {}, user_id, state => state.hours = office) == expected
+  expect broken_rule(State { hours: office }, user_id, state => state.hours = none) == expected
 }
 
 test "there are at most 100 chargers" {
