@@ -1,6 +1,7 @@
+import json { Json }
 import time { Date }
-import server/scenarios { kill, start }
-import ./scenes { hire, sign_in_as, with_server }
+import server/scenarios { Reply, TestClient, kill, start }
+import ./scenes { add_car, hire, return_car, sign_in_as, take_car, with_server }
 
 with scenarios
 
@@ -80,5 +81,173 @@ test "hours that aren't a manager's, or aren't valid, change nothing" {
     kill()
     start([])
     expect ann.get("/hours").json_at("hours") == usual_hours()
+  })
+}
+
+// A day of March 2027 and a time in UTC, such as "01 18:00". The 1st is a Monday.
+fn march(when: Str) -> Text { "2027-03-{when.replace(" ", "T")}:00Z" }
+
+fn go_to(when: Str) {
+  target = time.parse(march(when)) else panic("that isn't a day and a time")
+  scenarios.move_clock(target - Moment.from_ms(scenarios.checkpoint().at))
+}
+
+data Office { max: TestClient, ann: TestClient, bo: TestClient }
+
+// It's Monday at 18:00, with the usual hours, one car, and a charger that adds 50 Wh a minute.
+fn open_office(car: Str, charge_wh: Int) -> Office {
+  manager = sign_in_as("max")
+  office = Office { max: manager, ann: hire(manager, "ann"), bo: hire(manager, "bo") }
+  expect manager.put("/chargers/bay", `{"power_w":3000}`).status() == 200
+  expect manager.put("/hours", usual_hours()).status() == 200
+  expect add_car(manager, car, charge_wh).status() == 201
+  go_to("01 18:00")
+  office
+}
+
+fn book(employee: TestClient, departs: Str, returns: Str, distance_km: Int) -> Reply {
+  body = json.object().put("departs", march(departs)).put("returns", march(returns))
+  employee.post("/trips", body.put("distance_km", distance_km).finish())
+}
+
+fn book_morning(employee: TestClient, distance_km: Int) -> Reply {
+  book(employee, "02 07:00", "02 12:00", distance_km)
+}
+
+fn is_refused(reply: Reply) -> Bool {
+  reply.status() == 409 and reply.text_at("error") == "no_charging_time"
+}
+
+fn is_confirmed_on(reply: Reply, car: Str) -> Bool {
+  reply.text_at("trip.status") == "confirmed" and reply.text_at("trip.car") == car
+}
+
+fn status_of(employee: TestClient, booked: Reply) -> Text {
+  employee.get("/trips/{booked.text_at("trip.id")}").text_at("status")
+}
+
+data ListedMove is Json { at: Text, unplug: Text?, plug_in: Text? }
+
+// Returns the moves of a reply's plan, each as in "01 19:00 -red +blue".
+fn moves(reply: Reply, path: Str = "plan.cable_moves") -> List<Text> {
+  json.decode<List<ListedMove>>(reply.json_at(path)).map(move => {
+    expect move.at.ends_with(":00Z")
+    (unplug, plug_in) = (move.unplug.map(it => " -{it}"), move.plug_in.map(it => " +{it}"))
+    "{move.at[8..16].replace("T", " ")}{unplug else ""}{plug_in else ""}"
+  })
+}
+
+test "one car has the charger for the night, unless the hours are removed" {
+  with_server(() => {
+    office = open_office("blue", 5_000)
+    _ = add_car(office.max, "red", 5_000)
+    anns = book_morning(office.ann, 150)
+    expect is_confirmed_on(anns, "blue") and anns.int_at("trip.projected.departure_wh") == 40_000
+    expect moves(anns) == ["01 18:00 +blue", "02 07:00 -blue"]
+    expect is_refused(book_morning(office.bo, 150))
+
+    expect office.max.delete("/hours").status() == 200
+    expect is_confirmed_on(book_morning(office.bo, 150), "red")
+    expect status_of(office.ann, anns) == "confirmed"
+  })
+}
+
+test "a car whose trip is canceled at night stays on its charger, and that charge counts" {
+  with_server(() => {
+    office = open_office("blue", 5_000)
+    id = book_morning(office.ann, 300).text_at("trip.id")
+    _ = add_car(office.max, "red", 5_000)
+
+    go_to("01 21:00")
+    canceled = office.ann.post("/trips/{id}/cancel", "")
+    expect canceled.text_at("plan.plugged_in.bay") == "blue"
+      and moves(canceled) == ["02 07:00 -blue"]
+    bos = book(office.bo, "02 05:00", "02 06:00", 200)
+    expect is_confirmed_on(bos, "blue") and moves(bos) == ["02 05:00 -blue"]
+    expect is_refused(book(office.ann, "02 05:00", "02 06:00", 20))
+  })
+}
+
+test "a plan counts on a driver to plug in at night once they've left, even if they're early" {
+  with_server(() => {
+    office = open_office("red", 20_000)
+    id = book(office.ann, "01 18:00", "01 21:00", 100).text_at("trip.id")
+    expect is_refused(book_morning(office.bo, 200))
+    expect take_car(office.ann, id).status() == 200
+    bos = book_morning(office.bo, 200)
+    expect is_confirmed_on(bos, "red") and moves(bos) == ["01 21:00 +red", "02 07:00 -red"]
+
+    go_to("01 20:00")
+    back = return_car(office.ann, id, 5_000)
+    again = office.max.post("/plan", "")
+    expect back.text_at("plan.plugged_in.bay") == "red" and again.text_at("plugged_in.bay") == "red"
+    expect again.text_at("as_of") == back.text_at("plan.as_of")
+    trip = office.bo.get("/trips/{bos.text_at("trip.id")}")
+    expect trip.text_at("status") == "confirmed" and trip.int_at("projected.departure_wh") == 38_000
+  })
+}
+
+test "a charger isn't promised at night until the car that's on it has left" {
+  with_server(() => {
+    office = open_office("blue", 5_000)
+    anns = book(office.ann, "01 22:00", "02 12:00", 100).text_at("trip.id")
+    _ = add_car(office.max, "red", 40_000)
+    bos = book(office.bo, "01 18:00", "01 22:30", 300).text_at("trip.id")
+    expect moves(take_car(office.bo, bos)) == ["01 18:00 +blue", "01 22:00 -blue"]
+
+    for when in ["01 22:00", "01 22:10"] {
+      go_to(when)
+      for waiting in [office.ann.get("/plan"), office.max.post("/plan", "")] {
+        expect waiting.text_at("plugged_in.bay") == "blue"
+        expect moves(waiting, "cable_moves") == ["02 07:00 -blue"]
+      }
+
+      expect is_refused(book_morning(office.max, 200))
+    }
+
+    go_to("01 22:15")
+    expect take_car(office.ann, anns).json_at("plan.plugged_in") == "\{}"
+    booked = book_morning(office.max, 200)
+    expect is_confirmed_on(booked, "red") and booked.int_at("trip.projected.departure_wh") == 35_500
+    expect moves(booked) == ["01 22:15 -blue", "01 22:30 +red", "02 07:00 -red"]
+  })
+}
+
+test "new hours put at risk only the trip whose car can't be plugged in" {
+  with_server(() => {
+    office = open_office("blue", 5_000)
+    _ = office.max.delete("/hours")
+    anns = book_morning(office.ann, 150)
+    _ = add_car(office.max, "red", 5_000)
+    bos = book_morning(office.bo, 150)
+    expect moves(bos).has("01 22:41 -blue +red")
+
+    set = office.max.put("/hours", usual_hours())
+    expect set.int_at("plan.trips_at_risk.size") == 1
+    expect set.text_at("plan.trips_at_risk.0.trip") == bos.text_at("trip.id")
+    expect office.bo.get("/trips/{bos.text_at("trip.id")}").text_at("risk") == "low_charge"
+    expect office.ann.get("/trips/{anns.text_at("trip.id")}").text_at("car") == "blue"
+    expect status_of(office.ann, anns) == "confirmed" and status_of(office.bo, bos) == "at_risk"
+
+    _ = office.max.delete("/hours")
+    expect status_of(office.ann, anns) == "confirmed" and status_of(office.bo, bos) == "confirmed"
+  })
+}
+
+test "after the holidays, charging begins when the office opens in summer time" {
+  with_server(() => {
+    go_to("25 20:00")
+    manager = sign_in_as("max")
+    ann = hire(manager, "ann")
+    _ = manager.put("/chargers/bay", `{"power_w":3000}`)
+    _ = manager.put("/hours", with_holidays(`["2027-03-26","2027-03-29"]`))
+    _ = add_car(manager, "red", 5_001)
+    expect is_refused(book(ann, "30 07:00", "30 12:00", 41))
+    expect is_confirmed_on(book(ann, "30 07:00", "30 12:00", 40), "red")
+
+    red = manager.get("/cars/red")
+    expect red.text_at("schedule.0.charger") == "bay"
+    expect red.text_at("schedule.0.starts") == march("30 06:00")
+    expect red.text_at("schedule.0.ends") == march("30 07:00")
   })
 }

@@ -1,8 +1,12 @@
+import json
 import tasks
+import time
 import server/access_test { Customer }
 import server/request_search
 import server/scenarios { Reply, TestClient, anonymous }
 import server/two_worlds
+import ./office_hours { Hours }
+import ./samples { daily, hour }
 import ./scenes { book_trip, hire, open_depot, return_car, sign_in_as, take_car, with_server }
 
 with scenarios
@@ -59,13 +63,17 @@ fn with_fleet(scene: fn()) {
   })
 }
 
+fn afternoons() -> Text {
+  json.encode(Hours { ..daily("14:00", "19:00"), holidays: [time.date(hour(0))] })
+}
+
 // An employee with a trip in each state that a request can act on.
 fn set_up_employee(name: Str) -> Customer {
   manager = sign_in_as("max")
   employee = hire(manager, name)
 
   // This shows the search a request that puts the scene out of hours.
-  _ = manager.put("/hours", `{"zone":"UTC","week":{"mon":["14:00","19:00"]}}`)
+  expect manager.put("/hours", afternoons()).status() == 200
   _ = manager.delete("/hours")
 
   done = book_trip(employee, "09:00", "10:00", 10).text_at("trip.id")
@@ -114,7 +122,7 @@ test "nobody else can tell who drives" {
     expect cy.get("/trips/{id}").status() == 404
     expect take_car(cy, id).status() == 404 and cy.post("/trips/{id}/cancel", "").status() == 404
     expect return_car(cy, id, 0).status() == 404
-    expect cy.put("/hours", `{"zone":"UTC","week":{"mon":["07:00","19:00"]}}`).status() == 403
+    expect cy.put("/hours", afternoons()).status() == 403
   })
 }
 

@@ -6,12 +6,17 @@ import time { Timestamp }
 import ./cables { Positions }
 import ./car { Car }
 import ./forecast { Outlook, Risk }
+import ./office_hours { Nights }
 import ./planner { Fleet }
+import ./staffing { Staffing, Tether }
 import ./state { State }
 import ./timeline { Span }
 
 // How far ahead cable moves are listed.
 const cable_horizon = 24h
+
+// How far ahead a trip may end.
+pub const booking_horizon = 24h * 366
 
 // Plans are made in whole seconds.
 pub fn plan_time(clock: Moment) -> Moment { clock.round_down(1s) }
@@ -19,26 +24,87 @@ pub fn plan_time(clock: Moment) -> Moment { clock.round_down(1s) }
 fn saved_cars(state: State) -> Map<Text, Car> { Map.of_pairs(state.cars.all().to_list()) }
 
 // Returns the saved plan, as it stands at `now`.
-fn load(state: State, now: Moment) -> Fleet {
+fn load(state: State, now: Moment, staffing: Staffing) -> Fleet {
   chargers = state.chargers.all().to_list().map(((name, charger)) => (name, charger.power_w))
-  Fleet(saved_cars(state), chargers, now)
+  Fleet(saved_cars(state), chargers, now, staffing)
 }
 
-// Returns the car that was at each charger just before `now`. A plan drops the past from the
-// schedules, so once one has been made in this second, they can't say.
-fn holders_before(state: State, now: Moment) -> Map<Text, Text> {
-  if state.cables_at_last_plan is some(noted) and noted.as_of == now { return noted.holders }
-  cables.plugged_in(saved_cars(state), now)
+// Returns the nights from `now` to the last time at which a trip could leave.
+pub fn nights_ahead(state: State, now: Moment) -> Nights {
+  hours = state.hours else return Nights.none_at_all()
+  Nights(hours, Span { starts: now, ends: now + booking_horizon })
 }
 
-fn save(edit state: State, fleet: Fleet, holders: Map<Text, Text>) {
+// Returns where the cables are at `now`, before any plan that's made then. A plan drops the past
+// from the schedules, so once one has been made in this second or this night, they can't say.
+pub fn positions(state: State, now: Moment) -> Positions {
+  last = state.cables_at_last_plan
+  if last is some(noted) and noted.as_of == now { return noted }
+
+  before = Span.just_before(now)
+  holders = if state.hours is some(hours)
+      and Nights(hours, before).around(before.starts) is some(night) {
+    if last is some(noted) and night.starts < noted.as_of < night.ends {
+      noted.unattended
+    } else {
+      cables.plugged_in_during(saved_cars(state), night)
+    }
+  } else {
+    cables.plugged_in(saved_cars(state), now)
+  }
+
+  Positions { as_of: now, holders, unattended: holders }
+}
+
+// Leaves out each car that its driver or a manager has unplugged.
+fn still_plugged_in(state: State, holders: Map<Text, Text>) -> Map<Text, Text> {
+  holders.filter((charger, name) => {
+    state.chargers.has(charger)
+      and state.cars.get(name) is some(car)
+      and car.in_service
+      and car.away() is none
+  })
+}
+
+// Returns the cars that nobody is there to unplug, by name.
+fn tethers(state: State, nights: Nights, at: Positions) -> Map<Text, Tether> {
+  night = nights.around(at.as_of) else return Map()
+  Map.of_pairs(still_plugged_in(state, at.unattended).map((charger, name) => {
+    charger_w = state.chargers.get(charger)?.power_w else panic("it's still there")
+    (name, Tether { charger, charger_w, until: night.ends })
+  }))
+}
+
+fn staffing_at(state: State, at: Positions, take returned: List<Text> = []) -> Staffing {
+  nights = nights_ahead(state, at.as_of)
+  Staffing { tethers: tethers(state, nights, at), nights, now: at.as_of, returned }
+}
+
+fn cars_away(state: State) -> List<Text> {
+  state.cars.all().keys().filter(name => state.cars.get(name)?.away() is not none)
+}
+
+// Returns where the cables now are.
+fn save(edit state: State, fleet: Fleet, before: Positions, returned: [Text]) -> Positions {
   claim every name, car in fleet.cars { state.cars.row(name) == car }
 
   for name, car in fleet.cars {
     if state.cars.get(name) != car { state.cars.put(name, car) }
   }
 
-  state.cables_at_last_plan = Positions { as_of: fleet.now, holders }
+  var unattended = still_plugged_in(state, before.unattended)
+  for name in returned {
+    if fleet.cars.get(name)?.steps.entries.first() is some(first)
+        and first.what is :session(session)
+        and first.span.starts == fleet.now
+        and not unattended.has(session.charger) {
+      unattended[session.charger] = name
+    }
+  }
+
+  after = Positions { ..before, unattended }
+  state.cables_at_last_plan = after
+  after
 }
 
 // Returns a car as it stands at `now`, or fails with 404.
@@ -53,28 +119,33 @@ pub fn revise<E>(
   change: fn(edit State) fails E,
   units: Int = planner.search_effort,
 ) -> PlanView {
-  holders = holders_before(state, now)
+  (before, were_away) = (positions(state, now), cars_away(state))
   change(edit state)
-  var fleet = load(state, now)
+  returned = were_away.filter(name => state.cars.get(name)?.away() is none)
+  staffing = staffing_at(state, before, returned)
+  var fleet = load(state, now, staffing)
   state.turns = fleet.replan_in_turns(state.turns, units)
-  save(edit state, fleet, holders)
-  view(fleet, holders)
+  after = save(edit state, fleet, before, returned)
+  view(fleet, after.holders, tethers(state, staffing.nights, after))
 }
 
 // Makes a new plan first, and then acts on it. So the trips at risk get their pick of the cars and
 // the chargers before a new booking does. The act has a search of its own, so to keep the request
 // short, this plan takes no turns.
 pub fn revise_then<E>(edit state: State, now: Moment, act: fn(edit Fleet) fails E) -> PlanView {
-  holders = holders_before(state, now)
-  var fleet = load(state, now)
+  before = positions(state, now)
+  staffing = staffing_at(state, before)
+  var fleet = load(state, now, staffing)
   fleet.replan()
   act(edit fleet)
-  save(edit state, fleet, holders)
-  view(fleet, holders)
+  after = save(edit state, fleet, before, [])
+  view(fleet, after.holders, tethers(state, staffing.nights, after))
 }
 
+// This doesn't fit the schedules to the hours, since a trip's own view shows them as they're saved.
 pub fn current(state: State, now: Moment) -> PlanView {
-  view(load(state, now), holders_before(state, now))
+  at = positions(state, now)
+  view(load(state, now, Staffing.always()), at.holders, staffing_at(state, at).tethers)
 }
 
 pub data MoveView { at: Timestamp, charger: Text, unplug: Text?, plug_in: Text? }
@@ -107,12 +178,13 @@ spec fn shows(listed: RiskView, car: Text, outlook: Outlook) -> Bool {
     and listed.shortfall_wh == outlook.shortfall_wh
 }
 
-fn view(fleet: Fleet, holders: Map<Text, Text>) -> PlanView {
+fn view(fleet: Fleet, holders: Map<Text, Text>, tethered: Map<Text, Tether>) -> PlanView {
   claim result.trips_at_risk.size == fleet.at_risk().size
   claim every i, (car, outlook) in fleet.at_risk() { shows(result.trips_at_risk[i], car, outlook) }
 
   now = fleet.now
-  moves = cables.moves(holders, fleet.cars, Span { starts: now, ends: now + cable_horizon })
+  window = Span { starts: now, ends: now + cable_horizon }
+  moves = cables.moves(holders, fleet.cars, window, tethered)
   PlanView {
     as_of: Timestamp.of(now),
     cable_moves: moves.map(move => MoveView {

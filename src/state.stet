@@ -130,6 +130,7 @@ pub State is saved_state.Stored {
     is_plan_unchanged = cars.all_changes(before.cars, (_, _, _) => false)
       and chargers.all_changes(before.chargers, (_, _, _) => false)
       and bookings.all_changes(before.bookings, (_, _, _) => false)
+      and hours == before.hours
     if is_plan_unchanged { return }
 
     all_cars = cars.all().values()

@@ -275,6 +275,14 @@ test "news of a car or its charger may put its trips at risk, but no other car's
   }) == expected
 }
 
+test "new hours only put a trip at risk if they rule out the time that its car was to be plugged in" {
+  (opens, expected) = each(("03:01", none), ("03:00", some(kept_confirmed)))
+  expect broken_rule(two_trips(), "manager", state => {
+    state.hours = daily(opens, "03:30")
+    take_anns_charger_time(edit state)
+  }) == expected
+}
+
 fn bo_on_the_road() -> State {
   var state = two_trips()
   take_step(edit state, :depart)

@@ -9,6 +9,8 @@ pub fn Span.between(starts: Moment, ends: Moment) -> Span? {
   if starts < ends { Span { starts, ends } } else { none }
 }
 
+pub fn Span.just_before(moment: Moment) -> Span { Span { starts: moment - 1us, ends: moment } }
+
 pub fn Span.overlaps(self, other: Span) -> Bool { @starts < other.ends and other.starts < @ends }
 
 const start_of_time = Moment.checked_from_micros(-(1 << 59)) else panic("it's the first Moment")

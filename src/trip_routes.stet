@@ -9,7 +9,7 @@ import ./battery { Kilometers, WattHours }
 import ./car { Trip }
 import ./car_routes { Reading, check_fits }
 import ./paging { PageQuery }
-import ./plan { PlanView, plan_time }
+import ./plan { PlanView, booking_horizon, plan_time }
 import ./planner { Holdup, Refusal }
 import ./state { Booking, Outcome, Return, State, database }
 import ./timeline { Span }
@@ -55,7 +55,6 @@ pub data NewTrip is Json { departs: Moment, returns: Moment, distance_km: Kilome
 
 // This lets someone book a car for right now, though their clock or their request is slow.
 const departure_grace = 5m
-const booking_horizon = 24h * 366
 
 // Returns the time to book, widened to whole minutes.
 fn checked_span(new: NewTrip, now: Moment) -> Span {
