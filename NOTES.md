@@ -77,7 +77,8 @@
   booked it may only try about 30. It then tries up to half as many again, going on from where the
   last plan stopped, so repeated plans get round to every trip. A later trip may then get a spare
   before an earlier one. The plan for a booking or a departure leaves that second part out, and a
-  driver who would be held up at departure always gets a search of their own.
+  driver who would be held up at departure always gets a search of their own. With hours set, a
+  departure's plan searches half as far before it, and as far again after it.
 - With thousands of trips and busy chargers, the search may give up on a hard booking, which then
   gets `no_charging_time`. It may give up on moving a hard trip too, which then stays at risk.
 - A manager may remove any account but their own, including another manager's. Its tokens and

@@ -213,6 +213,18 @@ test "a charger isn't promised at night until the car that's on it has left" {
   })
 }
 
+test "a departure's own plan gives the night to a trip that was waiting for it" {
+  with_server(() => {
+    office = open_office("red", 40_000)
+    anns = book(office.ann, "01 18:00", "01 21:00", 100).text_at("trip.id")
+    bos = book_morning(office.bo, 200)
+    _ = office.max.post("/cars/red/readings", `{"charge_wh":20000}`)
+    expect status_of(office.bo, bos) == "at_risk"
+    expect moves(take_car(office.ann, anns)) == ["01 21:00 +red", "02 07:00 -red"]
+    expect status_of(office.bo, bos) == "confirmed"
+  })
+}
+
 test "new hours put at risk only the trip whose car can't be plugged in" {
   with_server(() => {
     office = open_office("blue", 5_000)

@@ -64,7 +64,10 @@ fn with_fleet(scene: fn()) {
 }
 
 fn afternoons() -> Text {
-  json.encode(Hours { ..daily("14:00", "19:00"), holidays: [time.date(hour(0))] })
+  json.encode(Hours {
+    ..daily("14:00", "19:00"),
+    holidays: [time.date(hour(0)), time.date(hour(24))],
+  })
 }
 
 // An employee with a trip in each state that a request can act on.

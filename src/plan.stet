@@ -132,14 +132,31 @@ pub fn revise<E>(
 // Makes a new plan first, and then acts on it. So the trips at risk get their pick of the cars and
 // the chargers before a new booking does. The act has a search of its own, so to keep the request
 // short, this plan takes no turns.
-pub fn revise_then<E>(edit state: State, now: Moment, act: fn(edit Fleet) fails E) -> PlanView {
+pub fn revise_then<E>(
+  edit state: State,
+  now: Moment,
+  act: fn(edit Fleet) fails E,
+  units: Int = planner.search_effort,
+) -> PlanView {
   before = positions(state, now)
   staffing = staffing_at(state, before)
   var fleet = load(state, now, staffing)
-  fleet.replan()
+  fleet.replan(units)
   act(edit fleet)
   after = save(edit state, fleet, before, [])
   view(fleet, after.holders, tethers(state, staffing.nights, after))
+}
+
+// Does the same for a departure. With hours set, that can free a charger for the night, and lets a
+// plan count on the driver's return. So half of the planning is kept for after it.
+pub fn revise_around<E>(
+  edit state: State,
+  now: Moment,
+  depart: fn(edit Fleet) fails E,
+) -> PlanView {
+  if state.hours is none { return revise_then(edit state, now, depart) }
+  _ = revise_then(edit state, now, depart, planner.search_effort / 2)
+  revise_then(edit state, now, _ => {}, planner.search_effort / 2)
 }
 
 // This doesn't fit the schedules to the hours, since a trip's own view shows them as they're saved.

@@ -171,7 +171,7 @@ pub fn start_trip(
   }
 
   check_status(state, viewer, id, now, [:confirmed, :at_risk])
-  revised = plan.revise_then(edit state, now, fleet => {
+  revised = plan.revise_around(edit state, now, fleet => {
     fleet.depart(id, accepts_low_charge) catch holdup { fail held_up(holdup) }
   })
 
