@@ -4,6 +4,7 @@ import ./car { Car, Session }
 import ./depot { Depot }
 import ./effort { Effort }
 import ./forecast { levels, shortfall }
+import ./office_hours { Shift }
 import ./timeline { Span }
 
 // `fewest_moves` takes one session if one will do. That can leave a car on a slow charger when a
@@ -11,7 +12,13 @@ import ./timeline { Span }
 pub type Style = fewest_moves | fastest
 
 // Where, and from when, a car may look for charger time.
-pub data Search { depot: read Depot, car_name: Str, now: Moment, style: Style = :fewest_moves }
+pub data Search {
+  depot: read Depot,
+  car_name: Str,
+  now: Moment,
+  style: Style = :fewest_moves,
+  shift: Shift = :both,
+}
 
 // An opening that's shorter than this is passed over, unless it's all that's wanted.
 table shortest_opening(style: Style) -> Duration {
@@ -34,6 +41,7 @@ fn best_slot(car: Car, window: Span, wanted_wh: Int, search: Search, edit effort
       search.depot.each_opening(
         search.car_name,
         Span.between(earliest, idle.ends) else return,
+        search.shift,
         edit effort,
         (charger, charger_w, opening) => {
           power_w = min(charger_w, car.battery.max_charge_w)
@@ -104,16 +112,43 @@ pub fn top_up(
   edit effort: Effort,
 ) -> Bool {
   loop {
-    at = car.steps.first_after(departs)
-    :trip(trip) = car.steps.entries[at].what else panic("a trip leaves then")
-    charges = levels(car)
-    effort.spend(charges.size)
-    wanted_wh = shortfall(car, trip, charges[at]) - allowed_wh
-    if wanted_wh <= 0 { return true }
-
-    slot = find_slot(car, charges, at, wanted_wh, search, edit effort) else return false
-    car.add_session(slot.span, slot.session)
+    match add_slot(edit car, departs, allowed_wh, search, edit effort) {
+      :added => {}
+      :not_needed => return true
+      :not_found => return false
+    }
   }
+}
+
+pub type Addition = added | not_needed | not_found
+
+// Adds one of the sessions that `top_up` would.
+pub fn add_slot(
+  edit car: Car,
+  departs: Moment,
+  allowed_wh: Int,
+  search: Search,
+  edit effort: Effort,
+) -> Addition {
+  (at, charges) = (car.steps.first_after(departs), levels(car))
+  effort.spend(charges.size)
+  wanted_wh = shortfall_at(car, at, charges) - allowed_wh
+  if wanted_wh <= 0 { return :not_needed }
+
+  slot = find_slot(car, charges, at, wanted_wh, search, edit effort) else return :not_found
+  car.add_session(slot.span, slot.session)
+  :added
+}
+
+// Returns how short the trip that leaves at `departs` is.
+pub fn lacking_wh(car: Car, departs: Moment, edit effort: Effort) -> Int {
+  effort.spend(car.steps.entries.size)
+  shortfall_at(car, car.steps.first_after(departs), levels(car))
+}
+
+fn shortfall_at(car: Car, at: Int, charges: [WattHours]) -> Int {
+  :trip(trip) = car.steps.entries[at].what else panic("a trip leaves then")
+  shortfall(car, trip, charges[at])
 }
 
 // Gives up the charger time that none of the car's trips needs, and keeps the earliest. No trip

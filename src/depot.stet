@@ -3,6 +3,7 @@
 import ./battery { Watts }
 import ./car { Car, Step }
 import ./effort { Effort, opening_cost }
+import ./office_hours { Shift }
 import ./staffing { Staffing }
 import ./timeline { Entry, Span, Timeline }
 
@@ -74,6 +75,7 @@ pub fn Depot.each_opening(
   self,
   car_name: Str,
   window: Span,
+  shift: Shift,
   edit effort: Effort,
   visit: fn(Str, Watts, Span),
 ) {
@@ -85,10 +87,10 @@ pub fn Depot.each_opening(
     calendar.each_gap(
       bay.usable(window) else continue,
       holder => holder == car_name,
-      gap => {
+      gap => @staffing.nights.each_part(gap, shift, part => {
         effort.spend(opening_cost)
-        visit(name, bay.power_w, gap)
-      },
+        visit(name, bay.power_w, part)
+      }),
     )
   }
 }

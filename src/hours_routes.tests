@@ -152,6 +152,19 @@ test "one car has the charger for the night, unless the hours are removed" {
   })
 }
 
+test "cables are swapped at closing time" {
+  with_server(() => {
+    office = open_office("blue", 5_000)
+    anns = book_morning(office.ann, 300)
+    _ = add_car(office.max, "red", 5_001)
+    expect is_refused(book_morning(office.bo, 41))
+    bos = book_morning(office.bo, 40)
+    expect is_confirmed_on(bos, "red") and bos.int_at("trip.projected.departure_wh") == 8_001
+    expect moves(bos) == ["01 18:00 +red", "01 19:00 -red +blue", "02 07:00 -blue"]
+    expect status_of(office.ann, anns) == "confirmed"
+  })
+}
+
 test "a car whose trip is canceled at night stays on its charger, and that charge counts" {
   with_server(() => {
     office = open_office("blue", 5_000)

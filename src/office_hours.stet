@@ -123,3 +123,20 @@ pub fn Nights.is_staffed(self, moment: Moment) -> Bool { @around(moment) is none
 
 // Returns the first staffed moment from this one on.
 pub fn Nights.next_staffed(self, moment: Moment) -> Moment { @around(moment)?.ends else moment }
+
+pub type Shift = days | nights | both
+
+// Calls `visit` with each part of `span` that's in the shift, in order.
+pub fn Nights.each_part(self, span: Span, shift: Shift, visit: fn(Span)) {
+  match shift {
+    :both => visit(span)
+    :days => @calendar.each_gap(span, _ => false, visit)
+    :nights => for night in @calendar.entries[@calendar.first_after(span.starts)..] {
+      if night.span.starts >= span.ends { break }
+      visit(Span {
+        starts: max(night.span.starts, span.starts),
+        ends: min(night.span.ends, span.ends),
+      })
+    }
+  }
+}

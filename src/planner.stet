@@ -1,8 +1,10 @@
 // Chooses a car for each trip, and shares the chargers among the cars. This is a heuristic. It only
 // proposes schedules, and forecast.stet says what they're worth.
+part night_sharing
+
 import ./battery { Watts }
 import ./car { Car, Session, Trip, has_set_off }
-import ./charging { Search, Style, release_surplus, top_up }
+import ./charging { Search, Style, add_slot, lacking_wh, release_surplus, top_up }
 import ./depot { Depot }
 import ./effort { Effort, step_cost }
 import ./forecast { Outlook, is_true_of, outlook_of, outlooks, projected_wh, standing_of }
@@ -218,6 +220,7 @@ fn Fleet.place(edit self, wanted: Span, trip: Trip, edit budget: Budget) {
   vacant = @depot.vacated()
   for candidate in candidates {
     if candidate.charged(vacant, @now, edit effort) is none { continue }
+    if not @depot.staffing.nights.is_empty() and @share_nights(candidate, edit effort) { return }
     for style in Style.all {
       if @rescheduled(candidate, style, edit effort) is some(fleet) {
         self = fleet

@@ -336,3 +336,49 @@ test "under new hours, a night goes to the car that's on the charger, then to on
     expect fleet.charger_time(other).get(0) == if other == name { span } else { none }
   }
 }
+
+test "a car that can be charged by day gives up the night to one that needs it" {
+  var fleet = office_fleet(hour(18), [("a", parked(4_001)), ("b", parked(4_001))])
+  expect fleet.take_booking("short", hours(32, 40), 120) == "a"
+  expect fleet.charger_time("a") == [hours(18, 31)]
+  expect fleet.take_booking("long", hours(33, 40), 300) == "b"
+  expect fleet.charger_time("a") == [hours(18, 19), hours(31, 32)]
+  expect fleet.charger_time("b") == [hours(19, 31)]
+}
+
+// The minutes of charging that a trip needs, and the minute at which it leaves.
+type Need = (Int, Int)
+
+// Whether one charger can serve them all from 15:00 on, if any one of them has the first night. The
+// rest is by day, where it's best to serve the earliest first.
+fn can_all_charge(needs: [Need]) -> Bool {
+  (closing, opening) = (19 * 60, 31 * 60)
+  List.filled_by(needs.size, at => at).any(owner => needs.all(((_, deadline)) => {
+    var wanted = 0
+    for at, (need, departs) in needs {
+      by_night = if at == owner { departs.clamp(closing, opening) - closing } else { 0 }
+      if departs <= deadline { wanted += max(need - by_night, 0) }
+    }
+
+    wanted <= min(deadline, closing) - 15 * 60 + max(deadline - opening, 0)
+  }))
+}
+
+test "with one charger and one night, a trip is booked whenever any sharing would do" (seed: u32) {
+  var rng = random.new(seed), needs = List<Need>()
+  var fleet = office_fleet(hour(15), List.filled_by(8, i => ("car-{i}", parked(4_001))))
+  for number in 0..8 {
+    need = (1 + rng.below([30, 120, 350][rng.below(3)]), 16 * 60 + rng.below(20 * 60))
+    is_booked = {
+      _ = fleet.take_booking("{number}", minutes(need.1, 48 * 60), need.0)
+      true
+    } catch :no_charging_time {
+      false
+    }
+
+    expect is_booked == can_all_charge(needs + [need])
+    if is_booked { needs.push(need) }
+    expect fleet.at_risk().is_empty()
+    fleet.replan()
+  }
+}
