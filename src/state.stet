@@ -7,6 +7,7 @@ import ./cables { Positions }
 import ./car { Car }
 import ./clashes { chargers_are_exclusive }
 import ./forecast
+import ./night_rules
 import ./office_hours { Hours }
 import ./plan { plan_time }
 import ./plan_rules
@@ -156,6 +157,19 @@ pub State is saved_state.Stored {
       "a car's charge only comes from its readings and its charger time",
       plan_rules.charge_is_accounted_for(before, after, is_manager, now),
     )
+
+    if hours is not none {
+      nights = plan.nights_ahead(after, now)
+      tx.guard_rule(
+        "a plan only counts on cable moves that someone is there to make",
+        night_rules.moves_are_possible(before, after, nights, now),
+      )
+
+      tx.guard_rule(
+        "out of hours, no car is promised a charger that another may still be on",
+        night_rules.nights_are_exclusive(before, after, nights, now),
+      )
+    }
 
     if bookings.size() == before.bookings.size() {
       tx.guard_rule(

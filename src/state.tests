@@ -278,7 +278,7 @@ test "news of a car or its charger may put its trips at risk, but no other car's
 test "new hours only put a trip at risk if they rule out the time that its car was to be plugged in" {
   (opens, expected) = each(("03:01", none), ("03:00", some(kept_confirmed)))
   expect broken_rule(two_trips(), "manager", state => {
-    state.hours = daily(opens, "03:30")
+    state.hours = daily(opens, "04:30")
     take_anns_charger_time(edit state)
   }) == expected
 }
@@ -344,6 +344,68 @@ test "a plan can't make up charge, or charger time in the past" {
   expect broken_rule_at(now, two_trips(), "manager", state => {
     plug_in(edit state, "car-1", "bay-1", hours(3, 4))
   }) == accounted_for
+}
+
+const someone_is_there = "a plan only counts on cable moves that someone is there to make"
+const maybe_on_it = "out of hours, no car is promised a charger that another may still be on"
+
+// The first night is from 19 to 31. Ann takes car-0 from 22 to 23, and Bo has car-1 from 0 to 24.
+fn office_with_two_cars() -> State {
+  var state = two_cars()
+  state.hours = daily("07:00", "19:00")
+  add_booking(edit state, "ann", "night", "car-0", hours(22, 23), 10)
+  add_booking(edit state, "bo", "day", "car-1", hours(0, 24), 10)
+  state
+}
+
+test "a session begins and ends in staffed hours, or as its car leaves" {
+  (span, expected) = each<(Span, Text?)>(
+    (hours(7, 19), none),
+    (hours(19, 22), none),
+    (hours(31, 55), none),
+    (hours(6, 8), some(someone_is_there)),
+    (hours(18, 21), some(someone_is_there)),
+    (hours(20, 22), some(someone_is_there)),
+    (hours(23, 31), some(someone_is_there)),
+  )
+
+  expect broken_rule(office_with_two_cars(), "ann", it => plug_in(edit it, "car-0", "bay-0", span))
+    == expected
+}
+
+fn office_with_bo_out() -> State {
+  var state = office_with_two_cars()
+  change_car(edit state, "car-1", car => { expect car.depart("day") })
+  state
+}
+
+test "a driver is only counted on to plug in as they return, and once they've left" {
+  (before, from, expected) = each<(State, Int, Text?)>(
+    (office_with_bo_out(), 24, none),
+    (office_with_bo_out(), 25, some(someone_is_there)),
+    (office_with_two_cars(), 24, some(someone_is_there)),
+  )
+
+  expect broken_rule(before, "ann", it => plug_in(edit it, "car-1", "bay-0", hours(from, 31)))
+    == expected
+}
+
+test "a car that's on a charger at night stays on it" {
+  var before = office_with_two_cars()
+  plug_in(edit before, "car-0", "bay-0", hours(18, 22))
+  expect broken_rule_at(hour(20), before, "ann", state => {
+    change_car(edit state, "car-0", car => car.stop_charging(hours(20, 22)))
+  }) == someone_is_there
+}
+
+test "a charger isn't promised at night while a driver may still come for the car on it" {
+  var before = office_with_bo_out()
+  plug_in(edit before, "car-0", "bay-0", hours(18, 22))
+  now = each(hour(12), hour(20), minute(22 * 60 + 30))
+  expect broken_rule_at(now, before, "ann", state => {
+    change_car(edit state, "car-0", car => car.advance(now))
+    plug_in(edit state, "car-1", "bay-0", hours(24, 31))
+  }) == maybe_on_it
 }
 
 // Adds bookings of a kilometer each, 250 to a car.
