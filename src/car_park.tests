@@ -8,7 +8,9 @@ import server/saved_state
 import ./access { Viewer }
 import ./battery { Battery, Watts }
 import ./car { Car }
+import ./office_hours { Hours }
 import ./plan { MoveView, PlanView }
+import ./samples { is_staffed_by, short_nights }
 import ./state { Charger, State, manager_role }
 import ./trip_routes { NewTrip, add_booking, cancel_trip, end_trip, start_trip }
 import ./trip_view { TripView, trip_view }
@@ -29,6 +31,7 @@ type Event =
   | toggle_service(Pick)
   | set_charger(Pick, Power?)
   | set_battery(Pick, Capacity, Power)
+  | set_hours(Pick?)
 
 // The charge of a car that's out is what it should come back with.
 data RealCar { battery: Battery, watt_seconds: Int, trip: Text? = none }
@@ -79,7 +82,13 @@ type CarPark {
   state: State = State {},
   ids: List<Text> = [],
   cables_before: Map<Text, Text> = Map(),  // where they were when this second began
+  by_hand: Map<Text, Text> = Map(),  // where they'd be now, if only drivers and managers moved them
+  hours_pick: Pick? = none,
 }
+
+fn CarPark.hours(self) -> Hours? { @hours_pick.map(pick => short_nights(pick)) }
+fn CarPark.is_staffed(self, moment: Moment) -> Bool { is_staffed_by(@hours(), moment) }
+fn CarPark.unplug(edit self, name: Str) { @by_hand.retain((_, plugged) => plugged != name) }
 
 fn CarPark.transaction(self, user_id: Str) -> saved_state.Tx {
   saved_state.fake_tx(user_id, @site.now, role: if user_id == "max" { manager_role } else { 0 })
@@ -118,6 +127,37 @@ fn CarPark.move_cables(edit self, served: PlanView) {
 
   @site.follow(served.cable_moves, @site.now)
   expect @site.cables == served.plugged_in
+  expect @is_staffed(@site.now) or @site.cables == @by_hand
+  if @hours_pick is not none { @check_night_moves(served) }
+}
+
+// Out of hours, a plan only lists a driver's own moves, and never one that needs another driver to
+// have come first.
+fn CarPark.check_night_moves(self, served: PlanView) {
+  trips = @trips()
+  var holders = copy @site.cables, maybe_on = Map<Text, Moment>()
+  for move in served.cable_moves {
+    at = move.at.moment()
+    if at == @site.now { continue }
+    expect holders.swap_remove(move.charger) == move.unplug
+    if move.plug_in is some(name) { holders[move.charger] = name }
+    if @is_staffed(at) { continue }
+
+    if move.unplug is some(name) {
+      expect move.plug_in is none
+        and trips.any(
+          it => it.car == name and it.departs == move.at and it.status is :confirmed | :at_risk
+        )
+      var opening = at.round_up(30m)
+      while not @is_staffed(opening) { opening += 30m }
+      maybe_on[move.charger] = opening
+    } else {
+      expect trips.any(
+        it => it.car == move.plug_in and it.returns == move.at and it.status is :under_way
+      )
+      expect not (maybe_on.get(move.charger) is some(opening) and at < opening)
+    }
+  }
 }
 
 fn CarPark.manage(edit self, make_edit: fn(edit State)) {
@@ -154,8 +194,9 @@ fn CarPark.take_car(edit self, trip: TripView, accepts_low_charge: Bool) {
     return
   }
 
-  @move_cables(served)
   name = @trips().first_where(it => it.id == trip.id)?.car else panic("it left in a car")
+  @unplug(name)
+  @move_cables(served)
   expect @site.car(name).trip is none
   @site.car(name).trip = trip.id
   is_enough = @site.drive(name, trip.distance_km)
@@ -166,18 +207,43 @@ fn CarPark.read(edit self, name: Str, percent: Percent) {
   (now, charge_wh) = (@site.now, @site.car(name).battery.capacity_wh * percent / 100)
   @site.car(name).watt_seconds = charge_wh * 3600
   if @site.car(name).trip.take() is some(id) {
-    @move_cables(@change("ann", (state, ann) => end_trip(edit state, ann, id, charge_wh, now).plan))
+    served = @change("ann", (state, ann) => end_trip(edit state, ann, id, charge_wh, now).plan)
+    for charger, plugged in served.plugged_in {
+      if plugged == name and not @by_hand.has(charger) { @by_hand[charger] = name }
+    }
+
+    @move_cables(served)
   } else {
     @change_car(name, car => car.record_reading(charge_wh, now))
   }
 }
 
-// The moves that fall due as the wait ends are left for the plan that's served in that second.
+// The moves that fall due as the wait ends are left for the plan that's served in that second. No
+// driver comes meanwhile, so only the staffed ones are made. The staff look at the plan at each
+// half hour, so they do as they come in.
 fn CarPark.wait(edit self, time: Duration) {
-  (served, until) = (plan.current(@state, @site.now), @site.now + time)
-  @move_cables(served)
-  @site.follow(served.cable_moves.filter(move => move.at.moment() < until), until)
-  if time > 0s { @cables_before = @site.cables }
+  ends = @site.now + time
+  loop {
+    served = plan.current(@state, @site.now)
+    until = if @hours_pick is none { ends } else { min(ends, (@site.now + 1s).round_up(30m)) }
+    @move_cables(served)
+    if until == @site.now { return }
+    moves =
+      served.cable_moves.filter(move => move.at.moment() < until and @is_staffed(move.at.moment()))
+    @site.follow(moves, until)
+    @cables_before = @site.cables
+    @by_hand = @site.cables
+    if until == ends { return }
+  }
+}
+
+fn CarPark.set_hours(edit self, pick: Pick?) {
+  is_wider = (pick.map(it => Int(it)) else -1) <= (@hours_pick.map(it => Int(it)) else -1)
+  confirmed = @trips().filter(it => it.status is :confirmed).map(it => it.id)
+  @hours_pick = pick
+  hours = @hours()
+  @manage(state => state.hours = hours)
+  expect not is_wider or @trips().all(it => it.status is :confirmed or not confirmed.has(it.id))
 }
 
 fn CarPark.act(edit self, event: Event) {
@@ -196,13 +262,18 @@ fn CarPark.act(edit self, event: Event) {
     :cancel(pick) => if @waiting_trips().get(pick) is some(trip) {
       @move_cables(@change("ann", (state, ann) => cancel_trip(edit state, ann, trip.id, now).plan))
     }
-    :toggle_service(pick) => @change_car("car-{pick}", car => car.in_service = not car.in_service)
+    :toggle_service(pick) => {
+      @unplug("car-{pick}")  // One that's put back in service isn't on a charger.
+      @change_car("car-{pick}", car => car.in_service = not car.in_service)
+    }
+    :set_hours(pick) => @set_hours(pick)
     :set_charger(pick, some(power_w)) => {
       @site.chargers["bay-{pick}"] = power_w
       @manage(state => state.chargers.put("bay-{pick}", Charger { power_w }))
     }
     :set_charger(pick, none) => {
       _ = @site.chargers.swap_remove("bay-{pick}")
+      _ = @by_hand.swap_remove("bay-{pick}")
       @manage(state => state.chargers.remove("bay-{pick}"))
     }
     :set_battery(pick, capacity_wh, max_charge_w) => {
@@ -226,11 +297,18 @@ fn CarPark.check_promises(self) {
   // Nobody knows when a car that's due will be back. The others come back on time.
   due = @trips()
     .filter(it => it.status is :under_way | :overdue and it.returns.moment() <= @site.now)
+
+  // The moves leave a car plugged in at night if its driver is due, so that one is judged as it
+  // goes.
+  awaited = trips.filter(
+    it => it.departs.moment() <= @site.now and served.plugged_in.any((_, name) => name == it.car)
+  )
+  expect awaited.is_empty() or not @is_staffed(@site.now)
   var site = copy @site, promised = Set<Text>()
   for _, edit car in site.cars { car.trip = none }
   for trip in trips {
     name = trip.car else panic("a waiting trip has a car")
-    if due.any(it => it.car == name) { continue }
+    if (due + awaited).any(it => it.car == name) { continue }
     site.follow(served.cable_moves, max(trip.departs.moment(), site.now))
     expect trip.projected is some(it) and it.departure_wh * 3600 <= site.car(name).watt_seconds
     if trip.status is :confirmed { promised.add(name) }
@@ -282,6 +360,33 @@ test "that holds on a busy day too" (seed: u16, events: List<Event>) {
   play(day + events, is_rush: each(false, true))
 }
 
+// Times are in quarters of an hour here, so that things often happen just as the office shuts or
+// opens, or a trip is due.
+test "and through a night with drivers who are early, late or never come" (seed: u32) {
+  var rng = random.new(seed), day: List<Event> = [:set_hours(rng.below(3))]
+  for _ in 0..10 {
+    for _ in 0..2 {
+      day.push(:book(450 * rng.below(16), 899 + 900 * rng.below(6), 1 + rng.below(80)))
+    }
+
+    day.push(:wait(900 * rng.below(4)))
+    pick: Pick = rng.below(3)
+    if rng.below(4) > 0 { day.push(:take_cars(rng.below(2) == 0)) }
+    if rng.below(2) == 0 { day.push(:read(rng.below(3), rng.below(50))) }
+    match rng.below(12) {
+      0 | 1 | 2 => day.push(:cancel(pick))
+      3 | 4 => day.push(:set_hours(if rng.below(4) == 0 { none } else { pick }))
+      5 => day.extend([:toggle_service(pick), :toggle_service(pick)])
+      6 => day.push(:set_charger(pick, none))
+      7 => day.push(:set_charger(pick, 1 + rng.below(30_000)))
+      8 => day.push(:set_battery(pick, 8_000 + rng.below(30_000), 1 + rng.below(30_000)))
+      else => {}
+    }
+  }
+
+  play(day, is_rush: rng.below(4) > 0)
+}
+
 test "a battery that's enlarged just after it fills up is no fuller than it was" {
   play([
     :set_battery(2, 2_001, 1),
@@ -297,6 +402,7 @@ test "a battery that's enlarged just after it fills up is no fuller than it was"
 // A real battery can't go back in time, so this only has `change` test the rules.
 test "the rules refuse no driver's request, though the clock jumps both ways" (seed: u32) {
   var rng = random.new(seed), park = open_car_park()
+  park.set_hours(each<Pick?>(none, rng.below(3)))
   for number in 0..60 {
     park.site.now += Duration.from_seconds(rng.below(3_000) - 1_200)
     (now, trips) = (park.site.now, park.trips().filter(it => it.projected is not none))

@@ -58,3 +58,9 @@ pub fn is_staffed_by(staffed: Hours?, moment: Moment) -> Bool {
 pub fn office_at(now: Moment) -> Staffing {
   Staffing { nights: Nights(daily("07:00", "19:00"), hours(0, 240)), now }
 }
+
+// Hours that shut 90, 60 or 30 minutes after `hour(0)`, and open again at hour 2, 3 or 4.
+pub fn short_nights(pick: Int) -> Hours {
+  (opens, closes) = [("00:00", "23:30"), ("01:00", "23:00"), ("02:00", "22:30")][pick]
+  daily(opens, closes, "Etc/GMT+2")
+}
