@@ -6,7 +6,7 @@ import ./car { Car, Trip }
 import ./forecast { Risk }
 import ./plan { PlanView }
 import ./planner { Fleet, Holdup }
-import ./samples { minute, minutes }
+import ./samples { minute, minutes, short_nights }
 import ./state { Charger, State }
 
 // Time moves in quarters of an hour, and each power is a whole number of watt-hours a minute.
@@ -25,6 +25,7 @@ type Event =
   | set_power(Pick)  // This also puts the fast charger back.
   | remove_charger(Bool)
   | set_battery(Pick, Pick)
+  | set_hours(Pick?)
 
 const car_names: List<Text> = ["small", "medium", "large"]
 
@@ -36,6 +37,26 @@ type Day {
   chargers: List<(Text, Watts)> = [("slow", 3_000), ("fast", 12_000)],
   clock: Int = 0,                         // in minutes
   open_trips: Map<Text, Moment> = Map(),  // with when each is due back
+  hours_pick: Pick? = none,
+  has_had_hours: Bool = false,  // From then on, it's car_park.tests that judges the cable moves.
+  plugged_in: Map<Text, Text> = Map(),  // as the last plan said
+  just_back: Text? = none,  // the car whose return is being planned
+}
+
+// Returns the closing and the opening around minute `at`, or none if all of that minute is staffed.
+fn Day.night_of(self, at: Int) -> (Int, Int)? {
+  (closes, opens) = [(90, 120), (60, 180), (30, 240)][try @hours_pick]
+  midnight = at - at.floor_mod(24 * 60)
+  if closes <= at - midnight < opens { (midnight + closes, midnight + opens) } else { none }
+}
+
+fn Day.is_staffed(self, at: Int) -> Bool {
+  not (@night_of(at) is some((closes, _)) and closes < at)
+}
+
+fn Day.fleet(self) -> Fleet {
+  now = minute(@clock)
+  Fleet(@cars, @chargers, now, plan.staffing_at(@saved, plan.positions(@saved, now)))
 }
 
 fn new_car(capacity_wh: Int, max_charge_w: Int, percent: Percent) -> Car {
@@ -96,7 +117,7 @@ fn drives(car: Car) -> List<Drive> {
 }
 
 // Returns what each of these trips would lack, if the car took the fastest charger that no other
-// car has in every minute that it's parked.
+// car has in every minute that it's parked, and that someone could put it on.
 fn Day.least_shortfalls(self, name: Str, car: Car, trips: [Drive]) -> List<Int> {
   var charge_wh = Int(car.charge_wh), parked = @clock, shortfalls = List<Int>()
   for step in car.steps.entries {
@@ -105,9 +126,22 @@ fn Day.least_shortfalls(self, name: Str, car: Car, trips: [Drive]) -> List<Int> 
     }
   }
 
-  for (starts, ends, trip_km) in trips.sorted() {
+  for number, (starts, ends, trip_km) in trips.sorted() {
+    is_brought_in = if number == 0 {
+      @just_back == name
+    } else {
+      number == 1 and due_back(car) is not none
+    }
+
     for at in parked..starts {
-      charge_wh += min(@free_power(name, at), car.battery.max_charge_w) / 60
+      power_w = match @night_of(at) {
+        none => @free_power(name, at, at + 1)
+        some((closes, opens)) if parked <= closes or is_brought_in =>
+          @free_power(name, max(closes, @clock), opens)
+        some(_) => if number == 0 { @stuck_power(name) } else { 0 }
+      }
+
+      charge_wh += min(power_w, car.battery.max_charge_w) / 60
     }
 
     left_wh = min(charge_wh, car.battery.capacity_wh) - trip_km * car.battery.wh_per_km
@@ -138,13 +172,23 @@ fn Day.check_shortfalls(self, endings: Map<Text, Ending>) {
   }
 }
 
-fn Day.free_power(self, for_car: Str, at: Int) -> Int {
+fn Day.stuck_power(self, name: Str) -> Int {
+  @chargers.first_where(it => @plugged_in.get(it.0) == name).map(it => Int(it.1)) else 0
+}
+
+// Returns the power of the fastest charger that no other car has, or may be left on, in these
+// minutes.
+fn Day.free_power(self, for_car: Str, from: Int, to: Int) -> Int {
   free = @chargers.filter(((charger, _)) => {
+    if not @is_staffed(from) and @plugged_in.get(charger) is some(holder) and holder != for_car {
+      return false
+    }
+
     not @cars.any((name, car) => {
       name != for_car and car.steps.entries.any(step => {
         step.what is :session(session)
           and session.charger == charger
-          and step.span.starts <= minute(at) < step.span.ends
+          and step.span.overlaps(minutes(from, to))
       })
     })
   })
@@ -153,7 +197,7 @@ fn Day.free_power(self, for_car: Str, at: Int) -> Int {
 }
 
 fn Day.book(edit self, id: Str, from: Int, to: Int, distance_km: Distance) {
-  var fleet = Fleet(@cars, @chargers, minute(@clock))
+  var fleet = @fleet()
   before = model(fleet.cars)
   fleet.book(minutes(from, to), Trip { id, distance_km }) catch _ {
     expect not @cars.any((name, car) => @could_make(name, car, from, to, distance_km))
@@ -192,7 +236,7 @@ fn Day.depart(edit self, name: Str, accepts_low_charge: Bool) {
       and @could_make(other, it, @clock, step.span.ends.seconds() / 60, trip.distance_km)
   })
 
-  var fleet = Fleet(@cars, @chargers, minute(@clock))
+  var fleet = @fleet()
   fleet.depart(trip.id, accepts_low_charge) catch holdup {
     expect expected == holdup and fleet.cars == @cars
     expect not has_spare
@@ -244,6 +288,7 @@ fn Day.act_on(edit self, pick: Pick, event: Event) {
       if next is some((trip, _)) and trip.has_left {
         car.remove_trip(trip.id)
         _ = @open_trips.swap_remove(trip.id)
+        @just_back = car_names[pick]
       }
 
       car.record_reading(car.battery.capacity_wh * percent / 100, minute(@clock))
@@ -261,7 +306,7 @@ fn cars_in(state: State) -> Map<Text, Car> { Map.of_pairs(state.cars.all().to_li
 // Checks the plan that's served after time has passed, when nothing has made a new one.
 fn Day.look_at_plan(self) {
   fleet = Fleet(@cars, @chargers, minute(@clock))
-  check_plan(plan.current(@saved, minute(@clock)), @followed, fleet.cars, @clock)
+  @check_plan(plan.current(@saved, minute(@clock)), fleet.cars)
 }
 
 fn Day.replan(edit self) {
@@ -269,9 +314,19 @@ fn Day.replan(edit self) {
   unplanned = Fleet(@cars, @chargers, now)
   before = model(unplanned.cars)
   movable = unplanned.at_risk().map(((_, outlook)) => outlook.trip.id)
+  hours = @hours_pick.map(pick => short_nights(pick))
+  ruled_out = unplanned.cars.filter(
+    (_, car) => hours != @saved.hours and car.steps.entries.any(step => {
+      step.what is :session(_)
+        and step.span.starts >= now
+        and not @is_staffed(step.span.starts.seconds() / 60)
+    })
+  )
+
   var state = copy @saved
   served = plan.revise(edit state, now, draft => {
     for name, car in @cars { draft.cars.put(name, car) }
+    draft.hours = hours
     draft.chargers.clear()
     for (name, power_w) in @chargers { draft.chargers.put(name, Charger { power_w }) }
   })
@@ -281,9 +336,10 @@ fn Day.replan(edit self) {
   for id, due in @open_trips { expect after.has(id) or due <= now }
   for id, was in before {
     ending = after.get(id) else panic("a trip was dropped")
-    expect ending.car == was.car or (movable.has(id) and ending.is_covered)
+    is_excused = ruled_out.has(was.car)
+    expect ending.car == was.car or ((movable.has(id) or is_excused) and ending.is_covered)
     car = cars.get(ending.car) else panic("it's one of the three")
-    expect ending.shortfall_wh <= was.shortfall_wh or not car.in_service
+    expect ending.shortfall_wh <= was.shortfall_wh or not car.in_service or is_excused
 
     outlook = forecast.outlook_of(car, id, now) else panic("the car has that trip")
     expect outlook.return_wh == ending.charge_wh and outlook.shortfall_wh == ending.shortfall_wh
@@ -299,12 +355,14 @@ fn Day.replan(edit self) {
     }
   }
 
-  check_plan(served, @followed, cars, @clock)
+  @check_plan(served, cars)
+  @plugged_in = served.plugged_in
   @saved = state
   @cars = cars
   for _, edit car in @cars { car.advance(now) }
   @check_shortfalls(after)
   if @cars == unplanned.cars { @check_spares(served) }
+  @just_back = none
 }
 
 // A plan only leaves everything as it was if no other car could make a trip that's at risk.
@@ -319,10 +377,13 @@ fn Day.check_spares(self, served: PlanView) {
   }
 }
 
-// `earlier` has the schedules that people have followed up to now.
-fn check_plan(served: PlanView, earlier: Map<Text, Car>, cars: Map<Text, Car>, clock: Int) {
+fn Day.check_plan(self, served: PlanView, cars: Map<Text, Car>) {
+  clock = @clock
   expect served.as_of.moment() == minute(clock)
-  check_cables(served, at_chargers(earlier, clock - 1, clock), cars, clock)
+  if not @has_had_hours {
+    check_cables(served, at_chargers(@followed, clock - 1, clock), cars, clock)
+  }
+
   overdue = cars.filter((_, car) => due_back(car) is some(due) and due <= minute(clock)).keys()
   expect served.overdue_cars.sorted() == overdue.sorted()
 
@@ -408,6 +469,10 @@ fn play(percent: Percent, events: [Event]) -> Day {
         day.chargers.retain(it => it.0 != "fast")
         day.chargers.push(("fast", [1_200, 6_000, 24_000][pick]))
       }
+      :set_hours(pick) => {
+        day.hours_pick = pick
+        if pick is not none { day.has_had_hours = true }
+      }
       :remove_charger(is_fast) => day.chargers.retain(it => (it.0 == "fast") != is_fast)
       :depart(pick, accepts_low_charge) => day.depart(car_names[pick], accepts_low_charge)
       :read(pick, _) | :cancel(pick) | :toggle_service(pick) | :set_battery(pick, _) =>
@@ -424,6 +489,10 @@ test "every plan keeps the rules" (percent: Percent, events: List<Event>) {
   _ = play(percent, events)
 }
 
+fn with_or_without_hours(edit rng: random.Rng) -> List<Event> {
+  if each(false, true) { [:set_hours(rng.below(3))] } else { [] }
+}
+
 // Generated lists are mostly short, so this fills the chargers first.
 test "every plan for a busy day keeps the rules" (seed: u16, events: List<Event>) {
   var rng = random.new(seed), day = List<Event>()
@@ -431,7 +500,7 @@ test "every plan for a busy day keeps the rules" (seed: u16, events: List<Event>
     day.push(:book(rng.below(13), rng.below(5), 1 + rng.below(100)))
   }
 
-  _ = play(rng.below(50), day + events)
+  _ = play(rng.below(50), with_or_without_hours(edit rng) + day + events)
 }
 
 // A generated list seldom takes a car at just the time that it's due, so this tries them all often.
@@ -451,7 +520,7 @@ test "every plan for a day of late and empty cars keeps the rules" (
     day.push(:wait(rng.below(4)))
   }
 
-  _ = play(20 + rng.below(50), day + events)
+  _ = play(20 + rng.below(50), with_or_without_hours(edit rng) + day + events)
 }
 
 // No plan follows the bad news here, which is as if each had run out of effort.

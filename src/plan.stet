@@ -75,7 +75,7 @@ fn tethers(state: State, nights: Nights, at: Positions) -> Map<Text, Tether> {
   }))
 }
 
-fn staffing_at(state: State, at: Positions, take returned: List<Text> = []) -> Staffing {
+pub fn staffing_at(state: State, at: Positions, take returned: List<Text> = []) -> Staffing {
   nights = nights_ahead(state, at.as_of)
   Staffing { tethers: tethers(state, nights, at), nights, now: at.as_of, returned }
 }
