@@ -1,4 +1,5 @@
 import json { Json }
+import tasks
 import time { Date }
 import server/scenarios { Reply, TestClient, kill, start }
 import ./scenes { add_car, hire, return_car, sign_in_as, take_car, with_server }
@@ -207,6 +208,7 @@ test "a charger isn't promised at night until the car that's on it has left" {
     _ = add_car(office.max, "red", 40_000)
     bos = book(office.bo, "01 18:00", "01 22:30", 300).text_at("trip.id")
     expect moves(take_car(office.bo, bos)) == ["01 18:00 +blue", "01 22:00 -blue"]
+    expect is_refused(book_morning(office.max, 200))
 
     for when in ["01 22:00", "01 22:10"] {
       go_to(when)
@@ -274,5 +276,83 @@ test "after the holidays, charging begins when the office opens in summer time" 
     expect red.text_at("schedule.0.charger") == "bay"
     expect red.text_at("schedule.0.starts") == march("30 06:00")
     expect red.text_at("schedule.0.ends") == march("30 07:00")
+  })
+}
+
+test "hours that leave the office shut leave the cables where they are" {
+  with_server(() => {
+    office = open_office("blue", 5_000)
+    _ = office.max.delete("/hours")
+    _ = book_morning(office.ann, 150)
+    _ = add_car(office.max, "red", 5_000)
+    bos = book_morning(office.bo, 150)
+
+    go_to("01 23:00")
+    set = office.max.put("/hours", usual_hours())
+    expect set.text_at("plan.plugged_in.bay") == "red" and moves(set) == ["02 07:00 -red"]
+    expect set.json_at("plan.trips_at_risk") == "[]" and status_of(office.bo, bos) == "confirmed"
+  })
+}
+
+test "a car whose driver never comes is on its charger until opening, even after a restart" {
+  with_server(() => {
+    office = open_office("blue", 5_000)
+    anns = book(office.ann, "01 22:00", "01 23:00", 100)
+    go_to("01 22:30")
+    if each(false, true) { _ = office.max.post("/plan", "") }
+    kill()
+    start([])
+
+    go_to("02 03:00")
+    expect status_of(office.ann, anns) == "missed"
+    expect office.ann.get("/plan").text_at("plugged_in.bay") == "blue"
+    go_to("02 07:00")
+    expect moves(office.ann.get("/plan"), "cable_moves") == ["02 07:00 -blue"]
+    go_to("02 07:01")
+    expect office.ann.get("/plan").json_at("plugged_in") == "\{}"
+  })
+}
+
+test "a manager unplugs a car at night by removing it or its charger, or taking it out of service" {
+  with_server(() => {
+    office = open_office("blue", 5_000)
+    id = book_morning(office.ann, 300).text_at("trip.id")
+    go_to("01 20:00")
+    _ = office.ann.post("/trips/{id}/cancel", "")
+
+    go_to("01 21:00")
+    reply = match each(0..3) {
+      0 => office.max.delete("/cars/blue")
+      1 => office.max.delete("/chargers/bay")
+      else => office.max.patch("/cars/blue", `{"in_service":false}`)
+    }
+
+    expect moves(reply) == ["01 21:00 -blue"]
+
+    // Putting them back doesn't plug it in again.
+    _ = add_car(office.max, "blue", 5_000)
+    _ = office.max.patch("/cars/blue", `{"in_service":true}`)
+    expect office.max.put("/chargers/bay", `{"power_w":3000}`).json_at("plan.plugged_in") == "\{}"
+    expect is_refused(book_morning(office.ann, 300))
+  })
+}
+
+test "of two drivers who come back late and empty at once, one is told to plug in" {
+  with_server(() => {
+    office = open_office("blue", 40_000)
+    _ = add_car(office.max, "red", 40_000)
+    drivers = [office.ann, office.bo]
+    ids = drivers.map(driver => book(driver, "01 18:00", "01 21:00", 10).text_at("trip.id"))
+    for at, driver in drivers {
+      _ = book_morning(driver, 100)
+      _ = take_car(driver, ids[at])
+    }
+
+    go_to("01 21:20")
+    replies =
+      simulate(only: [], () => tasks.map_index(2, at => return_car(drivers[at], ids[at], 0)))
+    told = replies.filter(it => it.json_at("plan.plugged_in").contains(it.text_at("trip.car")))
+    expect told.size == 1
+    expect office.max.post("/plan", "").text_at("plugged_in.bay") == told[0].text_at("trip.car")
   })
 }
