@@ -3,10 +3,11 @@
 // The modules that don't touch the store, from the bottom up:
 // - timeline, battery and car hold a car's schedule, and the arithmetic of its charge.
 // - forecast projects a schedule, and alone decides whether a trip is confirmed.
+// - office_hours says when someone is there, and staffing says which cable moves that allows.
 // - depot, charging, turns and planner propose schedules, and cables makes those into moves.
 //
 // plan joins those to the stored data, and `State.rules` checks whatever is about to be saved, with
-// the help of plan_rules. privacy only holds a proof.
+// the help of plan_rules and night_rules. privacy only holds a proof.
 
 import cores
 import settings

@@ -57,25 +57,11 @@ pub fn Fleet.new(
 // Gives a car back its night, if the charger is free and someone can plug it in by the time that
 // was planned. So a car that's back early goes on its charger at closing time, or as it comes in.
 fn Fleet.keep_night(edit self, wanted: NightStart) {
-  night = @depot.staffing.nights.around(wanted.span.starts) else panic("it begins out of hours")
-  var car = copy @car(wanted.car), found: Span? = none
-  rest = Span { starts: max(night.starts, @now), ends: night.ends }
-  car.steps.each_gap(
-    rest,
-    _ => false,
-    idle => {
-      if @depot.staffing.first_plug_in(wanted.car, car, idle.starts)
-          <= wanted.span.starts
-          < idle.ends {
-        found = idle
-      }
-    },
-  )
-
-  if found is some(span) and @depot.is_free(wanted.session.charger, span) {
-    car.add_session(span, wanted.session)
-    @put(wanted.car, car)
-  }
+  span = @depot.staffing.night_for(wanted.car, @car(wanted.car), wanted.span.starts) else return
+  if not @depot.is_free(wanted.session.charger, span) { return }
+  var car = copy @car(wanted.car)
+  car.add_session(span, wanted.session)
+  @put(wanted.car, car)
 }
 
 fn Fleet.car(self, name: Str) -> read Car { @cars.get(name) else panic("it's one of the fleet") }

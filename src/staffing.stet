@@ -54,6 +54,16 @@ pub fn Staffing.night_starts(self, car: Car) -> List<(Span, Session)> {
   })
 }
 
+// Returns the part of a night that a car could spend on a charger, if that includes `moment`.
+pub fn Staffing.night_for(self, name: Str, car: Car, moment: Moment) -> Span? {
+  night = try @nights.around(moment)
+  closing = max(night.starts, @now)
+  starts = @arrival(name, car).map(back => max(back, closing)) else closing
+  if @first_plug_in(name, car, starts) != starts { return none }
+  idle = try idle_part(car, try Span.between(starts, night.ends))
+  if idle.starts <= moment < idle.ends { idle } else { none }
+}
+
 // Makes a schedule possible again, after its trips or its sessions have been edited. A session that
 // nobody could begin waits for opening, and one that nobody could end goes on.
 pub fn Staffing.fit(self, name: Str, edit car: Car) {
