@@ -1,8 +1,9 @@
 #!/usr/bin/env python3
 """Fills the built server to its quotas, and then takes its chargers away and brings some back.
+It does that without staffed hours and with them, both while the office is open and while it's shut.
 It also plays a morning on which forty hopeless trips come before one that can be helped.
 
-No request may fail or run out of time, however many trips are at risk. This takes a few minutes.
+No request may fail or run out of time, however many trips are at risk. This takes ten minutes.
 Usage: slow/full_fleet.py PROGRAM
 """
 import collections, datetime, http.client, json, os, random, socket, subprocess, sys, tempfile, time
@@ -33,7 +34,8 @@ class Server:
         self.connection.request(method, path, json.dumps(body) if body else None, headers)
         response = self.connection.getresponse()
         reply = json.load(response)
-        route = f"{method} /{path.split('/')[1]}"
+        parts = path.split("?")[0].split("/")
+        route = f"{method} /{parts[1]} {' '.join(parts[3:])}".strip()
         self.slowest[route] = max(self.slowest[route], time.monotonic() - started)
         is_full = reply.get("error") in ("no_car_free", "no_charging_time")
         assert response.status < 300 or is_full, (method, path, reply)
@@ -57,8 +59,30 @@ def hire_all(server, manager):
     return [server.log_in(f"driver{i}") for i in range(EMPLOYEES)]
 
 
-def exercise(server, cars, chargers, days):
+def office_hours(is_open):
+    """Returns twelve hours a day, in a zone where it's now about noon or about midnight."""
+    now = datetime.datetime.now(datetime.timezone.utc)
+    ahead = ((12 if is_open else 0) - now.hour + 12) % 24 - 12
+    week = {day: ["07:00", "19:00"] for day in "mon tue wed thu fri sat sun".split()}
+    holidays = [str(now.date() + datetime.timedelta(days=7 * n + 3)) for n in range(100)]
+    return dict(zone=f"Etc/GMT{-ahead:+}", week=week, holidays=holidays)
+
+
+def drive_some(server, manager, token):
+    """Takes cars that are wanted at once, and brings them back empty."""
+    now = datetime.datetime.now(datetime.timezone.utc)
+    times = dict(departs=now.isoformat(), returns=(now + datetime.timedelta(minutes=5)).isoformat())
+    for _ in range(5):
+        if trip := server.call(token, "POST", "/trips", times | dict(distance_km=1)).get("trip"):
+            server.call(manager, "POST", f"/cars/{trip['car']}/readings", dict(charge_wh=0))
+            server.call(token, "POST", f"/trips/{trip['id']}/depart?accept_low_charge=true")
+            server.call(token, "POST", f"/trips/{trip['id']}/return", dict(charge_wh=0))
+
+
+def exercise(server, cars, chargers, days, hours):
     manager = server.log_in("max")
+    if hours:
+        server.call(manager, "PUT", "/hours", hours)
     employees = hire_all(server, manager)
     for i in range(chargers):
         power_w = random.choice([7_000, 7_000, 11_000, 50_000])
@@ -77,6 +101,12 @@ def exercise(server, cars, chargers, days):
     assert booked == TRIPS - 1, booked
     assert server.call(manager, "GET", "/plan")["trips_at_risk"] == []
 
+    one_minute = dict(zone="UTC", week=dict(mon=["07:00", "07:01"]))
+    for other in [office_hours(False), office_hours(True), one_minute]:
+        server.call(manager, "PUT", "/hours", other)
+        drive_some(server, manager, employees[-1])
+    server.call(manager, *(("PUT", "/hours", hours) if hours else ("DELETE", "/hours")))
+
     for i in range(5):
         server.call(manager, "POST", f"/cars/car-{i}/readings", dict(charge_wh=0))
         server.call(manager, "PATCH", f"/cars/car-{i}", dict(in_service=False))
@@ -86,6 +116,7 @@ def exercise(server, cars, chargers, days):
         server.call(manager, "PUT", f"/chargers/bay-{i}", dict(power_w=7_000))
     for _ in range(20):
         server.call(manager, "POST", "/plan")
+    drive_some(server, manager, employees[-1])
     driver = server.call(manager, "GET", "/employees")["employees"][1]
     server.call(manager, "DELETE", f"/employees/{driver['id']}")
     for path in ["/plan", "/cars", "/cars/car-9", "/trips?limit=200"]:
@@ -142,5 +173,7 @@ def run(title, play, *sizes):
 
 random.seed(1)
 for cars, chargers, days in [(300, 100, 10), (22, 8, 130)]:
-    run(f"with {cars} cars and {chargers} chargers", exercise, cars, chargers, days)
+    for when, hours in [("always", None), ("now", office_hours(True)), ("later", office_hours(False))]:
+        title = f"with {cars} cars and {chargers} chargers, staffed {when}"
+        run(title, exercise, cars, chargers, days, hours)
 run("on the hopeless morning", hopeless_morning)
