@@ -53,6 +53,11 @@
   up to 366 days ahead. One person may hold trips that overlap, as for a visitor.
 - A trip gets the free car that lacks least charge, then the smallest battery, then the first name.
 - A booking may move other cars' charging, but never moves a confirmed trip to a different car.
+- A car takes a night that's free even if the next day would do, and gives it up if a booking needs
+  it before it's plugged in for that night. A car that's back early keeps the night that it was to
+  have, from closing time or from its return.
+- If new hours leave several cars planned on a charger in one night, it goes to the one that's on it
+  at closing, or else the first that a driver brings back, or else the first that staff can plug in.
 - Charger time is first come, first served. A trip at risk can't take what another trip relies on.
 - A new plan moves a trip at risk to any car on which it's confirmed, so the car is only final at
   departure. If there's none, it keeps its car and gets as much charge as the free chargers can give
