@@ -73,7 +73,8 @@
 - A plan replaces an earlier one's cable moves from its `as_of` on, including that very second. It
   takes those before then as made, and `plugged_in` says where each cable should be regardless.
   So new hours that leave us out of hours find the cables where they were as that second began. But
-  out of hours, a move that a driver or a manager has made stands, and that second's plans repeat it.
+  out of hours, a move that a driver or a manager has made stands, and that second's plans
+  repeat it.
 - A car that's still out when its charging should have begun has no cable moves for that session,
   and isn't in `plugged_in`. The charger is kept for it, and its return says to plug it in.
 - However late a car is, a trip that stays on it keeps the charger time that it would need if the

@@ -173,7 +173,8 @@ def run(title, play, *sizes):
 
 random.seed(1)
 for cars, chargers, days in [(300, 100, 10), (22, 8, 130)]:
-    for when, hours in [("always", None), ("now", office_hours(True)), ("later", office_hours(False))]:
+    for when, is_open in [("always", None), ("now", True), ("later", False)]:
+        hours = None if is_open is None else office_hours(is_open)
         title = f"with {cars} cars and {chargers} chargers, staffed {when}"
         run(title, exercise, cars, chargers, days, hours)
 run("on the hopeless morning", hopeless_morning)
