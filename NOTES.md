@@ -1,10 +1,10 @@
 # Notes
 
 ## Open questions about the spec
-- **Is whoever reports a return always at the car?** Out of hours, the plan takes it that they plug
-  the car in if their reply says so, even if it's a manager who closes someone else's trip. If they
-  do that from home, the projection is too high until the car's next reading. The alternative is to
-  count only on the trip's own driver, which can cost the car its night.
+- **May an extension take charge from a trip that's already at risk?** It's refused with
+  `car_needed`, just as a booking may leave no trip shorter of charge. So an overdue driver can't
+  extend into charger time that the car's next trip needs, though they'll be late all the same. The
+  alternative is to protect only confirmed trips, and list that one with its larger shortfall.
 
 ## Rules that must always hold
 1. My trip is confirmed only if it, and all that car's later trips, end above the reserve charge.
@@ -14,6 +14,8 @@
 5. Somebody else's booking never puts my confirmed trip at risk. Nor does any other change, unless
    it's a reading of my trip's car, or a manager changes that car or a charger that it was to use,
    or new hours rule out a moment at which it was to be plugged in. Wider hours put none at risk.
+   A change in the zone's own clock rules counts as new hours. Hours that haven't changed are no
+   excuse.
 6. My booking is never dropped. If it can't be covered any more, it's listed as at risk.
 7. Only I and a fleet manager can see or change my booking, and only a manager can change the fleet
    or the hours.
@@ -30,6 +32,9 @@
     a car as they delete it or its charger, or take it out of service.
 15. Out of hours, a charger is never promised to one car while another may still be on it.
 16. With no hours set, every moment is staffed, and the hours change no answer.
+17. Only I or a manager can extend my trip.
+18. An extension changes nothing in my booking but its return time, which only gets later.
+19. A refused extension changes nothing.
 
 ## Other rules that a user would notice
 - "Confirmed" has to stay true after the booking. If a reading leaves one trip short, that car's
@@ -44,6 +49,8 @@
   its charge isn't counted again until a plan is made after that trip is canceled, moved or missed.
 - Closing time is staffed to the second, so 19:00:00 is and 19:00:01 isn't. When the clocks change,
   a time that's shown twice is staffed twice, and one that's skipped never is.
+- Whoever reports a return is taken to be at the car, even a manager who closes someone else's trip.
+- A build in which the zone has other clock rules makes a new plan as it starts.
 - The hours are shown as they were sent, and a null in them gets 400.
 - A car charges at a steady rate, the lower of its own and the charger's, rounded down to whole
   watt-hours for each session. There's no taper and no loss, so enter rates that allow for those.
@@ -53,6 +60,10 @@
   up to 366 days ahead. One person may hold trips that overlap, as for a visitor.
 - A trip gets the free car that lacks least charge, then the smallest battery, then the first name.
 - A booking may move other cars' charging, but never moves a confirmed trip to a different car.
+- An extension may move any car's charging. It gets `car_needed` if a trip would still be left
+  shorter of charge, even one that's already at risk.
+- An extension is judged after a new plan, as a booking is. So a trip at risk may first move to a
+  spare, which can free the car or take it. If the extension is refused, that plan isn't kept.
 - A car takes a night that's free even if the next day would do, and gives it up if a booking needs
   it before it's plugged in for that night. A car that's back early keeps the night that it was to
   have, from closing time or from its return.
@@ -82,11 +93,13 @@
 - A plan's search is bounded, and starts with the earliest trips at risk. With thousands of trips
   booked it may only try about 30. It then tries up to half as many again, going on from where the
   last plan stopped, so repeated plans get round to every trip. A later trip may then get a spare
-  before an earlier one. The plan for a booking or a departure leaves that second part out, and a
-  driver who would be held up at departure always gets a search of their own. With hours set, a
-  departure's plan searches half as far before it, and as far again after it.
+  before an earlier one. The plan for a booking, an extension or a departure leaves that second part
+  out, and a driver who would be held up at departure always gets a search of their own. An
+  extension's plan searches half as far before it, and as far again after it. With hours set, so
+  does a departure's.
 - With thousands of trips and busy chargers, the search may give up on a hard booking, which then
-  gets `no_charging_time`. It may give up on moving a hard trip too, which then stays at risk.
+  gets `no_charging_time`, or a hard extension, which gets `car_needed`. It may give up on moving a
+  hard trip too, which then stays at risk.
 - A manager may remove any account but their own, including another manager's. Its tokens and
   password stop working at once, and its trips that haven't left are canceled. A manager returns one
   that has. A removed manager's name in `MANAGER_NAME` doesn't bring them back.
