@@ -1,7 +1,10 @@
 import json { Json }
 import tasks
 import time { Date }
+import tzdata
+import server/saved_state
 import server/scenarios { Reply, TestClient, kill, start }
+import ./main
 import ./scenes { add_car, hire, return_car, sign_in_as, take_car, with_server }
 
 with scenarios
@@ -258,6 +261,39 @@ test "new hours put at risk only the trip whose car can't be plugged in" {
 
     _ = office.max.delete("/hours")
     expect status_of(office.ann, anns) == "confirmed" and status_of(office.bo, bos) == "confirmed"
+  })
+}
+
+// Leaves the data as if a build with other clock rules had saved it.
+fn save_other_clock_rules() {
+  with saved_state.Store = database.open() {
+    database.change(rules.no_caller(), (state, _) => state.clock_rules = tzdata.tzif("Asia/Tokyo"))
+    database.close()
+  }
+}
+
+fn rebuilt_server() -> u8 {
+  if Env.get("OLD_CLOCKS") is not none {
+    save_other_clock_rules() catch _ { return 1 }
+  }
+
+  main.main()
+}
+
+test "a start only makes a new plan if the zone's clock rules have changed" {
+  manager: List<Str> = ["MANAGER_NAME=max", "MANAGER_PASSWORD=max password"]
+  scenarios.run(rebuilt_server, settings: manager, () => {
+    office = open_office("red", 40_000)
+    _ = take_car(office.ann, book(office.ann, "01 18:00", "01 19:00", 10).text_at("trip.id"))
+    bos = book_morning(office.bo, 10)
+    _ = add_car(office.max, "blue", 40_000)
+
+    // Any new plan would move Bo's trip off the late car.
+    go_to("01 20:00")
+    start([])
+    expect status_of(office.bo, bos) == "at_risk"
+    start(["OLD_CLOCKS=1"])
+    expect status_of(office.bo, bos) == "confirmed"
   })
 }
 

@@ -39,6 +39,14 @@ pub Hours is Json { null_is_none = false }
 
 pub fn is_zone(name: Str) -> Bool { tzdata.load(name) is not none }
 
+// A zone's offsets from UTC and when they change, as a TZif file.
+pub type ClockRules = List<u8>
+
+// Returns the rules that this build has for the zone.
+pub fn Hours.clock_rules(self) -> ClockRules {
+  tzdata.tzif(@zone) else panic("the zone was checked")
+}
+
 // Returns the opening and closing times on a date, or none if nobody comes in.
 fn Hours.on(self, date: Date) -> (Duration, Duration)? {
   if @holidays is some(dates) and dates.has(date) { return none }
@@ -64,9 +72,9 @@ pub fn Nights.none_at_all() -> Nights { Nights {} }
 
 pub fn Nights.is_empty(self) -> Bool { @calendar.entries.is_empty() }
 
-// Returns each night that touches `period`, whole.
-pub fn Nights.new(hours: Hours, period: Span) -> Nights {
-  local = tzdata.load(hours.zone) else panic("the zone was checked")
+// Returns each night that touches `period`, whole. Without `rules`, it goes by this build's.
+pub fn Nights.new(hours: Hours, period: Span, rules: ClockRules? = none) -> Nights {
+  local = zone.parse_tzif(rules else hours.clock_rules()) else panic("they came from tzdata")
 
   // There are only so many holidays, so an earlier day is staffed.
   var lead = 24h * 7

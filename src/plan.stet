@@ -3,6 +3,7 @@
 import error
 import json { Json }
 import time { Timestamp }
+import tzdata
 import ./cables { Positions }
 import ./car { Car }
 import ./forecast { Outlook, Risk }
@@ -35,6 +36,15 @@ pub fn nights_ahead(state: State, now: Moment) -> Nights {
   Nights(hours, Span { starts: now, ends: now + booking_horizon })
 }
 
+// Whether the saved plan was made by a build with other clock rules for the hours' zone.
+pub fn has_old_clock_rules(state: State) -> Bool {
+  hours = state.hours else return false
+
+  // The releases that didn't save their rules all had this version of them.
+  planned_by = state.clock_rules else return tzdata.version != "2026f"
+  planned_by != hours.clock_rules()
+}
+
 // Returns where the cables are at `now`, before any plan that's made then. A plan drops the past
 // from the schedules, so once one has been made in this second or this night, they can't say.
 pub fn positions(state: State, now: Moment) -> Positions {
@@ -43,7 +53,7 @@ pub fn positions(state: State, now: Moment) -> Positions {
 
   before = Span.just_before(now)
   holders = if state.hours is some(hours)
-      and Nights(hours, before).around(before.starts) is some(night) {
+      and Nights(hours, before, state.clock_rules).around(before.starts) is some(night) {
     if last is some(noted) and night.starts < noted.as_of < night.ends {
       noted.unattended
     } else {
@@ -104,6 +114,7 @@ fn save(edit state: State, fleet: Fleet, before: Positions, returned: [Text]) ->
 
   after = Positions { ..before, unattended }
   state.cables_at_last_plan = after
+  state.clock_rules = state.hours.map(hours => hours.clock_rules())
   after
 }
 

@@ -128,14 +128,15 @@ pub fn charge_is_accounted_for(before: State, after: State, is_manager: Bool, no
 }
 
 // A confirmed trip stays confirmed, on whichever car, until it leaves with enough charge or is
-// canceled. The only excuses are news of the car that it had, and hours that rule out its charging.
+// canceled. The only excuses are news of the car that it had, and new hours that rule out its
+// charging.
 pub fn confirmed_are_kept(before: State, after: State, now: Moment) -> Bool {
   var promised = List<Text>(), kept = Set<Text>()
-  (nights, are_new) = (plan.nights_ahead(after, now), after.hours != before.hours)
+  new_nights = if has_new_hours(before, after) { some(plan.nights_ahead(after, now)) } else { none }
   _ = after.cars.all_changes(before.cars, (_, was, new) => {
     if was is some(saved)
         and not has_news(before, after, saved, new, now)
-        and not is_ruled_out(saved, nights, are_new, now) {
+        and not (new_nights is some(nights) and is_ruled_out(saved, nights, now)) {
       for outlook in outlooks(saved.advanced(now), now) {
         if outlook.standing is :confirmed { promised.push(outlook.trip.id) }
       }
@@ -167,18 +168,21 @@ fn has_news(before: State, after: State, was: Car, new: Car?, now: Moment) -> Bo
     })
 }
 
-// Whether a car was to be plugged in out of hours. Unless the hours are new, that's no excuse if
-// its driver was to do it. The rest can happen to old hours, if a country changes its clocks'
-// rules.
-fn is_ruled_out(was: Car, nights: Nights, are_new: Bool, now: Moment) -> Bool {
+// New clock rules for the zone count too, but only in the change that first plans by them.
+fn has_new_hours(before: State, after: State) -> Bool {
+  after.hours != before.hours
+    or (plan.has_old_clock_rules(before) and not plan.has_old_clock_rules(after))
+}
+
+// Whether a car was to be plugged in out of hours. One that's out was to be as it came back.
+fn is_ruled_out(was: Car, nights: Nights, now: Moment) -> Bool {
   was.steps.entries.any(step => {
     :session(_) = step.what else return false
     if step.span.ends <= now { return false }
     if was.away() is some(trip) and step.span.starts <= max(trip.ends, now) {
-      return are_new and not nights.is_staffed(max(trip.ends, now))
+      return not nights.is_staffed(max(trip.ends, now))
     }
 
-    (step.span.starts > now or (are_new and step.span.starts == now))
-      and not nights.is_staffed(step.span.starts)
+    step.span.starts >= now and not nights.is_staffed(step.span.starts)
   })
 }

@@ -8,7 +8,7 @@ import ./car { Car }
 import ./clashes { chargers_are_exclusive }
 import ./forecast
 import ./night_rules
-import ./office_hours { Hours }
+import ./office_hours { ClockRules, Hours }
 import ./plan { plan_time }
 import ./plan_rules
 import ./timeline { Span }
@@ -63,6 +63,7 @@ pub type State {
   pub cables_at_last_plan: Positions? = none,
   pub turns: Turns = Turns {},
   pub hours: Hours? = none,
+  pub clock_rules: ClockRules? = none,  // of the hours' zone, when the last plan was made
 }
 
 pub State is store.Tables
@@ -90,7 +91,7 @@ pub State is saved_state.Stored {
 
   fn rules(before: State, after: State, edit tx: Tx) {
     // A new table won't compile until it's listed here.
-    State { chargers, cars, bookings, cables_at_last_plan: _, turns: _, hours } = after
+    State { chargers, cars, bookings, cables_at_last_plan: _, turns: _, hours, clock_rules } = after
 
     is_manager = tx.role >= manager_role
     only_managers = chargers.all_changes(before.chargers, (_, _, _) => is_manager)
@@ -132,6 +133,7 @@ pub State is saved_state.Stored {
       and chargers.all_changes(before.chargers, (_, _, _) => false)
       and bookings.all_changes(before.bookings, (_, _, _) => false)
       and hours == before.hours
+      and clock_rules == before.clock_rules
     if is_plan_unchanged { return }
 
     all_cars = cars.all().values()

@@ -1,5 +1,6 @@
 // These tests break each rule in `State.rules` on purpose. The routes never do, so nothing else
 // would notice if a rule were weakened or removed.
+import tzdata
 import ./samples { add_session, add_trip, daily, hour, hours, minute, parked }
 import ./timeline { Span }
 
@@ -281,6 +282,50 @@ test "new hours only put a trip at risk if they rule out the time that its car w
     state.hours = daily(opens, "04:30")
     take_anns_charger_time(edit state)
   }) == expected
+}
+
+// Ann's car was to be plugged in an hour after these hours close.
+fn planned_by_clocks_of(zone_name: Str) -> State {
+  var state = two_trips()
+  state.hours = daily("00:00", "02:00")
+  state.clock_rules = daily("00:00", "02:00", zone_name).clock_rules()
+  state
+}
+
+fn plan_without_anns_charging(edit state: State) {
+  take_anns_charger_time(edit state)
+  state.clock_rules = state.hours.map(office => office.clock_rules())
+}
+
+test "hours that haven't changed are no excuse, unless their zone's clock rules have" {
+  (zone_name, expected) = each(("Etc/GMT+2", none), ("UTC", some(kept_confirmed)))
+  before = planned_by_clocks_of(zone_name)
+  expect broken_rule(before, "manager", state => plan_without_anns_charging(edit state)) == expected
+}
+
+test "a change can't make up new clock rules, or keep that excuse for later" {
+  expect broken_rule(planned_by_clocks_of(each("UTC", "Etc/GMT+2")), "manager", state => {
+    take_anns_charger_time(edit state)
+    state.clock_rules = planned_by_clocks_of("Etc/GMT+2").clock_rules
+  }) == kept_confirmed
+}
+
+test "data without clock rules was planned by those of 2026f" {
+  var before = planned_by_clocks_of("UTC")
+  before.clock_rules = none
+  expect broken_rule(before, "manager", state => plan_without_anns_charging(edit state))
+    == if tzdata.version == "2026f" { some(kept_confirmed) } else { none }
+}
+
+test "the plan that follows new clock rules is allowed, though it puts a trip at risk" {
+  var before = planned_by_clocks_of("Etc/GMT-4")
+  before.hours = daily("07:00", "19:00")
+  expect broken_rule(before, "", state => {
+    served = plan.revise(edit state, hour(0), _ => {})
+    expect served.trips_at_risk.map(it => it.trip) == ["long"]
+    expect served.plugged_in.is_empty()  // Her car's session is now in the night, but never began.
+    expect not plan.has_old_clock_rules(state)
+  }) is none
 }
 
 fn bo_on_the_road() -> State {
