@@ -77,6 +77,20 @@ pub fn Car.remove_trip(edit self, id: Str) {
   _ = @steps.remove(@find_trip(id) else panic("the car has that trip"))
 }
 
+// Holds the car for a trip until `ends`, in place of any charging that was planned for that time.
+// Returns false if its next trip leaves before then.
+pub fn Car.extend_trip(edit self, id: Str, ends: Moment) -> Bool {
+  at = @find_trip(id) else panic("the car has that trip")
+  if @steps.entries[at + 1..].any(step => step.what is :trip(_) and step.span.starts < ends) {
+    return false
+  }
+
+  Entry { span, what } = @steps.remove(at)
+  @stop_charging(Span { starts: span.ends, ends })
+  @steps.add(Span { starts: span.starts, ends }, what)
+  true
+}
+
 // Adds a session, as part of any that it runs on from or into at the same charger.
 pub fn Car.add_session(edit self, span: Span, session: Session) {
   var starts = span.starts, ends = span.ends

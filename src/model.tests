@@ -21,6 +21,7 @@ type Event =
   | depart(Pick, Bool)   // with whether the driver accepts a low charge
   | read(Pick, Percent)  // If the car is out, this is its return.
   | cancel(Pick)
+  | extend(Pick, Pick, Quarters)  // a car, and which of its trips
   | toggle_service(Pick)
   | set_power(Pick)  // This also puts the fast charger back.
   | remove_charger(Bool)
@@ -259,6 +260,38 @@ fn Day.depart(edit self, name: Str, accepts_low_charge: Bool) {
   @cars = fleet.cars
 }
 
+// An extension is only refused if the next trip is in the way, or the free charger time would leave
+// some trip shorter of charge.
+fn Day.extend(edit self, name: Str, which: Pick, quarters: Quarters) {
+  car = copy (@cars.get(name) else panic("it's one of the three"))
+  step = car.steps.entries.filter(it => it.what is :trip(_)).get(which) else return
+  :trip(trip) = step.what else panic("it was found as a trip")
+  var trips = drives(car), fleet = @fleet()
+  ends = max(trips[which].1, @clock) + 15 + quarters * 15
+  trips[which].1 = ends
+  is_in_the_way = trips.get(which + 1) is some(next) and next.0 < ends
+
+  before = model(@cars)
+  fleet.extend(trip.id, minute(ends)) catch _ {
+    expect fleet.cars == @cars
+    if is_in_the_way { return }
+    planned = before.values().filter(it => it.car == name).map(it => it.shortfall_wh)
+    least = @least_shortfalls(name, car, trips)
+    expect List.filled_by(trips.size, at => least[at] > planned[at]).has(true)
+    return
+  }
+
+  after = model(fleet.cars)
+  expect fleet.cars.get(name) is some(kept) and drives(kept) == trips
+  expect after.get(trip.id) is some(now)
+    and before.get(trip.id) is some(was)
+    and now.shortfall_wh <= was.shortfall_wh
+  expect_no_harm(before, after, trip.id)
+
+  @cars = fleet.cars
+  @open_trips[trip.id] = minute(ends)
+}
+
 // Each trip but `id` has the car that it had, and is no shorter of charge.
 fn expect_no_harm(before: Map<Text, Ending>, after: Map<Text, Ending>, id: Str) {
   for other, was in before {
@@ -475,6 +508,7 @@ fn play(percent: Percent, events: [Event]) -> Day {
       }
       :remove_charger(is_fast) => day.chargers.retain(it => (it.0 == "fast") != is_fast)
       :depart(pick, accepts_low_charge) => day.depart(car_names[pick], accepts_low_charge)
+      :extend(pick, which, quarters) => day.extend(car_names[pick], which, quarters)
       :read(pick, _) | :cancel(pick) | :toggle_service(pick) | :set_battery(pick, _) =>
         day.act_on(pick, event)
     }
@@ -521,6 +555,23 @@ test "every plan for a day of late and empty cars keeps the rules" (
   }
 
   _ = play(20 + rng.below(50), with_or_without_hours(edit rng) + day + events)
+}
+
+test "every plan for a day of meetings that run over keeps the rules" (seed: u32) {
+  var rng = random.new(seed), day = List<Event>()
+  for _ in 0..4 {
+    for _ in 0..4 {
+      day.push(:book(rng.below(10), rng.below(3), 1 + rng.below(80)))
+    }
+
+    day.push(:wait(2))
+    for pick in 0..3 { day.push(:depart(pick, true)) }
+    day.push(:wait(rng.below(4)))
+    for pick in 0..3 { day.push(:extend(pick, rng.below(2), rng.below(6))) }
+    day.push(:read(rng.below(3), rng.below(50)))
+  }
+
+  _ = play(20 + rng.below(50), with_or_without_hours(edit rng) + day)
 }
 
 // No plan follows the bad news here, which is as if each had run out of effort.

@@ -92,8 +92,8 @@ fn goals(car: Car, now: Moment, covered_from: Moment? = none) -> List<Goal> {
   })
 }
 
-// A car with a new trip added, and not yet charged for.
-data Candidate { name: Text, car: Car, goals: List<Goal>, missing_wh: Int }
+// A car with a trip added or extended, and not yet charged for. `missing_wh` ranks it among others.
+data Candidate { name: Text, car: Car, goals: List<Goal>, missing_wh: Int = 0 }
 
 fn Fleet.candidate(self, name: Str, span: Span, trip: Trip) -> Candidate {
   var car = copy @car(name)
@@ -195,6 +195,11 @@ fn Budget.has_run_out(self) -> Bool { @free_time.is_spent() or @rescheduling.is_
 fn Fleet.place(edit self, wanted: Span, trip: Trip, edit budget: Budget) {
   span = Span { starts: max(wanted.starts, @now), ends: wanted.ends }
   candidates = @candidates(span, trip, edit budget.free_time)
+  @adopt_first(candidates, edit budget)
+}
+
+// Takes the first candidate for whose goals there's charger time.
+fn Fleet.adopt_first(edit self, candidates: [Candidate], edit budget: Budget) {
   for candidate in candidates {
     if candidate.charged(@depot, @now, edit budget.free_time) is some(car) {
       return @put(candidate.name, car)
@@ -225,6 +230,21 @@ pub fn Fleet.book(edit self, span: Span, trip: Trip) {
 
   var budget = Budget(search_effort)
   @place(span, trip, edit budget)
+}
+
+pub data CarNeeded {}
+
+// Keeps a trip's car until a later time. It may move any car's charging, but moves no trip, and
+// leaves none shorter of charge. If it fails, nothing has changed.
+pub fn Fleet.extend(edit self, id: Str, ends: Moment) {
+  require ends > @now
+
+  name = @car_for(id)
+  var car = copy @car(name), budget = Budget(search_effort)
+  if not car.extend_trip(id, ends) { fail CarNeeded {} }
+  @depot.staffing.fit(name, edit car)
+  candidate = Candidate { name, car, goals: goals(@car(name), @now) }
+  @adopt_first([candidate], edit budget) catch _ { fail CarNeeded {} }
 }
 
 spec fn is_listed(found: [(Text, Outlook)], name: Str, step: Int) -> Bool {

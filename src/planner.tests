@@ -382,3 +382,21 @@ test "with one charger and one night, a trip is booked whenever any sharing woul
     fleet.replan()
   }
 }
+
+test "an extension may use up spare charger time, but none that the next trip needs" {
+  var fleet = fleet_of([("a", parked(40_000))])
+  expect fleet.take_booking("first", hours(0, 1), 300) == "a"
+  expect fleet.take_booking("next", hours(5, 6), 179) == "a"  // It needs two hours.
+  expect fleet.extend("first", minute(181)) fails CarNeeded {}
+  fleet.extend("first", minute(180))
+  expect fleet.find("next") == ("a", :confirmed)
+}
+
+test "an extension may move another car's charging" {
+  var fleet = fleet_of([("a", parked(40_000)), ("b", parked(4_001))])
+  expect fleet.take_booking("first", hours(0, 1), 300) == "a"
+  expect fleet.take_booking("next", hours(4, 12), 179) == "a"
+  expect fleet.take_booking("other", hours(10, 11), 300) == "b"
+  fleet.extend("first", hour(2))
+  expect fleet.find("next") == ("a", :confirmed) and fleet.find("other") == ("b", :confirmed)
+}
