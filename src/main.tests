@@ -7,7 +7,9 @@ import server/scenarios { Reply, TestClient, anonymous }
 import server/two_worlds
 import ./office_hours { Hours }
 import ./samples { daily, hour }
-import ./scenes { book_trip, hire, open_depot, return_car, sign_in_as, take_car, with_server }
+import ./scenes {
+  book_trip, hire, keep_car, open_depot, return_car, sign_in_as, take_car, with_server,
+}
 
 with scenarios
 
@@ -83,7 +85,8 @@ fn set_up_employee(name: Str) -> Customer {
   _ = take_car(employee, done)
   _ = return_car(employee, done, 5_000)
   _ = take_car(employee, book_trip(employee, "09:00", "10:00", 10).text_at("trip.id"))
-  _ = book_trip(employee, "09:00", "11:00", 10)
+  waiting = book_trip(employee, "09:00", "10:30", 10).text_at("trip.id")
+  expect keep_car(employee, waiting, "11:00").status() == 200
   _ = book_trip(employee, "15:00", "16:00", 150)
 
   Customer {
@@ -124,7 +127,7 @@ test "nobody else can tell who drives" {
     expect cy.get("/plan").text_at("trips_at_risk.0.trip") == id
     expect cy.get("/trips/{id}").status() == 404
     expect take_car(cy, id).status() == 404 and cy.post("/trips/{id}/cancel", "").status() == 404
-    expect return_car(cy, id, 0).status() == 404
+    expect return_car(cy, id, 0).status() == 404 and keep_car(cy, id, "12:00").status() == 404
     expect cy.put("/hours", afternoons()).status() == 403
   })
 }

@@ -65,6 +65,18 @@ fn is_as_booked(before: State, after: State, span: Span, trip: Trip, now: Moment
     or placing(before, trip.id)?.span.starts == span.starts
 }
 
+// Apart from its outcome, a booking only changes by an extension. It's too late for one once the
+// trip is missed.
+pub fn bookings_only_get_longer(before: State, after: State, now: Moment) -> Bool {
+  after.bookings.all_changes(before.bookings, (id, _, _) => {
+    (some(was), some(new)) = (booking(before, id), booking(after, id)) else return true
+    if new.span.starts != was.span.starts or new.distance_km != was.distance_km { return false }
+    is_open = was.span.ends > now or placing(before, id)?.trip.has_left == true
+    new.span.ends == was.span.ends
+      or (new.span.ends > was.span.ends and is_open and new.outcome is none)
+  })
+}
+
 // Returns the ids of the trips that a car is out on, of which there should be at most one.
 fn under_way(car: Car?) -> List<Text> {
   (car else return []).steps.entries.filter_map(step => {
@@ -82,7 +94,7 @@ pub fn trips_go_in_order(before: State, after: State, user_id: Str, is_manager: 
         new?.away() is not none and (is_manager or after.bookings.get(id)?.owner == user_id)
       }
       ([id], []) => return_of(after, id)?.car == name
-      (were_out, are_out) => were_out == are_out and new?.away() == was?.away()
+      (were_out, are_out) => were_out == are_out and new?.away()?.starts == was?.away()?.starts
     }
   })
 

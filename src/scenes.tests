@@ -68,3 +68,7 @@ pub fn take_car(employee: TestClient, trip_id: Str) -> Reply {
 pub fn return_car(employee: TestClient, trip_id: Str, charge_wh: Int) -> Reply {
   employee.post("/trips/{trip_id}/return", json.object().put("charge_wh", charge_wh).finish())
 }
+
+pub fn keep_car(employee: TestClient, trip_id: Str, until: Str) -> Reply {
+  employee.post("/trips/{trip_id}/extend", json.object().put("returns", today(until)).finish())
+}

@@ -156,6 +156,11 @@ pub State is saved_state.Stored {
     )
 
     tx.guard_rule(
+      "a booking keeps its departure and distance, and its return only gets later",
+      plan_rules.bookings_only_get_longer(before, after, now),
+    )
+
+    tx.guard_rule(
       "a car's charge only comes from its readings and its charger time",
       plan_rules.charge_is_accounted_for(before, after, is_manager, now),
     )

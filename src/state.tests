@@ -132,7 +132,8 @@ test "no trip is dropped from the plan" {
     == "no trip is dropped from the plan"
   expect broken_rule(anns_long_trip(), "ann", state => {
     state.cars.put("car-0", parked(40_000))
-    state.bookings.put("long", Private("ann", Booking { ..an_hour, outcome: :canceled }))
+    canceled = Booking { span: hours(5, 9), distance_km: 300, outcome: :canceled }
+    state.bookings.put("long", Private("ann", canceled))
   }) is none
 }
 
@@ -358,6 +359,43 @@ test "a booking's outcome is final" {
     "bo",
     it => add_booking(edit it, "bo", "short", "car-1", hours(0, 2), 10),
   ) == in_order
+}
+
+// Changes Bo's trip, both in his booking and in the plan.
+fn rebook_short_trip(edit state: State, span: Span, distance_km: Kilometers = 10) {
+  state.bookings.put("short", Private("bo", Booking { span, distance_km }))
+  change_car(edit state, "car-1", car => {
+    has_left = car.away() is not none
+    car.remove_trip("short")
+    add_trip(edit car, "short", span, distance_km, has_left)
+  })
+}
+
+test "only I or a manager can extend my trip, before or after it leaves" {
+  before = each(two_trips(), bo_on_the_road())
+  expect broken_rule(before, each("bo", "manager"), it => rebook_short_trip(edit it, hours(0, 3)))
+    is none
+  expect broken_rule(before, "ann", it => rebook_short_trip(edit it, hours(0, 3)))
+    == "a booking stays its employee's, and only they or a manager change it"
+}
+
+const only_longer = "a booking keeps its departure and distance, and its return only gets later"
+
+test "a booking keeps its departure and distance, and its return only gets later" {
+  (span, distance_km) = each<(Span, Kilometers)>((hours(0, 1), 10), (hours(0, 3), 11))
+  before = each(two_trips(), bo_on_the_road())
+  expect broken_rule(before, "bo", it => rebook_short_trip(edit it, span, distance_km))
+    == only_longer
+  expect broken_rule(two_trips(), "bo", it => rebook_short_trip(edit it, hours(1, 3)))
+    == only_longer
+  expect broken_rule(bo_on_the_road(), "bo", it => rebook_short_trip(edit it, hours(1, 3)))
+    == in_order
+}
+
+test "an overdue trip can be extended, but not a missed one" {
+  (before, expected) = each<(State, Str?)>((bo_on_the_road(), none), (two_trips(), only_longer))
+  expect broken_rule_at(hour(2), before, "bo", it => rebook_short_trip(edit it, hours(0, 3)))
+    == expected
 }
 
 const accounted_for = "a car's charge only comes from its readings and its charger time"

@@ -10,7 +10,7 @@ import ./car { Trip }
 import ./car_routes { Reading, check_fits }
 import ./paging { PageQuery }
 import ./plan { PlanView, booking_horizon, plan_time }
-import ./planner { Holdup, Refusal }
+import ./planner { CarNeeded, Holdup, Refusal }
 import ./state { Booking, Outcome, Return, State, database }
 import ./timeline { Span }
 import ./trip_view { Status, TripView, trip_view }
@@ -20,6 +20,7 @@ pub fn add_routes(edit router: http.Router<Text>) {
   router.read("GET /trips/:id", show)
   router.write("POST /trips", book)
   router.write("POST /trips/:id/depart", depart)
+  router.write("POST /trips/:id/extend", extend)
   router.write("POST /trips/:id/return", come_back)
   router.write("POST /trips/:id/cancel", cancel)
 }
@@ -77,11 +78,14 @@ fn checked_span(new: NewTrip, now: Moment) -> Span {
     )
   }
 
-  if new.returns > now + booking_horizon {
+  check_horizon(new.returns, now)
+  Span { starts: new.departs.round_down(1m), ends: new.returns.round_up(1m) }
+}
+
+fn check_horizon(returns: Moment, now: Moment) {
+  if returns > now + booking_horizon {
     fail error.with_field(error.bad_request("the return must be within a year"), "returns")
   }
-
-  Span { starts: new.departs.round_down(1m), ends: new.returns.round_up(1m) }
 }
 
 fn refused(refusal: Refusal) -> error.Error {
@@ -175,6 +179,63 @@ pub fn start_trip(
     fleet.depart(id, accepts_low_charge) catch holdup { fail held_up(holdup) }
   })
 
+  TripReply { trip: trip_view(state, viewer, id, now), plan: revised }
+}
+
+data Extension is Json { returns: Moment }
+
+fn extend(caller: SignedIn<Text>, request: Request, id: Str, body: Extension) -> Response {
+  database.write(request, caller, (state, tx) => {
+    (viewer, now) = (access.writer_for(tx), plan_time(tx.now))
+    http.json_of(200, extend_trip(edit state, viewer, id, body.returns, now))
+  })
+}
+
+// Returns the booked time with its new end, which is rounded up to a whole minute.
+fn extended_span(booked: Span, wanted: Moment, now: Moment) -> Span {
+  claim succeeds == (wanted > booked.ends and now < wanted <= now + 24h * 366)
+  claim if succeeds {
+    result.starts == booked.starts and wanted <= result.ends and result.ends - wanted < 1m
+  }
+
+  if wanted <= max(booked.ends, now) {
+    fail error.with_field(
+      error.bad_request("the return must be later than it is, and in the future"),
+      "returns",
+    )
+  }
+
+  check_horizon(wanted, now)
+  Span { starts: booked.starts, ends: wanted.round_up(1m) }
+}
+
+pub fn extend_trip(
+  edit state: State,
+  viewer: Viewer,
+  id: Str,
+  wanted: Moment,
+  now: Moment,
+) -> TripReply {
+  claim if succeeds {
+    trip_view(state, viewer, id, now) returns view and result.trip == view
+  }
+
+  check_status(state, viewer, id, now, [:confirmed, :at_risk, :under_way, :overdue])
+  (employee, booking) = access.booking(state, viewer, id)
+  span = extended_span(booking.span, wanted, now)
+
+  // An extension can free a charger, or a car that was overdue, so half of the planning is kept for
+  // after it.
+  half = planner.search_effort / 2
+  revised = plan.revise_then(edit state, now, fleet => {
+    fleet.extend(id, span.ends) catch CarNeeded(_) {
+      fail error.conflict("the car is needed for a later trip", code: "car_needed")
+    }
+
+    fleet.replan(half)
+  }, half)
+
+  state.bookings.put(id, Private(employee, Booking { ..booking, span }))
   TripReply { trip: trip_view(state, viewer, id, now), plan: revised }
 }
 
