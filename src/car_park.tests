@@ -12,7 +12,7 @@ import ./office_hours { Hours }
 import ./plan { MoveView, PlanView }
 import ./samples { is_staffed_by, short_nights }
 import ./state { Charger, State, manager_role }
-import ./trip_routes { NewTrip, add_booking, cancel_trip, end_trip, start_trip }
+import ./trip_routes { NewTrip, add_booking, cancel_trip, end_trip, extend_trip, start_trip }
 import ./trip_view { TripView, trip_view }
 
 type Seconds = Int where 0 <= it <= 7_200
@@ -28,6 +28,7 @@ type Event =
   | take_cars(Bool)      // Each driver whose time has come tries, and may accept a low charge.
   | read(Pick, Percent)  // If the car is out, this is its return.
   | cancel(Pick)
+  | extend(Pick, Seconds)  // one of the earliest open trips, whether or not it has left
   | toggle_service(Pick)
   | set_charger(Pick, Power?)
   | set_battery(Pick, Capacity, Power)
@@ -203,6 +204,36 @@ fn CarPark.take_car(edit self, trip: TripView, accepts_low_charge: Bool) {
   expect is_enough or (accepts_low_charge and trip.status is :at_risk)
 }
 
+// The trip gains only time, and each other that was confirmed still is, on the car that it had.
+fn CarPark.extend(edit self, trip: TripView, extra: Duration) {
+  (now, before) = (@site.now, @trips())
+  wanted = max(trip.returns.moment(), now) + extra
+  served = @change(
+    "ann",
+    (state, ann) => extend_trip(edit state, ann, trip.id, wanted, now).plan,
+  ) catch error.Error { status: 409, .. } {
+    // A car that nobody else wants can always be spared, unless a trip at risk gets it first.
+    expect @waiting_trips().any(it => {
+      it.status is :at_risk or (it.car == trip.car and it.departs.moment() >= trip.returns.moment())
+    })
+
+    return
+  }
+
+  @move_cables(served)
+  for at, new in @trips() {
+    was = before[at]
+    expect (new.id, new.departs, new.distance_km) == (was.id, was.departs, was.distance_km)
+    if was.status is :confirmed { expect new.status is :confirmed and new.car == was.car }
+    if new.id == trip.id {
+      expect new.returns.moment() == wanted.round_up(1m)
+      expect (new.status is :under_way) == (was.status is :under_way | :overdue)
+    } else {
+      expect new.returns == was.returns
+    }
+  }
+}
+
 fn CarPark.read(edit self, name: Str, percent: Percent) {
   (now, charge_wh) = (@site.now, @site.car(name).battery.capacity_wh * percent / 100)
   @site.car(name).watt_seconds = charge_wh * 3600
@@ -261,6 +292,10 @@ fn CarPark.act(edit self, event: Event) {
     :read(pick, percent) => @read("car-{pick}", percent)
     :cancel(pick) => if @waiting_trips().get(pick) is some(trip) {
       @move_cables(@change("ann", (state, ann) => cancel_trip(edit state, ann, trip.id, now).plan))
+    }
+    :extend(pick, seconds) => {
+      open = @trips().filter(it => it.projected is not none)
+      if open.get(pick) is some(trip) { @extend(trip, Duration.from_seconds(seconds + 1)) }
     }
     :toggle_service(pick) => {
       @unplug("car-{pick}")  // One that's put back in service isn't on a charger.
@@ -387,6 +422,23 @@ test "and through a night with drivers who are early, late or never come" (seed:
   play(day, is_rush: rng.below(4) > 0)
 }
 
+test "and through a night of meetings that run over" (seed: u32) {
+  var rng = random.new(seed), day: List<Event> = [:set_hours(rng.below(3))]
+  for _ in 0..10 {
+    for _ in 0..2 {
+      day.push(:book(450 * rng.below(16), 899 + 900 * rng.below(4), 1 + rng.below(80)))
+    }
+
+    day.push(:wait(900 * rng.below(4)))
+    if rng.below(4) > 0 { day.push(:take_cars(rng.below(2) == 0)) }
+    for _ in 0..2 { day.push(:extend(rng.below(3), 899 + 900 * rng.below(4))) }
+    day.push(:read(rng.below(3), rng.below(50)))
+    if rng.below(8) == 0 { day.push(:set_hours(rng.below(3))) }
+  }
+
+  play(day, is_rush: rng.below(4) > 0)
+}
+
 test "a battery that's enlarged just after it fills up is no fuller than it was" {
   play([
     :set_battery(2, 2_001, 1),
@@ -403,6 +455,7 @@ test "a battery that's enlarged just after it fills up is no fuller than it was"
 test "the rules refuse no driver's request, though the clock jumps both ways" (seed: u32) {
   var rng = random.new(seed), park = open_car_park()
   park.set_hours(each<Pick?>(none, rng.below(3)))
+  extends = each(false, true)
   for number in 0..60 {
     park.site.now += Duration.from_seconds(rng.below(3_000) - 1_200)
     (now, trips) = (park.site.now, park.trips().filter(it => it.projected is not none))
@@ -414,7 +467,10 @@ test "the rules refuse no driver's request, though the clock jumps both ways" (s
       }
 
       trip = trips[rng.below(trips.size)]
-      if trip.status is :under_way | :overdue {
+      if extends and rng.below(3) == 0 {
+        wanted = max(trip.returns.moment(), now) + Duration.from_seconds(1 + rng.below(4_000))
+        extend_trip(edit state, ann, trip.id, wanted, now).plan
+      } else if trip.status is :under_way | :overdue {
         end_trip(edit state, ann, trip.id, rng.below(8_000), now).plan
       } else if rng.below(5) == 0 {
         cancel_trip(edit state, ann, trip.id, now).plan
