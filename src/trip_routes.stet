@@ -220,6 +220,24 @@ pub fn extend_trip(
     trip_view(state, viewer, id, now) returns view and result.trip == view
   }
 
+  // Only its employee or a manager extends a trip, and its booking gains nothing but time.
+  claim if succeeds {
+    access.booking(old state, viewer, id) returns (owner, was)
+      and (viewer.is_manager or owner == viewer.id)
+      and access.booking(state, viewer, id) returns (new_owner, new)
+      and new_owner == owner
+      and new == Booking { ..was, span: new.span }
+      and new.span.starts == was.span.starts
+      and was.span.ends < wanted <= new.span.ends
+      and new.span.ends - wanted < 1m
+  }
+
+  claim every other: Text {
+    other == id or identical(state.bookings.row(other), (old state).bookings.row(other))
+  }
+
+  claim if fails { identical(state, old state) }
+
   check_status(state, viewer, id, now, [:confirmed, :at_risk, :under_way, :overdue])
   (employee, booking) = access.booking(state, viewer, id)
   span = extended_span(booking.span, wanted, now)
