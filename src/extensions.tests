@@ -119,6 +119,17 @@ test "the new return has to be later than the old, and within 366 days" {
   })
 }
 
+test "those limits hold to a fraction of a second" {
+  with_red_car((_, ann, _) => {
+    id = book(ann, "09:00", "10:00")
+    _ = take_car(ann, id)
+    skip_to("11:00:00.500")
+    expect keep_car(ann, id, "11:00:00.400").status() == 400
+    expect ann.post("/trips/{id}/extend", `{"returns":"2028-03-01T11:00:00.900Z"}`).status() == 400
+    expect ann.post("/trips/{id}/extend", `{"returns":"2028-03-01T11:00:00.400Z"}`).status() == 200
+  })
+}
+
 test "a trip that's returned, missed or canceled can't be extended" {
   with_red_car((_, ann, _) => {
     ids = [book(ann, "09:00", "10:00"), book(ann, "10:00", "11:00"), book(ann, "12:00", "13:00")]

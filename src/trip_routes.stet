@@ -186,8 +186,7 @@ data Extension is Json { returns: Moment }
 
 fn extend(caller: SignedIn<Text>, request: Request, id: Str, body: Extension) -> Response {
   database.write(request, caller, (state, tx) => {
-    (viewer, now) = (access.writer_for(tx), plan_time(tx.now))
-    http.json_of(200, extend_trip(edit state, viewer, id, body.returns, now))
+    http.json_of(200, extend_trip(edit state, access.writer_for(tx), id, body.returns, tx.now))
   })
 }
 
@@ -209,15 +208,16 @@ fn extended_span(booked: Span, wanted: Moment, now: Moment) -> Span {
   Span { starts: booked.starts, ends: wanted.round_up(1m) }
 }
 
+// `clock` isn't rounded to the second, since the limits on the new time are exact.
 pub fn extend_trip(
   edit state: State,
   viewer: Viewer,
   id: Str,
   wanted: Moment,
-  now: Moment,
+  clock: Moment,
 ) -> TripReply {
   claim if succeeds {
-    trip_view(state, viewer, id, now) returns view and result.trip == view
+    trip_view(state, viewer, id, plan_time(clock)) returns view and result.trip == view
   }
 
   // Only its employee or a manager extends a trip, and its booking gains nothing but time.
@@ -238,9 +238,10 @@ pub fn extend_trip(
 
   claim if fails { identical(state, old state) }
 
+  now = plan_time(clock)
   check_status(state, viewer, id, now, [:confirmed, :at_risk, :under_way, :overdue])
   (employee, booking) = access.booking(state, viewer, id)
-  span = extended_span(booking.span, wanted, now)
+  span = extended_span(booking.span, wanted, clock)
 
   // An extension can free a charger, or a car that was overdue, so half of the planning is kept for
   // after it.
