@@ -37,7 +37,7 @@ class Server:
         parts = path.split("?")[0].split("/")
         route = f"{method} /{parts[1]} {' '.join(parts[3:])}".strip()
         self.slowest[route] = max(self.slowest[route], time.monotonic() - started)
-        is_full = reply.get("error") in ("no_car_free", "no_charging_time")
+        is_full = reply.get("error") in ("no_car_free", "no_charging_time", "car_needed")
         assert response.status < 300 or is_full, (method, path, reply)
         return reply
 
@@ -68,14 +68,28 @@ def office_hours(is_open):
     return dict(zone=f"Etc/GMT{-ahead:+}", week=week, holidays=holidays)
 
 
+def extend_some(server, manager):
+    """Has trips take all the time until their car's next one, and each car's last take a year."""
+    in_a_year = datetime.datetime.now(datetime.timezone.utc) + datetime.timedelta(days=366)
+    for i in random.sample(range(5, 22), 2):
+        steps = server.call(manager, "GET", f"/cars/car-{i}")["schedule"]
+        trips = [step for step in steps if "trip" in step]
+        limits = [step["starts"] for step in trips[1:]] + [in_a_year.isoformat()]
+        wishes = [(step, limit) for step, limit in zip(trips, limits) if step["ends"] < limit]
+        for step, limit in wishes[1:-1][:5] + wishes[-1:]:
+            server.call(manager, "POST", f"/trips/{step['trip']}/extend", dict(returns=limit))
+
+
 def drive_some(server, manager, token):
-    """Takes cars that are wanted at once, and brings them back empty."""
+    """Takes cars that are wanted at once, keeps them for longer, and brings them back empty."""
     now = datetime.datetime.now(datetime.timezone.utc)
     times = dict(departs=now.isoformat(), returns=(now + datetime.timedelta(minutes=5)).isoformat())
     for _ in range(5):
         if trip := server.call(token, "POST", "/trips", times | dict(distance_km=1)).get("trip"):
             server.call(manager, "POST", f"/cars/{trip['car']}/readings", dict(charge_wh=0))
             server.call(token, "POST", f"/trips/{trip['id']}/depart?accept_low_charge=true")
+            later = (now + datetime.timedelta(minutes=30)).isoformat()
+            server.call(token, "POST", f"/trips/{trip['id']}/extend", dict(returns=later))
             server.call(token, "POST", f"/trips/{trip['id']}/return", dict(charge_wh=0))
 
 
@@ -100,6 +114,8 @@ def exercise(server, cars, chargers, days, hours):
             break
     assert booked == TRIPS - 1, booked
     assert server.call(manager, "GET", "/plan")["trips_at_risk"] == []
+    extend_some(server, manager)
+    assert server.call(manager, "GET", "/plan")["trips_at_risk"] == []
 
     one_minute = dict(zone="UTC", week=dict(mon=["07:00", "07:01"]))
     for other in [office_hours(False), office_hours(True), one_minute]:
@@ -117,6 +133,7 @@ def exercise(server, cars, chargers, days, hours):
     for _ in range(20):
         server.call(manager, "POST", "/plan")
     drive_some(server, manager, employees[-1])
+    extend_some(server, manager)
     driver = server.call(manager, "GET", "/employees")["employees"][1]
     server.call(manager, "DELETE", f"/employees/{driver['id']}")
     for path in ["/plan", "/cars", "/cars/car-9", "/trips?limit=200"]:
