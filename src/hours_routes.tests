@@ -5,18 +5,14 @@ import tzdata
 import server/saved_state
 import server/scenarios { Reply, TestClient, kill, start }
 import ./main
+import ./office_scenes {
+  Office, book, book_morning, go_to, hours_body, is_confirmed_on, is_refused, march, moves,
+  open_office, status_of, usual_hours, weekdays,
+}
 import ./scenes { add_car, hire, return_car, sign_in_as, take_car, with_server }
 
 with scenarios
 
-const weekdays = `{"mon":["07:00","19:00"],"tue":["07:00","19:00"],"wed":["07:00","19:00"],`
-  + `"thu":["07:00","19:00"],"fri":["07:00","19:00"]}`
-
-fn hours_body(week: Str, more: Str = "") -> Text {
-  `{"zone":"Europe/London","week":` + week + more + "}"
-}
-
-fn usual_hours() -> Text { hours_body(weekdays) }
 fn with_holidays(dates: Str) -> Text { hours_body(weekdays, `,"holidays":` + dates) }
 
 fn many_dates(count: Int) -> Text {
@@ -85,59 +81,6 @@ test "hours that aren't a manager's, or aren't valid, change nothing" {
     kill()
     start([])
     expect ann.get("/hours").json_at("hours") == usual_hours()
-  })
-}
-
-// A day of March 2027 and a time in UTC, such as "01 18:00". The 1st is a Monday.
-fn march(when: Str) -> Text { "2027-03-{when.replace(" ", "T")}:00Z" }
-
-fn go_to(when: Str) {
-  target = time.parse(march(when)) else panic("that isn't a day and a time")
-  scenarios.move_clock(target - Moment.from_ms(scenarios.checkpoint().at))
-}
-
-data Office { max: TestClient, ann: TestClient, bo: TestClient }
-
-// It's Monday at 18:00, with the usual hours, one car, and a charger that adds 50 Wh a minute.
-fn open_office(car: Str, charge_wh: Int) -> Office {
-  manager = sign_in_as("max")
-  office = Office { max: manager, ann: hire(manager, "ann"), bo: hire(manager, "bo") }
-  expect manager.put("/chargers/bay", `{"power_w":3000}`).status() == 200
-  expect manager.put("/hours", usual_hours()).status() == 200
-  expect add_car(manager, car, charge_wh).status() == 201
-  go_to("01 18:00")
-  office
-}
-
-fn book(employee: TestClient, departs: Str, returns: Str, distance_km: Int) -> Reply {
-  body = json.object().put("departs", march(departs)).put("returns", march(returns))
-  employee.post("/trips", body.put("distance_km", distance_km).finish())
-}
-
-fn book_morning(employee: TestClient, distance_km: Int) -> Reply {
-  book(employee, "02 07:00", "02 12:00", distance_km)
-}
-
-fn is_refused(reply: Reply) -> Bool {
-  reply.status() == 409 and reply.text_at("error") == "no_charging_time"
-}
-
-fn is_confirmed_on(reply: Reply, car: Str) -> Bool {
-  reply.text_at("trip.status") == "confirmed" and reply.text_at("trip.car") == car
-}
-
-fn status_of(employee: TestClient, booked: Reply) -> Text {
-  employee.get("/trips/{booked.text_at("trip.id")}").text_at("status")
-}
-
-data ListedMove is Json { at: Text, unplug: Text?, plug_in: Text? }
-
-// Returns the moves of a reply's plan, each as in "01 19:00 -red +blue".
-fn moves(reply: Reply, path: Str = "plan.cable_moves") -> List<Text> {
-  json.decode<List<ListedMove>>(reply.json_at(path)).map(move => {
-    expect move.at.ends_with(":00Z")
-    (unplug, plug_in) = (move.unplug.map(it => " -{it}"), move.plug_in.map(it => " +{it}"))
-    "{move.at[8..16].replace("T", " ")}{unplug else ""}{plug_in else ""}"
   })
 }
 
