@@ -1,0 +1,63 @@
+// Scenes in which the car on the charger could wait, and another can't.
+import json
+import server/scenarios { Reply, TestClient }
+import ./office_scenes { Office, book, empty_office, is_confirmed_on, is_refused, march }
+import ./scenes { add_car, with_server }
+
+with scenarios
+
+// Blue is empty, and its 400 km take 881 minutes at the charger.
+fn book_blue(office: Office, driver: TestClient, departs: Str, returns: Str) -> Reply {
+  blue = `{"name":"blue","charge_wh":0,"capacity_wh":60000,"reserve_wh":4000,"wh_per_km":100,`
+    + `"max_charge_w":12000}`
+  expect office.max.post("/cars", blue).status() == 201
+  booked = book(driver, departs, returns, 400)
+  expect is_confirmed_on(booked, "blue")
+  booked
+}
+
+// Returns how a booked trip stands now, as in "confirmed on red".
+fn look_up(office: Office, booked: Reply) -> Text {
+  trip = office.max.get("/trips/{booked.text_at("trip.id")}")
+  "{trip.text_at("status")} on {trip.text_at("car")}"
+}
+
+fn has_no_risk(reply: Reply) -> Bool { reply.json_at("plan.trips_at_risk") == "[]" }
+
+test "after a low reading, a car that leaves on Wednesday gives up Monday morning" {
+  with_server(() => {
+    office = empty_office()
+    bos = book_blue(office, office.bo, "03 09:00", "04 17:00")
+    _ = add_car(office.max, "red", 20_000)
+    first = book(office.ann, "01 13:00", "04 09:00", 50)
+    second = book(office.ann, "04 09:00", "04 11:00", 100)
+    expect has_no_risk(office.max.post("/cars/red/readings", `{"charge_wh":10000}`))
+    expect [bos, first, second].map(it => look_up(office, it))
+      == ["confirmed on blue", "confirmed on red", "confirmed on red"]
+  })
+}
+
+test "it does for a booking too, which can have all the time that its car is parked" {
+  with_server(() => {
+    office = empty_office()
+    _ = book_blue(office, office.bo, "03 09:00", "04 17:00")
+    _ = add_car(office.max, "red", 10_000)
+    _ = book(office.ann, "01 13:00", "04 09:00", 50)
+    expect is_refused(book(office.ann, "04 09:00", "04 11:00", 130))
+    booked = book(office.ann, "04 09:00", "04 11:00", 129)
+    expect is_confirmed_on(booked, "red") and has_no_risk(booked)
+  })
+}
+
+test "and for an extension" {
+  with_server(() => {
+    office = empty_office()
+    _ = book_blue(office, office.bo, "03 09:00", "04 17:00")
+    _ = add_car(office.max, "red", 10_000)
+    id = book(office.ann, "01 13:00", "03 09:00", 50).text_at("trip.id")
+    expect is_confirmed_on(book(office.ann, "04 09:00", "04 11:00", 100), "red")
+    later = json.object().put("returns", march("04 09:00")).finish()
+    kept = office.ann.post("/trips/{id}/extend", later)
+    expect kept.status() == 200 and has_no_risk(kept)
+  })
+}
