@@ -96,6 +96,20 @@ test "but not if it would be short itself" {
   expect fleet.cars == before
 }
 
+test "1,200 routine trips don't stand in the way of an urgent one" {
+  car = Car { battery: Battery { ..sample_battery, max_charge_w: 22_000 }, charge_wh: 4_001 }
+  var fleet = fleet_of(List.filled_by(5, i => ("car-{i}", car)), [("bay", 22_000)])
+  for day in 1..=240 {
+    for i in 0..5 {
+      _ = fleet.take_booking("{day} {i}", hours(24 * day, 24 * day + 2), 60)
+    }
+  }
+
+  fleet.replan()
+  _ = fleet.take_booking("urgent", minutes(30, 120), 100)
+  expect fleet.at_risk().is_empty()
+}
+
 // Makes a new plan at `now`, after an edit to one car.
 fn Fleet.change(edit self, name: Str, now: Moment, make_edit: fn(edit Car)) {
   var cars = copy @cars

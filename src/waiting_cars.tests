@@ -61,3 +61,30 @@ test "and for an extension" {
     expect kept.status() == 200 and has_no_risk(kept)
   })
 }
+
+// The times are in 2027, as in "05-31T09".
+fn book_in_summer(employee: TestClient, departs: Str, returns: Str, distance_km: Int) -> Reply {
+  body =
+    json.object().put("departs", "2027-{departs}:00:00Z").put("returns", "2027-{returns}:00:00Z")
+  employee.post("/trips", body.put("distance_km", distance_km).finish())
+}
+
+test "bookings that are three months off don't stand in the way of today's" {
+  with_server(() => {
+    office = empty_office()
+    _ = book_blue(office, office.bo, "08 09:00", "08 11:00")
+    _ = add_car(office.max, "red", 10_000)
+    for (departs, returns, distance_km) in [
+      ("05-31T09", "05-31T11", 350),
+      ("05-31T09", "05-31T11", 550),
+      ("06-01T03", "06-05T09", 50),
+      ("06-05T09", "06-05T11", 300),
+      ("06-03T09", "06-06T09", 500),
+    ] {
+      expect book_in_summer(office.bo, departs, returns, distance_km).status() == 201
+    }
+
+    booked = book(office.ann, "01 13:00", "01 15:00", 100)
+    expect is_confirmed_on(booked, "red") and has_no_risk(booked)
+  })
+}
