@@ -35,6 +35,9 @@
 17. Only I or a manager can extend my trip.
 18. An extension changes nothing in my booking but its return time, which only gets later.
 19. A refused extension changes nothing.
+20. Unless the search runs out, my trip isn't refused for staffed charger time that another car could
+    make up in free staffed time.
+21. Giving way leaves no trip shorter of charge.
 
 ## Other rules that a user would notice
 - "Confirmed" has to stay true after the booking. If a reading leaves one trip short, that car's
@@ -69,7 +72,10 @@
   have, from closing time or from its return.
 - If new hours leave several cars planned on a charger in one night, it goes to the one that's on it
   at closing, or else the first that a driver brings back, or else the first that staff can plug in.
-- Charger time is first come, first served. A trip at risk can't take what another trip relies on.
+- Charger time is first come, first served, apart from giving way. A trip at risk can't take what
+  another trip relies on and can't make up.
+- A car gives way by whole minutes. It may make them up earlier, later, or on another charger, even
+  the slower one that the other car leaves. A trip takes free time first, on any car.
 - A new plan moves a trip at risk to any car on which it's confirmed, so the car is only final at
   departure. If there's none, it keeps its car and gets as much charge as the free chargers can give
   before its departure time, even in sessions of a minute.

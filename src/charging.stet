@@ -72,27 +72,28 @@ fn best_slot(car: Car, window: Span, wanted_wh: Int, search: Search, edit effort
   best
 }
 
-// Finds a session that adds to the charge for the trip at `trip_step`. It looks just before that
-// trip first, and then before each earlier one, for as long as the battery has room to carry it.
-fn find_slot(
+// Returns the first thing that `look` finds in the times at which charging would help the trip at
+// `trip_step`, each with how much of `wanted_wh` would. It looks just before that trip first, and
+// then before each earlier one, for as long as the battery has room to carry it.
+pub fn first_in_windows<T>(
   car: Car,
   charges: [WattHours],
   trip_step: Int,
   wanted_wh: Int,
-  search: Search,
-  edit effort: Effort,
-) -> Slot? {
+  now: Moment,
+  look: fn(Span, Int) -> T?,
+) -> T? {
   steps = car.steps.entries
   var next_trip = trip_step, useful_wh = wanted_wh
   loop {
     useful_wh = min(useful_wh, car.battery.capacity_wh - charges[next_trip])
-    if useful_wh == 0 or effort.is_spent() { return none }
+    if useful_wh == 0 { return none }
 
     previous_trip = steps[..next_trip].find_last_where(step => step.what is :trip(_))
-    parked = max(search.now, previous_trip.map(at => steps[at].span.ends) else search.now)
+    parked = max(now, previous_trip.map(at => steps[at].span.ends) else now)
     if Span.between(parked, steps[next_trip].span.starts) is some(window)
-        and best_slot(car, window, useful_wh, search, edit effort) is some(slot) {
-      return slot
+        and look(window, useful_wh) is some(found) {
+      return found
     }
 
     next_trip = try previous_trip
@@ -135,7 +136,10 @@ pub fn add_slot(
   wanted_wh = shortfall_at(car, at, charges) - allowed_wh
   if wanted_wh <= 0 { return :not_needed }
 
-  slot = find_slot(car, charges, at, wanted_wh, search, edit effort) else return :not_found
+  slot = first_in_windows(car, charges, at, wanted_wh, search.now, (window, useful_wh) => {
+    if effort.is_spent() { none } else { best_slot(car, window, useful_wh, search, edit effort) }
+  }) else return :not_found
+
   car.add_session(slot.span, slot.session)
   :added
 }
@@ -146,7 +150,8 @@ pub fn lacking_wh(car: Car, departs: Moment, edit effort: Effort) -> Int {
   shortfall_at(car, car.steps.first_after(departs), levels(car))
 }
 
-fn shortfall_at(car: Car, at: Int, charges: [WattHours]) -> Int {
+// `charges` are the car's `levels`.
+pub fn shortfall_at(car: Car, at: Int, charges: [WattHours]) -> Int {
   :trip(trip) = car.steps.entries[at].what else panic("a trip leaves then")
   shortfall(car, trip, charges[at])
 }

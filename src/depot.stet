@@ -94,3 +94,24 @@ pub fn Depot.each_opening(
     )
   }
 }
+
+// Calls `visit` with all the staffed time in `window` at each charger, a stretch at a time, and
+// with the car that has it unless it's free.
+pub fn Depot.each_staffed_stretch(
+  self,
+  window: Span,
+  edit effort: Effort,
+  visit: fn(Str, Watts, Span, Str?),
+) {
+  @staffing.nights.each_part(window, :days, day => {
+    for name, bay in @bays {
+      calendar = bay.calendar
+      effort.spend(opening_cost)
+      calendar.each_gap(day, _ => false, gap => visit(name, bay.power_w, gap, none))
+      for entry in calendar.entries[calendar.first_after(day.starts)..] {
+        effort.spend(opening_cost)
+        visit(name, bay.power_w, entry.span.within(day) else break, entry.what)
+      }
+    }
+  })
+}

@@ -1,13 +1,16 @@
 // Chooses a car for each trip, and shares the chargers among the cars. This is a heuristic. It only
 // proposes schedules, and forecast.stet says what they're worth.
-part night_sharing
+part giving_way, night_sharing
 
-import ./battery { Watts }
+import ./battery { Watts, delivered_wh, enough_of }
 import ./car { Car, Session, Trip, has_set_off }
-import ./charging { Search, Style, add_slot, lacking_wh, release_surplus, top_up }
+import ./charging {
+  Search, Style, add_slot, first_in_windows, lacking_wh, release_surplus, shortfall_at, top_up,
+}
 import ./depot { Depot }
-import ./effort { Effort, step_cost }
-import ./forecast { Outlook, is_true_of, outlook_of, outlooks, projected_wh, standing_of }
+import ./effort { Effort, opening_cost, step_cost }
+import ./forecast { Outlook, is_true_of, levels, outlook_of, outlooks, projected_wh, standing_of }
+import ./office_hours { Shift }
 import ./staffing { Staffing }
 import ./timeline { Span }
 import ./turns { Turn, Turns, take_turns }
@@ -19,7 +22,12 @@ pub const max_trips_per_car = 250
 pub const search_effort = 8_000_000
 
 // The depot always holds exactly the cars' sessions, so change a car only through `put`.
-pub type Fleet { pub readonly now: Moment, pub readonly cars: Map<Text, Car>, depot: Depot }
+pub type Fleet {
+  pub readonly now: Moment,
+  pub readonly cars: Map<Text, Car>,
+  depot: Depot,
+  gave_way: Set<Text> = Set(),  // the cars that have given up time in this plan
+}
 
 // A session that was to begin out of hours. `span` is the rest of that night.
 data NightStart { car: Text, span: Span, session: Session, is_on_arrival: Bool }
@@ -183,14 +191,21 @@ fn Fleet.top_up(edit self, name: Str, goal: Goal, style: Style, edit effort: Eff
 
 fn Fleet.step_count(self) -> Int { @cars.map((_, car) => car.steps.entries.size + 1).sum() }
 
-// Rescheduling has an effort of its own, so that one hard trip can't use up that of the easy ones.
-data Budget { free_time: Effort, rescheduling: Effort }
+// Each search has an effort of its own, so that one hard trip can't use up that of the easy ones.
+data Budget { free_time: Effort, giving_way: Effort, rearranging: Effort, rescheduling: Effort }
 
 fn Budget.new(units: Int) -> Budget {
-  Budget { free_time: Effort(units), rescheduling: Effort(units) }
+  Budget {
+    free_time: Effort(units),
+    giving_way: Effort(units),
+    rearranging: Effort(units),
+    rescheduling: Effort(units),
+  }
 }
 
-fn Budget.has_run_out(self) -> Bool { @free_time.is_spent() or @rescheduling.is_spent() }
+fn Budget.has_run_out(self) -> Bool {
+  [@free_time, @giving_way, @rearranging, @rescheduling].any(effort => effort.is_spent())
+}
 
 fn Fleet.place(edit self, wanted: Span, trip: Trip, edit budget: Budget) {
   span = Span { starts: max(wanted.starts, @now), ends: wanted.ends }
@@ -206,9 +221,15 @@ fn Fleet.adopt_first(edit self, candidates: [Candidate], edit budget: Budget) {
     }
   }
 
-  // The free time isn't enough, but cars that leave later may be able to charge later.
-  edit effort = budget.rescheduling
+  // The free time isn't enough, but the cars in the way may be able to charge at another time.
   vacant = @depot.vacated()
+  for candidate in candidates {
+    if candidate.charged(vacant, @now, edit budget.giving_way) is none { continue }
+    if @make_way(candidate, edit budget) { return }
+  }
+
+  // There may still be room if the nights change hands, or every car's charging moves.
+  edit effort = budget.rescheduling
   for candidate in candidates {
     if candidate.charged(vacant, @now, edit effort) is none { continue }
     if not @depot.staffing.nights.is_empty() and @share_nights(candidate, edit effort) { return }
@@ -449,8 +470,9 @@ pub fn Fleet.replan_in_turns(edit self, turns: Turns, units: Int) -> Turns {
     budget.has_run_out()
   })
 
-  // One hard trip can use up the rescheduling, so those that only need free time don't wait for it.
-  if budget.rescheduling.is_spent() and not budget.free_time.is_spent() {
+  // One hard trip can use up the other searches, so those that only need free time don't wait for
+  // it.
+  if budget.has_run_out() and not budget.free_time.is_spent() {
     next.quick_search = take_turns(@troubled(), turns.quick_search, turn => {
       @rescue(turn.car, turn.trip, edit budget)
       budget.free_time.is_spent()

@@ -13,6 +13,19 @@ pub fn Span.just_before(moment: Moment) -> Span { Span { starts: moment - 1us, e
 
 pub fn Span.overlaps(self, other: Span) -> Bool { @starts < other.ends and other.starts < @ends }
 
+// Returns the part of a span that's in `window`.
+pub fn Span.within(self, window: Span) -> Span? {
+  Span.between(max(@starts, window.starts), min(@ends, window.ends))
+}
+
+// Returns the parts of a span that are before and after `other`.
+pub fn Span.without(self, other: Span) -> List<Span> {
+  [
+    Span.between(@starts, min(@ends, other.starts)),
+    Span.between(max(@starts, other.ends), @ends),
+  ].filter_map(part => part)
+}
+
 const start_of_time = Moment.checked_from_micros(-(1 << 59)) else panic("it's the first Moment")
 const end_of_time = Moment.from_seconds(1 << 38)
 

@@ -88,3 +88,19 @@ test "bookings that are three months off don't stand in the way of today's" {
     expect is_confirmed_on(booked, "red") and has_no_risk(booked)
   })
 }
+
+test "a few cars that all want two odd chargers are refused in good time" {
+  with_server(() => {
+    office = empty_office()
+    _ = office.max.put("/chargers/bay", `{"power_w":6000}`)
+    _ = office.max.put("/chargers/slow", `{"power_w":1055}`)
+    for i in 0..11 { _ = add_car(office.max, "car-{i}", 9_000) }
+
+    // The chargers have 42,330 Wh for them by then, and each needs 10,001.
+    for _ in 0..4 {
+      expect book(office.ann, "01 15:00", "01 16:00", 150).status() == 201
+    }
+
+    expect is_refused(book(office.ann, "01 15:00", "01 16:00", 150))
+  })
+}
