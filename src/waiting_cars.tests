@@ -1,8 +1,10 @@
 // Scenes in which the car on the charger could wait, and another can't.
 import json
 import server/scenarios { Reply, TestClient }
-import ./office_scenes { Office, book, empty_office, is_confirmed_on, is_refused, march }
-import ./scenes { add_car, with_server }
+import ./office_scenes {
+  Office, book, empty_office, is_confirmed_on, is_refused, march, go_to, usual_hours,
+}
+import ./scenes { add_car, return_car, take_car, with_server }
 
 with scenarios
 
@@ -59,6 +61,41 @@ test "and for an extension" {
     later = json.object().put("returns", march("04 09:00")).finish()
     kept = office.ann.post("/trips/{id}/extend", later)
     expect kept.status() == 200 and has_no_risk(kept)
+  })
+}
+
+// Blue is on the charger when Ann brings red back low, three hours before Bo's 100 km. Returns the
+// reply to that, and Bo's trip.
+fn come_back_low(office: Office, blue_departs: Str, blue_returns: Str) -> (Reply, Reply) {
+  _ = add_car(office.max, "red", 40_000)
+  anns = book(office.ann, "01 09:00", "01 10:00", 50).text_at("trip.id")
+  _ = take_car(office.ann, anns)
+  bos = book(office.bo, "01 13:00", "01 15:00", 100).text_at("trip.id")
+  maxs = book_blue(office, office.max, blue_departs, blue_returns)
+  go_to("01 10:00")
+  back = return_car(office.ann, anns, 3_000)
+  expect look_up(office, maxs) == "confirmed on blue"
+  (back, office.bo.get("/trips/{bos}"))
+}
+
+test "a trip that stays at risk gets the charger from a car that leaves next week" {
+  with_server(() => {
+    office = empty_office()
+    if each(false, true) {
+      expect office.max.put("/hours", usual_hours()).status() == 200
+    }
+
+    (back, bos) = come_back_low(office, "08 09:00", "08 11:00")
+    expect back.text_at("plan.plugged_in.bay") == "red"
+    expect ["status", "car", "risk"].map(it => bos.text_at(it)) == ["at_risk", "red", "low_charge"]
+    expect bos.json_at("projected") == `{"departure_wh":12000,"return_wh":2000,"shortfall_wh":2001}`
+  })
+}
+
+test "it gets just the hour that a car which leaves tonight can spare" {
+  with_server(() => {
+    (_, bos) = come_back_low(empty_office(), "02 00:41", "02 02:41")
+    expect bos.json_at("projected") == `{"departure_wh":6000,"return_wh":0,"shortfall_wh":8001}`
   })
 }
 
