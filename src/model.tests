@@ -6,8 +6,9 @@ import ./car { Car, Trip }
 import ./forecast { Risk }
 import ./plan { PlanView }
 import ./planner { Fleet, Holdup }
-import ./samples { minute, minutes, short_nights }
+import ./samples { add_session, minute, minutes, short_nights }
 import ./state { Charger, State }
+import ./timeline { Span }
 
 // Time moves in quarters of an hour, and each power is a whole number of watt-hours a minute.
 type Quarters = Int where 0 <= it <= 12
@@ -166,11 +167,56 @@ fn Day.could_make(self, name: Str, car: Car, from: Int, to: Int, distance: Int) 
 // No trip lacks charge that its car could have had from a free charger.
 fn Day.check_shortfalls(self, endings: Map<Text, Ending>) {
   for name, car in @cars {
-    planned = endings.values().filter(it => it.car == name).map(it => it.shortfall_wh)
+    planned = shortfalls_of(endings, name)
     if car.in_service and planned.any(shortfall_wh => shortfall_wh > 0) {
       expect planned == @least_shortfalls(name, car, drives(car))
+      if @hours_pick is none { @check_nobody_could_wait(name, planned) }
     }
   }
+}
+
+fn shortfalls_of(endings: Map<Text, Ending>, name: Str) -> List<Int> {
+  endings.values().filter(it => it.car == name).map(it => it.shortfall_wh)
+}
+
+// Nor could it have had a minute from another car, which could make that up on the free chargers.
+// The minutes between one step's start or end and the next are all alike, so this tries the first.
+fn Day.check_nobody_could_wait(self, name: Str, planned: [Int]) {
+  steps = @cars.values().flat_map(car => car.steps.entries)
+  edges = Set.of(
+    steps.flat_map(step => [step.span.starts, step.span.ends].map(it => max(it, minute(@clock))))
+  )
+  for other, holder in @cars {
+    if other == name { continue }
+    for from in edges {
+      span = Span { starts: from, ends: from + 1m }
+      step = holder.steps.entries.first_where(it => it.span.overlaps(span)) else continue
+      :session(session) = step.what else continue
+      cars = @with_minute_moved(other, name, session.charger, span) else continue
+      if shortfalls_of(model(cars), name) >= planned { continue }
+
+      giver = cars.get(other) else panic("it's one of the three")
+      least = Day { cars, chargers: @chargers, clock: @clock }.least_shortfalls(
+        other,
+        giver,
+        drives(giver),
+      )
+      had = shortfalls_of(model(@cars), other)
+      expect List.filled_by(had.size, at => least[at] > had[at]).has(true)
+    }
+  }
+}
+
+// Returns none if the car that's to have the minute is on a trip then.
+fn Day.with_minute_moved(self, from: Str, to: Str, charger: Str, span: Span) -> Map<Text, Car>? {
+  var cars = copy @cars
+  (cars.get(from) else panic("it's one of the three")).stop_charging(span)
+  edit car = cars.get(to) else panic("it's one of the three")
+  car.stop_charging(span)
+  if not car.steps.is_free(span) { return none }
+  (_, charger_w) = @chargers.first_where(it => it.0 == charger) else panic("it's in use")
+  add_session(edit car, charger, span, min(charger_w, car.battery.max_charge_w))
+  cars
 }
 
 fn Day.stuck_power(self, name: Str) -> Int {
@@ -275,7 +321,7 @@ fn Day.extend(edit self, name: Str, which: Pick, quarters: Quarters) {
   fleet.extend(trip.id, minute(ends)) catch _ {
     expect fleet.cars == @cars
     if is_in_the_way { return }
-    planned = before.values().filter(it => it.car == name).map(it => it.shortfall_wh)
+    planned = shortfalls_of(before, name)
     least = @least_shortfalls(name, car, trips)
     expect List.filled_by(trips.size, at => least[at] > planned[at]).has(true)
     return

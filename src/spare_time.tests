@@ -7,7 +7,7 @@ import ./battery { Battery, Watts }
 import ./car { Car, Session, Trip }
 import ./office_hours { Nights }
 import ./planner { Fleet }
-import ./samples { add_session, add_trip, daily, hour, hours, minutes }
+import ./samples { add_session, add_trip, daily, hour, hours, minutes, sample_battery }
 import ./staffing { Staffing }
 import ./timeline { Span }
 
@@ -164,8 +164,16 @@ fn Board.car(self, number: Int, routine_days: Int) -> Car {
   car
 }
 
-fn Board.fleet(self, routine_days: Int) -> Fleet {
-  cars = List.filled_by(@rows.size, number => ("car-{number}", @car(number, routine_days)))
+// An empty car that leaves after all the others, on a trip that none of them has the range for.
+fn latecomer() -> Car {
+  var car = Car { battery: Battery { ..sample_battery, wh_per_km: 1 }, charge_wh: 0 }
+  add_trip(edit car, "late", slots(slot_count, slot_count + 1), 35_000)
+  car
+}
+
+fn Board.fleet(self, routine_days: Int, has_latecomer: Bool = false) -> Fleet {
+  var cars = List.filled_by(@rows.size, number => ("car-{number}", @car(number, routine_days)))
+  if has_latecomer { cars.push(("latecomer", latecomer())) }
   chargers = List.filled_by(@chargers, number => ("bay-{number}", Watts(6_000)))
   nights = if @has_hours {
     Nights(daily("02:00", "22:00"), hours(0, 24 * 366))
@@ -176,10 +184,11 @@ fn Board.fleet(self, routine_days: Int) -> Fleet {
   Fleet(Map.of_pairs(cars), chargers, hour(14), Staffing { nights, now: hour(14) })
 }
 
-// Returns the most that any of our car's trips lacks. The other cars' have to lack nothing.
+// Returns the most that any of our car's trips lacks. The board's others have to lack nothing.
 fn worst_shortfall(fleet: Fleet) -> Int {
-  expect fleet.at_risk().all(((name, _)) => name == "car-{ours}")
-  fleet.at_risk().map(((_, outlook)) => outlook.shortfall_wh).max() else 0
+  at_risk = fleet.at_risk().filter(((name, _)) => name != "latecomer")
+  expect at_risk.all(((name, _)) => name == "car-{ours}")
+  at_risk.map(((_, outlook)) => outlook.shortfall_wh).max() else 0
 }
 
 // Gives our car as long a trip as the flow allows in that slot, and returns its units.
@@ -229,4 +238,20 @@ test "nor is an extension refused" (seed: u32) {
     extended.extend("{ours} {departs}", slots(slot, slot + 1).ends)
     expect worst_shortfall(extended) == 0
   }
+}
+
+test "a trip that stays at risk gets all that they could make up, ahead of a later one" (
+  seed: u32,
+) {
+  var rng = random.new(seed), board = draw_board(edit rng)
+  for _ in 0..2 {
+    slot = rng.below(slot_count)
+    if not board.is_night(slot) and board.rows[ours].day[slot] is :parked {
+      board.rows[ours].day[slot] = :drives(1 + rng.below(most_units))
+    }
+  }
+
+  var fleet = board.fleet(draw_routine(edit rng), has_latecomer: each(false, true))
+  fleet.replan()
+  expect worst_shortfall(fleet) <= board.missing_units() * unit_wh
 }
