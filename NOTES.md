@@ -35,8 +35,8 @@
 17. Only I or a manager can extend my trip.
 18. An extension changes nothing in my booking but its return time, which only gets later.
 19. A refused extension changes nothing.
-20. Unless the search runs out, my trip isn't refused for staffed charger time that another car could
-    make up in free staffed time.
+20. Unless the search runs out, my trip isn't refused or left short for staffed charger time that
+    another car could make up in free staffed time.
 21. Giving way leaves no trip shorter of charge.
 
 ## Other rules that a user would notice
@@ -78,7 +78,9 @@
   the slower one that the other car leaves. A trip takes free time first, on any car.
 - A new plan moves a trip at risk to any car on which it's confirmed, so the car is only final at
   departure. If there's none, it keeps its car and gets as much charge as the free chargers can give
-  before its departure time, even in sessions of a minute.
+  and the other cars can spare before its departure time, even in sessions of a minute.
+- The earliest trip at risk gets all that it can before a later one gets any free time, even if it
+  stays at risk and the later one could have been confirmed.
 - A trip that gets a car after its departure time only holds it from then on, and `trips_at_risk`
   shows that later time.
 - A trip that's projected to run the battery flat is taken to bring it back empty.

@@ -8,30 +8,51 @@ part of planner
 // one, would lose `loss_w`, once it had taken any slower charger that the car would leave.
 data Offer { span: Span, session: Session, gain_w: Watts, holder: Text?, loss_w: Int }
 
-// A holder, the departure that it's charging for, and a loss of which it can't make up a minute.
-data DeadEnd { holder: Text, departs: Moment?, loss_w: Int }
+// Returns the time to take, given the start of an offer. As much of its end saves moving a cable,
+// if that runs on into the car's own time at the charger.
+fn Offer.placed(self, car: Car, start: Span) -> Span {
+  next = car.steps.entries.get(car.steps.first_after(@span.ends)) else return start
+  runs_on = next.span.starts == @span.ends and next.what == :session(@session)
+  starts = @span.ends - (start.ends - start.starts)
+  if runs_on and starts == starts.round_down(1m) {
+    Span { starts, ends: @span.ends }
+  } else {
+    start
+  }
+}
 
-// Even a few cars can be rearranged in endless ways, so each try costs this on top of its work.
-const rearranging_cost = 40_000
+// A holder and the departure that it's charging for, when it couldn't make up a minute of `loss_w`,
+// even with `links_left` more cars giving way in turn.
+data DeadEnd { holder: Text, departs: Moment?, loss_w: Int, links_left: Int }
+
+// Rearranging is when a car that gives way has another give way to it. Even a few cars can do that
+// in endless ways, so it has an effort of its own, and each try costs extra.
+data Asking { directly: Effort, rearranging: Effort }
+
+const rearranging_cost = 20_000
+
+fn Asking.new(units: Int) -> Asking {
+  Asking { directly: Effort(units), rearranging: Effort(units / 2) }
+}
+
+fn Asking.has_run_out(self) -> Bool { @directly.is_spent() or @rearranging.is_spent() }
 
 // A search for one car's sake. `owed` has the charger time that has changed hands and is still
 // being made up, and `undo` has each car as it was before each change.
 data Handover {
   needy: Text,
-  may_rearrange: Bool = false,
+  longest_chain: Int = 1,  // of cars that give way, each to the one before
   owed: List<(Text, Span)> = [],
   dead_ends: List<DeadEnd> = [],
   undo: List<(Text, Car)> = [],
 }
 
-fn Handover.begin_round(edit self, may_rearrange: Bool) {
-  @may_rearrange = may_rearrange
-  @dead_ends.clear()
-}
-
 fn Handover.is_ruled_out(self, tried: DeadEnd) -> Bool {
   @dead_ends.any(it => {
-    it.holder == tried.holder and it.departs == tried.departs and it.loss_w <= tried.loss_w
+    it.holder == tried.holder
+      and it.departs == tried.departs
+      and it.loss_w <= tried.loss_w
+      and it.links_left >= tried.links_left
   })
 }
 
@@ -64,18 +85,29 @@ fn Fleet.undo(edit self, count: Size, edit handover: Handover) {
 }
 
 // Gives the candidate its trip, and returns whether it could. If not, no car has changed.
-fn Fleet.make_way(edit self, candidate: Candidate, edit budget: Budget) -> Bool {
+fn Fleet.make_way(edit self, candidate: Candidate, edit asking: Asking) -> Bool {
   Candidate { name, car, goals: wanted, .. } = candidate
   var handover = Handover { needy: name }
-  @put_for_now(name, car, edit handover, edit budget.giving_way)
-  while first_missed(@car(name), wanted, edit budget.giving_way) is some(goal) {
-    if not @gather(goal, edit handover, edit budget.giving_way, edit budget.rearranging) {
+  @put_for_now(name, car, edit handover, edit asking.directly)
+  while first_missed(@car(name), wanted, edit asking.directly) is some(goal) {
+    if not @gather(goal, edit handover, edit asking) {
       @undo(0, edit handover)
       return false
     }
   }
 
   true
+}
+
+// Gets a trip as much of the charge that it lacks as it can, unless it has left for another car.
+fn Fleet.narrow_by_giving_way(edit self, turn: Turn, edit asking: Asking) {
+  if asking.directly.is_spent() or not @car(turn.car).in_service { return }
+  at = @car(turn.car).find_trip(turn.trip) else return
+  goal = Goal { departs: @car(turn.car).steps.entries[at].span.starts, allowed_wh: 0 }
+  if lacking_wh(@car(turn.car), goal.departs, edit asking.directly) == 0 { return }
+
+  var handover = Handover { needy: turn.car }
+  _ = @gather(goal, edit handover, edit asking)
 }
 
 fn first_missed(car: Car, wanted: [Goal], edit effort: Effort) -> Goal? {
@@ -86,21 +118,20 @@ fn first_missed(car: Car, wanted: [Goal], edit effort: Effort) -> Goal? {
   })
 }
 
-// Gets the needy car as near to a goal as it can, and returns whether it's met. Rearranging moves
-// more cables, so it's only for what's still missing.
-fn Fleet.gather(
-  edit self,
-  goal: Goal,
-  edit handover: Handover,
-  edit effort: Effort,
-  edit rearranging: Effort,
-) -> Bool {
+// Gets the needy car as near to a goal as it can, and returns whether it's met. A longer chain
+// moves more cables, so it's only for what's still missing.
+fn Fleet.gather(edit self, goal: Goal, edit handover: Handover, edit asking: Asking) -> Bool {
   name = copy handover.needy
-  @take_free_time(name, goal, :both, edit handover, edit effort)
-  handover.begin_round(may_rearrange: false)
-  if @take_offers(name, goal, edit handover, edit effort) == 0 { return true }
-  handover.begin_round(may_rearrange: true)
-  not effort.is_spent() and @take_offers(name, goal, edit handover, edit rearranging) == 0
+  @take_free_time(name, goal, :both, edit handover, edit asking.directly)
+  for longest_chain in [1, 2, 4] {
+    if asking.directly.is_spent() { break }
+    handover.longest_chain = longest_chain
+    handover.dead_ends.clear()
+    edit effort = if longest_chain == 1 { asking.directly } else { asking.rearranging }
+    if @take_offers(name, goal, edit handover, edit effort) == 0 { return true }
+  }
+
+  false
 }
 
 // Returns 0 if a car that has given way gets back to its goals, or else by how much it misses one.
@@ -201,9 +232,9 @@ fn Fleet.offers(
 // A car makes up its time in free time. But this plan may have just given that to a car with other
 // choices, or asked the wrong one of two cars that charge at once. Rearranging can put those right.
 fn Fleet.may_ask(self, name: Str, holder: Str, span: Span, handover: Handover) -> Bool {
-  if name == handover.needy { return true }
-  handover.may_rearrange
-    and (holder == handover.needy
+  handover.owed.size < handover.longest_chain
+    and (name == handover.needy
+      or holder == handover.needy
       or @gave_way.has(holder)
       or powers_in(@car(handover.needy), span).any(((_, power_w)) => power_w > 0))
 }
@@ -234,7 +265,12 @@ fn Fleet.take_offer(
 ) -> Bool {
   dead_end = offer.holder.map(holder => {
     departs = next_departure(@car(holder), offer.span.starts)
-    DeadEnd { holder, departs, loss_w: offer.loss_w }
+    DeadEnd {
+      holder,
+      departs,
+      loss_w: offer.loss_w,
+      links_left: handover.longest_chain - handover.owed.size - 1,
+    }
   })
 
   effort.spend(opening_cost + handover.dead_ends.size)
@@ -246,7 +282,7 @@ fn Fleet.take_offer(
   (changes, dead_ends) = (handover.undo.size, handover.dead_ends.size)
   while not effort.is_spent() {
     lacked_wh = lacking_wh(@car(name), goal.departs, edit effort)
-    missing_wh = @transfer(name, offer, span, edit handover, edit effort)
+    missing_wh = @transfer(name, offer, offer.placed(@car(name), span), edit handover, edit effort)
 
     // Rounding can eat the whole of a small gain.
     has_gained = lacking_wh(@car(name), goal.departs, edit effort) < lacked_wh
@@ -258,7 +294,7 @@ fn Fleet.take_offer(
     @undo(changes, edit handover)
     if not has_gained or offer.loss_w == 0 { break }
 
-    // The holder keeps the end of the time, for as long as it couldn't make up.
+    // The holder keeps as much of the time as it couldn't make up.
     kept = Duration.from_seconds((missing_wh * 3600).ceil_div(offer.loss_w))
     ends = (span.ends - kept).round_down(1m)
     if ends - span.starts < 1m {
@@ -305,7 +341,7 @@ fn Fleet.transfer(
 
   handover.owed.push((offer.session.charger, span))
 
-  // allow(may-not-terminate): each level spends effort, and has less time that it may take.
+  // allow(may-not-terminate): `may_ask` ends the chain.
   missing_wh = @make_up(holder, kept, edit handover, edit effort)
   _ = handover.owed.pop()
   missing_wh

@@ -192,19 +192,23 @@ fn Fleet.top_up(edit self, name: Str, goal: Goal, style: Style, edit effort: Eff
 fn Fleet.step_count(self) -> Int { @cars.map((_, car) => car.steps.entries.size + 1).sum() }
 
 // Each search has an effort of its own, so that one hard trip can't use up that of the easy ones.
-data Budget { free_time: Effort, giving_way: Effort, rearranging: Effort, rescheduling: Effort }
+// `giving_way` is for getting a trip confirmed, and `narrowing` for one that stays at risk.
+data Budget { free_time: Effort, giving_way: Asking, narrowing: Asking, rescheduling: Effort }
 
 fn Budget.new(units: Int) -> Budget {
   Budget {
     free_time: Effort(units),
-    giving_way: Effort(units),
-    rearranging: Effort(units),
+    giving_way: Asking(units),
+    narrowing: Asking(units),
     rescheduling: Effort(units),
   }
 }
 
 fn Budget.has_run_out(self) -> Bool {
-  [@free_time, @giving_way, @rearranging, @rescheduling].any(effort => effort.is_spent())
+  @free_time.is_spent()
+    or @giving_way.has_run_out()
+    or @narrowing.has_run_out()
+    or @rescheduling.is_spent()
 }
 
 fn Fleet.place(edit self, wanted: Span, trip: Trip, edit budget: Budget) {
@@ -224,8 +228,8 @@ fn Fleet.adopt_first(edit self, candidates: [Candidate], edit budget: Budget) {
   // The free time isn't enough, but the cars in the way may be able to charge at another time.
   vacant = @depot.vacated()
   for candidate in candidates {
-    if candidate.charged(vacant, @now, edit budget.giving_way) is none { continue }
-    if @make_way(candidate, edit budget) { return }
+    if candidate.charged(vacant, @now, edit budget.giving_way.directly) is none { continue }
+    if @make_way(candidate, edit budget.giving_way) { return }
   }
 
   // There may still be room if the nights change hands, or every car's charging moves.
@@ -335,8 +339,8 @@ fn Fleet.release_surplus(self, name: Str, edit car: Car) {
   @depot.staffing.fit(name, edit car)
 }
 
-// Frees the charger time that isn't needed, and then gives what's free to the trips that are short.
-fn Fleet.share_out(edit self, edit effort: Effort) {
+// Frees the charger time that isn't needed.
+fn Fleet.release_all(edit self) {
   for name in @cars.keys() {
     var car = copy @car(name)
     if car.in_service {
@@ -347,15 +351,18 @@ fn Fleet.share_out(edit self, edit effort: Effort) {
 
     @put(name, car)
   }
+}
 
+// Gives each trip at risk the free time that it lacks, and calls `help` if that isn't enough. The
+// earliest has all that it can get before the next has any, since a car that gives way to it may
+// need the free time too.
+fn Fleet.share_out(edit self, edit effort: Effort, help: fn(edit Fleet, Turn)) {
   for (name, outlook) in @at_risk() {
-    if outlook.shortfall_wh > 0 and @car(name).in_service {
-      _ = @top_up(
-        name,
-        Goal { departs: outlook.span.starts, allowed_wh: 0 },
-        :fewest_moves,
-        edit effort,
-      )
+    goal = Goal { departs: outlook.span.starts, allowed_wh: 0 }
+    is_charged = outlook.shortfall_wh == 0
+      or (@car(name).in_service and @top_up(name, goal, :fewest_moves, edit effort))
+    if not is_charged or outlook.standing is :at_risk(:car_not_back | :car_out_of_service) {
+      help(edit self, turn_of(name, outlook))
     }
   }
 }
@@ -436,25 +443,47 @@ fn Fleet.rescue(edit self, name: Str, id: Str, edit budget: Budget) {
   @place(outlook.span, outlook.trip, edit budget) catch _ { @put(name, original) }
 }
 
+// Gets a trip confirmed if it can, or else as much charge as the other cars can spare.
+fn Fleet.help(edit self, turn: Turn, edit budget: Budget) {
+  if not budget.free_time.is_spent() { @rescue(turn.car, turn.trip, edit budget) }
+  @narrow_by_giving_way(turn, edit budget.narrowing)
+}
+
+fn Fleet.total_shortfall_wh(self) -> Int { @at_risk().sum(((_, outlook)) => outlook.shortfall_wh) }
+
+// Shares out the charger time again, and moves no trip. What one trip gains may free time for
+// another, so this goes on until none gains.
+fn Fleet.settle(edit self, edit sharing: Effort, edit budget: Budget) {
+  loop {
+    lacked_wh = @total_shortfall_wh()
+    @release_all()
+    @share_out(
+      edit sharing,
+      (fleet, turn) => fleet.narrow_by_giving_way(turn, edit budget.narrowing),
+    )
+    @narrow_shortfalls(edit sharing)
+    if @total_shortfall_wh() == lacked_wh { return }
+    sharing.spend(8 * @step_count() * step_cost)
+    if sharing.is_spent() { return }
+  }
+}
+
 // Mends the plan after anything has changed. It leaves no trip shorter of charge than it found it,
 // and only moves a trip that's at risk, to a car on which it's confirmed.
 pub fn Fleet.replan(edit self, units: Int = search_effort) { _ = @mend(units) }
 
 // Returns false if a search ran out of effort, so that some trip may not have had its chance.
 fn Fleet.mend(edit self, units: Int) -> Bool {
-  var sharing = Effort(units)
-  @share_out(edit sharing)
+  @release_all()
+  if @at_risk().is_empty() { return true }
 
-  troubled = @troubled()
-  var budget = Budget(units)
-  if troubled.is_empty() { return true }
-  for turn in troubled {
-    if budget.free_time.is_spent() { break }
-    @rescue(turn.car, turn.trip, edit budget)
+  var sharing = Effort(units), budget = Budget(units)
+  @share_out(edit sharing, (fleet, turn) => fleet.help(turn, edit budget))
+  for turn in @troubled() {
+    if turn.is_only_for_later_trip { @help(turn, edit budget) }
   }
 
-  @share_out(edit sharing)
-  @narrow_shortfalls(edit sharing)
+  @settle(edit sharing, edit budget)
   not budget.has_run_out() and not sharing.is_spent()
 }
 
@@ -466,7 +495,7 @@ pub fn Fleet.replan_in_turns(edit self, turns: Turns, units: Int) -> Turns {
 
   var next = copy turns, budget = Budget(units / 2), charging = Effort(units / 2)
   next.full_search = take_turns(@troubled(), turns.full_search, turn => {
-    @rescue(turn.car, turn.trip, edit budget)
+    @help(turn, edit budget)
     budget.has_run_out()
   })
 
@@ -484,6 +513,7 @@ pub fn Fleet.replan_in_turns(edit self, turns: Turns, units: Int) -> Turns {
     charging.is_spent()
   })
 
+  if not charging.is_spent() { @settle(edit charging, edit budget) }
   next
 }
 

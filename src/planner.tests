@@ -176,6 +176,54 @@ test "one car's low reading doesn't take the charger from another's confirmed tr
     and fleet.find("b's") == ("b", :confirmed)
 }
 
+// A car that charges for these hours, and needs all of that for a trip which nothing else fits
+// after.
+fn waiting(id: Str, charger: Str, span: Span, departs: Int, power_w: Watts = 6_000) -> Car {
+  var car = parked(4_001)
+  samples.add_session(edit car, charger, span, power_w)
+  add_trip(edit car, id, hours(departs, 200), delivered_wh(power_w, span) / 100)
+  car
+}
+
+// An empty car with a trip that needs six hours of `one_charger`.
+fn stranded(id: Str, departs: Int) -> Car {
+  var car = parked(0)
+  add_trip(edit car, id, hours(departs, 200), 320)
+  car
+}
+
+// Returns what each trip that's still short would leave with.
+fn Fleet.replanned(take self) -> List<(Text, Int)> {
+  @replan()
+  @at_risk().map(((_, outlook)) => (outlook.trip.id, Int(outlook.departure_wh)))
+}
+
+test "a car that has given way moves again, if it took the only time that another could use" {
+  cars: List<(Text, Car)> = [
+    ("a", waiting("next week", "bay", hours(0, 2), 168)),
+    ("b", waiting("soon", "bay", hours(2, 4), 6)),
+    ("c", stranded("short", 4)),
+  ]
+  expect fleet_of(cars).replanned() == [("short", 24_000)]
+}
+
+test "the earliest trip at risk gets the hour that a car can spare" {
+  cars: List<(Text, Car)> = [
+    ("a", stranded("later", 5)),
+    ("b", waiting("confirmed", "bay", hours(0, 4), 5)),
+    ("c", stranded("earlier", 4)),
+  ]
+  expect fleet_of(cars).replanned() == [("earlier", 6_000), ("later", 0)]
+}
+
+test "a car swaps its fast charger for a slow one, for as long as it can make that up" {
+  cars: List<(Text, Car)> = [
+    ("a", waiting("confirmed", "fast", hours(0, 2), 3, 12_000)),
+    ("b", stranded("short", 2)),
+  ]
+  expect fleet_of(cars, [("slow", 3_000), ("fast", 12_000)]).replanned() == [("short", 18_000)]
+}
+
 test "a car that's taken out of service gives up its trips and its charger" {
   var fleet = fleet_of([("a", parked(4_001)), ("b", parked(4_001))])
   expect fleet.take_booking("t", hours(2, 3), 120) == "a"
@@ -282,7 +330,7 @@ fn check_nobody_waits(seed: u16) {
   settled = saved_fleet(state)
   for (name, outlook) in settled.at_risk() {
     var alone = copy settled, budget = Budget(units), effort = Effort(units)
-    alone.rescue(name, outlook.trip.id, edit budget)
+    alone.help(turn_of(name, outlook), edit budget)
     expect alone.cars == settled.cars
     if outlook.shortfall_wh > 0 and settled.car(name).in_service {
       expect not alone.charge_faster(name, edit effort)
@@ -358,6 +406,15 @@ test "a car that can be charged by day gives up the night to one that needs it" 
   expect fleet.take_booking("long", hours(33, 40), 300) == "b"
   expect fleet.charger_time("a") == [hours(18, 19), hours(31, 32)]
   expect fleet.charger_time("b") == [hours(19, 31)]
+}
+
+test "for a trip that stays at risk, a car neither gives up a night nor takes one" {
+  (charges, leaves, departs) = each((hours(19, 23), 60, 22), (hours(17, 19), 31, 19))
+  cars: List<(Text, Car)> = [
+    ("a", waiting("confirmed", "bay", charges, leaves)),
+    ("b", stranded("short", departs)),
+  ]
+  expect office_fleet(charges.starts, cars).replanned() == [("short", 0)]
 }
 
 // The minutes of charging that a trip needs, and the minute at which it leaves.

@@ -47,6 +47,8 @@ fn draw_board(edit rng: random.Rng) -> Board {
         :drives(max(levels[car] - rng.below(4) / 3, 1))
       } else if not board.is_night(slot) and was is :drives(_) | :stays_out and rng.below(3) > 0 {
         :stays_out
+      } else if board.is_night(slot) and levels[car] > 0 {
+        :parked  // A plan gives up a night that isn't needed, and giving way doesn't bring it back.
       } else if board.holder(charger, slot) is none
           and rng.below(if car == ours { 12 } else { 3 }) < 2 {
         :charges(charger)
@@ -164,10 +166,10 @@ fn Board.car(self, number: Int, routine_days: Int) -> Car {
   car
 }
 
-// An empty car that leaves after all the others, on a trip that none of them has the range for.
+// An empty car that leaves after all the others, and hasn't the range for any of our car's trips.
 fn latecomer() -> Car {
-  var car = Car { battery: Battery { ..sample_battery, wh_per_km: 1 }, charge_wh: 0 }
-  add_trip(edit car, "late", slots(slot_count, slot_count + 1), 35_000)
+  var car = Car { battery: Battery { ..sample_battery, wh_per_km: 150 }, charge_wh: 0 }
+  add_trip(edit car, "late", slots(slot_count, slot_count + 1), 230)
   car
 }
 
