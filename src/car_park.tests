@@ -12,7 +12,9 @@ import ./office_hours { Hours }
 import ./plan { MoveView, PlanView }
 import ./samples { is_staffed_by, short_nights }
 import ./state { Charger, State, manager_role }
-import ./trip_routes { NewTrip, add_booking, cancel_trip, end_trip, extend_trip, start_trip }
+import ./trip_routes {
+  NewTrip, add_booking, cancel_all, cancel_trip, end_trip, extend_trip, start_trip,
+}
 import ./trip_view { TripView, trip_view }
 
 type Seconds = Int where 0 <= it <= 7_200
@@ -33,6 +35,7 @@ type Event =
   | set_charger(Pick, Power?)
   | set_battery(Pick, Capacity, Power)
   | set_hours(Pick?)
+  | remove_driver(Pick)  // of this car, if it's out
 
 // The charge of a car that's out is what it should come back with.
 data RealCar { battery: Battery, watt_seconds: Int, trip: Text? = none }
@@ -85,6 +88,7 @@ type CarPark {
   cables_before: Map<Text, Text> = Map(),  // where they were when this second began
   by_hand: Map<Text, Text> = Map(),  // where they'd be now, if only drivers and managers moved them
   hours_pick: Pick? = none,
+  removed: List<Text> = [],  // Each trip has a driver of its own.
 }
 
 fn CarPark.hours(self) -> Hours? { @hours_pick.map(pick => short_nights(pick)) }
@@ -97,8 +101,13 @@ fn CarPark.transaction(self, user_id: Str) -> saved_state.Tx {
 
 // Returns each trip as its driver sees it, earliest first.
 fn CarPark.trips(self) -> List<TripView> {
-  viewer = access.writer_for(@transaction("ann"))
+  viewer = access.writer_for(@transaction("max"))
   @ids.map(id => trip_view(@state, viewer, id, @site.now)).sorted_by(it => it.departs.moment())
+}
+
+// Returns who deals with a trip.
+fn CarPark.user_for(self, trip: TripView) -> Text {
+  if @removed.has(trip.employee) { "max" } else { trip.employee }
 }
 
 fn CarPark.waiting_trips(self) -> List<TripView> {
@@ -153,9 +162,13 @@ fn CarPark.check_night_moves(self, served: PlanView) {
       while not @is_staffed(opening) { opening += 30m }
       maybe_on[move.charger] = opening
     } else {
-      expect trips.any(
-        it => it.car == move.plug_in and it.returns == move.at and it.status is :under_way
-      )
+      expect trips.any(it => {
+        it.car == move.plug_in
+          and it.returns == move.at
+          and it.status is :under_way
+          and not @removed.has(it.employee)
+      })
+
       expect not (maybe_on.get(move.charger) is some(opening) and at < opening)
     }
   }
@@ -175,8 +188,8 @@ fn CarPark.change_car(edit self, name: Str, make_edit: fn(edit Car)) {
 fn CarPark.book(edit self, new: NewTrip) {
   (id, now) = ("trip {@ids.size}", @site.now)
   served = @change(
-    "ann",
-    (state, ann) => add_booking(edit state, ann, id, new, now).plan,
+    "driver of {id}",
+    (state, user) => add_booking(edit state, user, id, new, now).plan,
   ) catch error.Error { status: 409, .. } {
     return
   }
@@ -188,8 +201,8 @@ fn CarPark.book(edit self, new: NewTrip) {
 fn CarPark.take_car(edit self, trip: TripView, accepts_low_charge: Bool) {
   now = @site.now
   served = @change(
-    "ann",
-    (state, ann) => start_trip(edit state, ann, trip.id, accepts_low_charge, now).plan,
+    trip.employee,
+    (state, user) => start_trip(edit state, user, trip.id, accepts_low_charge, now).plan,
   ) catch error.Error { status: 409, .. } {
     expect trip.status is :at_risk
     return
@@ -209,8 +222,8 @@ fn CarPark.extend(edit self, trip: TripView, extra: Duration) {
   (now, before) = (@site.now, @trips())
   wanted = max(trip.returns.moment(), now) + extra
   served = @change(
-    "ann",
-    (state, ann) => extend_trip(edit state, ann, trip.id, wanted, now).plan,
+    @user_for(trip),
+    (state, user) => extend_trip(edit state, user, trip.id, wanted, now).plan,
   ) catch error.Error { status: 409, .. } {
     // A car that nobody else wants can always be spared, unless a trip at risk gets it first.
     expect @waiting_trips().any(it => {
@@ -238,7 +251,9 @@ fn CarPark.read(edit self, name: Str, percent: Percent) {
   (now, charge_wh) = (@site.now, @site.car(name).battery.capacity_wh * percent / 100)
   @site.car(name).watt_seconds = charge_wh * 3600
   if @site.car(name).trip.take() is some(id) {
-    served = @change("ann", (state, ann) => end_trip(edit state, ann, id, charge_wh, now).plan)
+    trip = @trips().first_where(it => it.id == id) else panic("it was booked")
+    served =
+      @change(@user_for(trip), (state, user) => end_trip(edit state, user, id, charge_wh, now).plan)
     for charger, plugged in served.plugged_in {
       if plugged == name and not @by_hand.has(charger) { @by_hand[charger] = name }
     }
@@ -291,7 +306,9 @@ fn CarPark.act(edit self, event: Event) {
     }
     :read(pick, percent) => @read("car-{pick}", percent)
     :cancel(pick) => if @waiting_trips().get(pick) is some(trip) {
-      @move_cables(@change("ann", (state, ann) => cancel_trip(edit state, ann, trip.id, now).plan))
+      @move_cables(
+        @change(trip.employee, (state, user) => cancel_trip(edit state, user, trip.id, now).plan)
+      )
     }
     :extend(pick, seconds) => {
       open = @trips().filter(it => it.projected is not none)
@@ -302,6 +319,11 @@ fn CarPark.act(edit self, event: Event) {
       @change_car("car-{pick}", car => car.in_service = not car.in_service)
     }
     :set_hours(pick) => @set_hours(pick)
+    :remove_driver(pick) => if @site.car("car-{pick}").trip is some(id) {
+      driver = "driver of {id}"
+      @removed.push(driver)
+      @move_cables(@change("max", (state, user) => cancel_all(edit state, user, driver, now)))
+    }
     :set_charger(pick, some(power_w)) => {
       @site.chargers["bay-{pick}"] = power_w
       @manage(state => state.chargers.put("bay-{pick}", Charger { power_w }))
@@ -433,6 +455,24 @@ test "and through a night of meetings that run over" (seed: u32) {
     if rng.below(4) > 0 { day.push(:take_cars(rng.below(2) == 0)) }
     for _ in 0..2 { day.push(:extend(rng.below(3), 899 + 900 * rng.below(4))) }
     day.push(:read(rng.below(3), rng.below(50)))
+    if rng.below(8) == 0 { day.push(:set_hours(rng.below(3))) }
+  }
+
+  play(day, is_rush: rng.below(4) > 0)
+}
+
+test "and through a night on which drivers are removed while they're out" (seed: u32) {
+  var rng = random.new(seed), day: List<Event> = [:set_hours(rng.below(3))]
+  for _ in 0..10 {
+    for _ in 0..2 {
+      day.push(:book(450 * rng.below(16), 899 + 900 * rng.below(6), 1 + rng.below(80)))
+    }
+
+    day.push(:wait(900 * rng.below(4)))
+    day.push(:take_cars(true))
+    day.push(:remove_driver(rng.below(3)))
+    if rng.below(3) == 0 { day.push(:extend(rng.below(3), 899 + 900 * rng.below(4))) }
+    if rng.below(2) == 0 { day.push(:read(rng.below(3), rng.below(50))) }
     if rng.below(8) == 0 { day.push(:set_hours(rng.below(3))) }
   }
 
