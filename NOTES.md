@@ -5,6 +5,12 @@
   `car_needed`, just as a booking may leave no trip shorter of charge. So an overdue driver can't
   extend into charger time that the car's next trip needs, though they'll be late all the same. The
   alternative is to protect only confirmed trips, and list that one with its larger shortfall.
+- **What if a removed driver's car is due back by day, and is still out at closing?** The removal
+  leaves its night's charging, since staff can plug it in. Once it's late past closing, the next plan
+  takes that night away, whoever's change makes that plan, even a booking. I took that to be within
+  the exception for a removed driver. Until then the car is shown like any late one, as if it came
+  back at once. The alternative is to take the night away at the removal, which would put at risk a
+  trip that needed nobody out of hours.
 
 ## Rules that must always hold
 1. My trip is confirmed only if it, and all that car's later trips, end above the reserve charge.
@@ -15,7 +21,8 @@
    it's a reading of my trip's car, or a manager changes that car or a charger that it was to use,
    or new hours rule out a moment at which it was to be plugged in. Wider hours put none at risk.
    A change in the zone's own clock rules counts as new hours. Hours that haven't changed are no
-   excuse.
+   excuse. The one other exception is that a driver who was to plug its car in out of hours has been
+   removed.
 6. My booking is never dropped. If it can't be covered any more, it's listed as at risk.
 7. Only I and a fleet manager can see or change my booking, and only a manager can change the fleet
    or the hours.
@@ -38,6 +45,7 @@
 20. Unless the search runs out, my trip isn't refused or left short for staffed charger time that
     another car could make up in free staffed time.
 21. Giving way leaves no trip shorter of charge.
+22. No plan counts on someone who has been removed.
 
 ## Other rules that a user would notice
 - "Confirmed" has to stay true after the booking. If a reading leaves one trip short, that car's
@@ -54,6 +62,7 @@
   a time that's shown twice is staffed twice, and one that's skipped never is.
 - Whoever reports a return is taken to be at the car, even a manager who closes someone else's trip.
 - A build in which the zone has other clock rules makes a new plan as it starts.
+- Data from an earlier release gets a new plan at the start, if a removed driver has a car out.
 - The hours are shown as they were sent, and a null in them gets 400.
 - A car charges at a steady rate, the lower of its own and the charger's, rounded down to whole
   watt-hours for each session. There's no taper and no loss, so enter rates that allow for those.

@@ -3,7 +3,12 @@ import ./battery { Battery, Kilometers, WattHours, Watts, delivered_wh }
 import ./timeline { Entry, Span, Timeline }
 
 // The part of a booking that planning needs. It doesn't say who drives.
-pub data Trip { id: Text, distance_km: Kilometers, has_left: Bool = false }
+pub data Trip {
+  id: Text,
+  distance_km: Kilometers,
+  has_left: Bool = false,
+  has_lost_driver: Bool = false,  // whose account was removed after it left
+}
 
 // Time at a charger. The power is the lower of the car's and the charger's.
 pub data Session { charger: Text, power_w: Watts }
@@ -25,6 +30,17 @@ pub data Car {
 pub fn Car.away(self) -> Span? {
   first = try @steps.entries.first()
   if first.what is :trip(trip) and trip.has_left { first.span } else { none }
+}
+
+// Whether the car is out with someone who has been removed, and so can't see the plan.
+pub fn Car.has_lost_driver(self) -> Bool {
+  @steps.entries.first() is some(first) and first.what is :trip(trip) and trip.has_lost_driver
+}
+
+pub fn Car.lose_driver(edit self) {
+  Entry { span, what } = @steps.remove(0)
+  :trip(trip) = what else panic("the car is out")
+  @steps.add(span, :trip(Trip { ..trip, has_lost_driver: true }))
 }
 
 // A span doesn't include its end, so the car may be wanted for another trip from that very moment.

@@ -67,6 +67,7 @@ fn main() {
   http_config.validate(host)
   with saved_state.Store = database.open() {
     members.add_admin_from_env("MANAGER_NAME", "MANAGER_PASSWORD", database, manager_role)
+    accounts.follow_removals()
     hours_routes.follow_clock_rules()
     cores.each(config.core_count(port), _ => {
       http.serve(

@@ -26,7 +26,8 @@ pub fn moves_are_possible(before: State, after: State, nights: Nights, now: Mome
   cables = cables_left(before, nights, now)
   after.cars.all().to_list().all(((name, car)) => {
     is_just_back = before.cars.get(name)?.away() is not none
-    back = car.away().map(trip => max(trip.ends, now)) else if is_just_back { now } else { none }
+    due = car.away().map(trip => max(trip.ends, now)) else if is_just_back { now } else { none }
+    back = if car.has_lost_driver() { none } else { due }
     can_follow(car, nights, now, back, stuck_on(cables, after, name, car))
   })
 }

@@ -139,16 +139,30 @@ pub fn charge_is_accounted_for(before: State, after: State, is_manager: Bool, no
   })
 }
 
+// That a car has lost its driver is an excuse below, so it can't be made up. Nor can it be
+// forgotten.
+pub fn lost_drivers_are_removed(before: State, after: State, is_removed: fn(Str) -> Bool) -> Bool {
+  after.cars.all_changes(before.cars, (_, was, new) => {
+    car = new else return true
+    if car.has_lost_driver() {
+      return after.driver_of(car) is some(driver) and is_removed(driver)
+    }
+
+    car.away() is none or was?.has_lost_driver() != true
+  })
+}
+
 // A confirmed trip stays confirmed, on whichever car, until it leaves with enough charge or is
-// canceled. The only excuses are news of the car that it had, and new hours that rule out its
-// charging.
-pub fn confirmed_are_kept(before: State, after: State, now: Moment) -> Bool {
+// canceled. The only excuses are news of the car that it had, new hours that rule out its charging,
+// and the removal of a driver who was to plug that car in out of hours.
+pub fn confirmed_are_kept(before: State, after: State, nights: Nights, now: Moment) -> Bool {
   var promised = List<Text>(), kept = Set<Text>()
-  new_nights = if has_new_hours(before, after) { some(plan.nights_ahead(after, now)) } else { none }
+  are_hours_new = has_new_hours(before, after)
   _ = after.cars.all_changes(before.cars, (_, was, new) => {
     if was is some(saved)
         and not has_news(before, after, saved, new, now)
-        and not (new_nights is some(nights) and is_ruled_out(saved, nights, now)) {
+        and not (are_hours_new and is_ruled_out(saved, nights, now))
+        and not (new?.has_lost_driver() == true and needs_driver_at_night(saved, nights, now)) {
       for outlook in outlooks(saved.advanced(now), now) {
         if outlook.standing is :confirmed { promised.push(outlook.trip.id) }
       }
@@ -197,4 +211,13 @@ fn is_ruled_out(was: Car, nights: Nights, now: Moment) -> Bool {
 
     step.span.starts >= now and not nights.is_staffed(step.span.starts)
   })
+}
+
+// Whether a car that's out was to be plugged in as it came back, with no staff there.
+pub fn needs_driver_at_night(was: Car, nights: Nights, now: Moment) -> Bool {
+  back = max((was.away() else return false).ends, now)
+  not nights.is_staffed(back)
+    and was.steps.entries.any(
+      it => it.what is :session(_) and it.span.starts <= back < it.span.ends
+    )
 }

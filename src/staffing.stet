@@ -26,6 +26,7 @@ pub fn Staffing.always() -> Staffing {
 
 // Returns when a driver can be counted on to bring the car in. An overdue one may come at once.
 pub fn Staffing.arrival(self, name: Str, car: Car) -> Moment? {
+  if car.has_lost_driver() { return none }
   if car.away() is some(trip) { return max(trip.ends, @now) }
   if @returned.any(it => it == name) { @now } else { none }
 }

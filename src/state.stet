@@ -84,6 +84,12 @@ pub fn State.upcoming(self, employee: Str, now: Moment) -> List<Text> {
   @bookings.all_by(it => it.open).under(employee).after((employee, now)).keys()
 }
 
+// Returns the employee that a car is out with.
+pub fn State.driver_of(self, car: Car) -> Text? {
+  :trip(trip) = (try car.steps.entries.first()).what else return none
+  if trip.has_left { @bookings.get(trip.id)?.owner } else { none }
+}
+
 pub const database = saved_state.Database<State>.new()
 
 pub State is saved_state.Stored {
@@ -165,8 +171,13 @@ pub State is saved_state.Stored {
       plan_rules.charge_is_accounted_for(before, after, is_manager, now),
     )
 
+    tx.guard_rule(
+      "a car only loses its driver if they've been removed, and then until it's returned",
+      plan_rules.lost_drivers_are_removed(before, after, id => tx.members.get(id) is none),
+    )
+
+    nights = plan.nights_ahead(after, now)
     if hours is not none {
-      nights = plan.nights_ahead(after, now)
       tx.guard_rule(
         "a plan only counts on cable moves that someone is there to make",
         night_rules.moves_are_possible(before, after, nights, now),
@@ -181,20 +192,25 @@ pub State is saved_state.Stored {
     if bookings.size() == before.bookings.size() {
       tx.guard_rule(
         "only news of its own car or charger puts a confirmed trip at risk",
-        plan_rules.confirmed_are_kept(before, after, now),
+        plan_rules.confirmed_are_kept(before, after, nights, now),
       )
 
       return
     }
 
-    // A booking brings no news, so it has no such excuse.
-    confirmed = after.confirmed_trips(now)
+    // A booking brings no news, so it has no such excuse. But its plan may be the first since a
+    // removed driver's car was kept out past closing.
+    confirmed = confirmed_trips(all_cars, now)
+    promised = before.cars.all().values().filter(car => {
+      not (car.has_lost_driver() and plan_rules.needs_driver_at_night(car, nights, now))
+    })
+
     new_are_confirmed =
       bookings.all_changes(before.bookings, (id, was, _) => was is not none or confirmed.has(id))
     tx.guard_rule("a booking is only taken if it's confirmed", new_are_confirmed)
     tx.guard_rule(
       "a booking puts no confirmed trip at risk",
-      confirmed.has_all(before.confirmed_trips(now)),
+      confirmed.has_all(confirmed_trips(promised, now)),
     )
 
     within_quota = all_cars.sum(car => car.trip_count()) <= max_planned_trips
@@ -216,10 +232,10 @@ fn State.can_supply(self, car: Car) -> Bool {
   })
 }
 
-fn State.confirmed_trips(self, now: Moment) -> Set<Text> {
+fn confirmed_trips(cars: [Car], now: Moment) -> Set<Text> {
   var ids = Set<Text>()
-  for row in @cars.all() {
-    for outlook in forecast.outlooks(row.value().advanced(now), now) {
+  for car in cars {
+    for outlook in forecast.outlooks(car.advanced(now), now) {
       if outlook.standing is :confirmed { ids.add(outlook.trip.id) }
     }
   }

@@ -1,6 +1,7 @@
 // These tests break each rule in `State.rules` on purpose. The routes never do, so nothing else
 // would notice if a rule were weakened or removed.
 import tzdata
+import server/members
 import ./samples { add_session, add_trip, daily, hour, hours, minute, parked }
 import ./timeline { Span }
 
@@ -471,6 +472,46 @@ test "a driver is only counted on to plug in as they return, and once they've le
 
   expect broken_rule(before, "ann", it => plug_in(edit it, "car-1", "bay-0", hours(from, 31)))
     == expected
+}
+
+fn lose_bo(edit state: State) { change_car(edit state, "car-1", car => car.lose_driver()) }
+
+test "a driver who has been removed isn't counted on" {
+  var before = office_with_bo_out()
+  plug_in(edit before, "car-1", "bay-0", hours(24, 31))
+  expect broken_rule(before, "manager", state => lose_bo(edit state)) == someone_is_there
+}
+
+test "their removal only excuses a trip whose car they were to plug in out of hours" {
+  (closes, expected) = each(("01:59", none), ("02:00", some(kept_confirmed)))
+  var before = bo_on_the_road()
+  before.hours = daily("00:00", closes)
+  take_anns_charger_time(edit before)
+  plug_in(edit before, "car-1", "bay-1", hours(2, 24))
+  add_booking(edit before, "ann", "next", "car-1", hours(24, 25), 300)
+  expect broken_rule(before, "manager", state => {
+    lose_bo(edit state)
+    change_car(edit state, "car-1", car => car.stop_charging(hours(2, 24)))
+  }) == expected
+}
+
+const really_removed =
+  "a car only loses its driver if they've been removed, and then until it's returned"
+
+test "a change can't make up a removal, or forget one" {
+  var tx = saved_state.fake_tx("manager", hour(0), role: manager_role), before = two_cars()
+  cy = members.add_account(edit tx, "cy", members.no_password(), database).id
+  add_booking(edit before, cy, "out", "car-1", hours(0, 2), 10)
+  change_car(edit before, "car-1", car => { expect car.depart("out") })
+  var lost = copy before
+  lose_bo(edit lost)
+  if each(true, false) {
+    saved_state.run_rules(before, lost, edit tx)
+  } else {
+    saved_state.run_rules(lost, before, edit tx)
+  }
+
+  expect tx.broken_rule.map(rule => "{rule.text()}") == really_removed
 }
 
 test "a car that's on a charger at night stays on it" {

@@ -322,11 +322,15 @@ spec fn changes_only_own(before: State, after: State, viewer: Viewer) -> Bool {
   }
 }
 
-// Cancels each of an employee's trips that hasn't left. One that has is for a manager to return.
+// Cancels each of an employee's trips that hasn't left. One that has is for a manager to return,
+// and no plan counts on them to plug it in.
 pub fn cancel_all(edit state: State, viewer: Viewer, employee: Str, now: Moment) -> PlanView {
   claim if succeeds { changes_only_own(old state, state, viewer) }
 
-  plan.revise(edit state, now, draft => cancel_each(edit draft, viewer, employee, now))
+  plan.revise(edit state, now, draft => {
+    cancel_each(edit draft, viewer, employee, now)
+    plan.lose_drivers(edit draft, driver => driver == employee)
+  })
 }
 
 fn cancel_each(edit state: State, viewer: Viewer, employee: Str, now: Moment) {
