@@ -29,10 +29,10 @@ data DeadEnd { holder: Text, departs: Moment?, loss_w: Int, links_left: Int }
 // in endless ways, so it has an effort of its own, and each try costs extra.
 data Asking { directly: Effort, rearranging: Effort }
 
-const rearranging_cost = 20_000
+const rearranging_cost = 10_000
 
 fn Asking.new(units: Int) -> Asking {
-  Asking { directly: Effort(units), rearranging: Effort(units / 2) }
+  Asking { directly: Effort(units / 2), rearranging: Effort(units / 4) }
 }
 
 fn Asking.has_run_out(self) -> Bool { @directly.is_spent() or @rearranging.is_spent() }
