@@ -28,6 +28,8 @@ pub fn Depot.vacated(self) -> Depot {
   Depot(@bays.map((name, bay) => (name, bay.power_w)), @staffing)
 }
 
+pub fn Depot.most_power_w(self) -> Int { @bays.map((_, bay) => Int(bay.power_w)).max() else 0 }
+
 // Whether a session could be reserved.
 pub fn Depot.is_free(self, charger: Str, span: Span) -> Bool {
   bay = @bays.get(charger) else panic("a session's charger exists")

@@ -41,10 +41,17 @@ fn Asking.has_run_out(self) -> Bool { @directly.is_spent() or @rearranging.is_sp
 // being made up, and `undo` has each car as it was before each change.
 data Handover {
   needy: Text,
-  longest_chain: Int = 1,  // of cars that give way, each to the one before
+  longest_chain: Int = 1,          // of cars that give way, each to the one before
+  leaves_free_time: Bool = false,  // to the cars that give way
   owed: List<(Text, Span)> = [],
   dead_ends: List<DeadEnd> = [],
   undo: List<(Text, Car)> = [],
+}
+
+fn Handover.begin_round(edit self, longest_chain: Int, leaves_free_time: Bool = false) {
+  @longest_chain = longest_chain
+  @leaves_free_time = leaves_free_time
+  @dead_ends.clear()
 }
 
 fn Handover.is_ruled_out(self, tried: DeadEnd) -> Bool {
@@ -86,10 +93,28 @@ fn Fleet.undo(edit self, count: Size, edit handover: Handover) {
 
 // Gives the candidate its trip, and returns whether it could. If not, no car has changed.
 fn Fleet.make_way(edit self, candidate: Candidate, edit asking: Asking) -> Bool {
+  if @try_making_way(candidate, asks_first: false, edit asking) { return true }
+
+  // A slow car wastes the free time on a fast charger, which may do more for a car that gives way.
+  candidate.car.battery.max_charge_w < @depot.most_power_w()
+    and @try_making_way(candidate, asks_first: true, edit asking)
+}
+
+fn Fleet.try_making_way(
+  edit self,
+  candidate: Candidate,
+  asks_first: Bool,
+  edit asking: Asking,
+) -> Bool {
   Candidate { name, car, goals: wanted, .. } = candidate
   var handover = Handover { needy: name }
   @put_for_now(name, car, edit handover, edit asking.directly)
   while first_missed(@car(name), wanted, edit asking.directly) is some(goal) {
+    if asks_first {
+      handover.begin_round(longest_chain: 1, leaves_free_time: true)
+      _ = @take_offers(name, goal, edit handover, edit asking.directly)
+    }
+
     if not @gather(goal, edit handover, edit asking) {
       @undo(0, edit handover)
       return false
@@ -125,8 +150,7 @@ fn Fleet.gather(edit self, goal: Goal, edit handover: Handover, edit asking: Ask
   @take_free_time(name, goal, :both, edit handover, edit asking.directly)
   for longest_chain in [1, 2, 4] {
     if asking.directly.is_spent() { break }
-    handover.longest_chain = longest_chain
-    handover.dead_ends.clear()
+    handover.begin_round(longest_chain)
     edit effort = if longest_chain == 1 { asking.directly } else { asking.rearranging }
     if @take_offers(name, goal, edit handover, edit effort) == 0 { return true }
   }
@@ -213,6 +237,8 @@ fn Fleet.offers(
         if not @may_ask(name, other, span, handover) { return }
         most_w = @car(other).battery.max_charge_w
         loss_w = min(charger_w, most_w) - min(had_w, most_w)
+      } else if handover.leaves_free_time and name == handover.needy {
+        return
       }
 
       session = Session { charger, power_w }

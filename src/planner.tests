@@ -224,6 +224,29 @@ test "a car swaps its fast charger for a slow one, for as long as it can make th
   expect fleet_of(cars, [("slow", 3_000), ("fast", 12_000)]).replanned() == [("short", 18_000)]
 }
 
+test "a slow car leaves the free time on a fast charger to a car that gives way to it" {
+  slow_car = Car { battery: Battery { ..sample_battery, max_charge_w: 3_000 }, charge_wh: 4_001 }
+  var back_later = Car { ..slow_car, charge_wh: 4_101 }
+  add_trip(edit back_later, "out", hours(0, 3), 1, has_left: true)
+  samples.add_session(edit back_later, "slow", hours(3, 4), 3_000)
+  add_trip(edit back_later, "next", hours(4, 200), 30)
+  var in_a_hurry = waiting("hurried", "fast", hours(0, 3), 3, 12_000)
+  in_a_hurry.battery.capacity_wh = 50_000
+
+  // Only the fast charger's fourth hour is free, and three quarters of it would do for "could
+  // wait".
+  cars: List<(Text, Car)> = [
+    ("a", in_a_hurry),
+    ("b", back_later),
+    ("c", waiting("could wait", "slow", hours(0, 3), 4, 3_000)),
+    ("d", slow_car),
+  ]
+  var fleet = fleet_of(cars, [("slow", 3_000), ("fast", 12_000)])
+  var budget = Budget { ..Budget(search_effort), rescheduling: Effort(0) }  // as in a large fleet
+  fleet.place(hours(4, 5), Trip { id: "new", distance_km: 97 }, edit budget)
+  expect fleet.find("new") == ("d", :confirmed) and fleet.at_risk().is_empty()
+}
+
 test "a car that's taken out of service gives up its trips and its charger" {
   var fleet = fleet_of([("a", parked(4_001)), ("b", parked(4_001))])
   expect fleet.take_booking("t", hours(2, 3), 120) == "a"
