@@ -1,9 +1,10 @@
 #!/usr/bin/env python3
 """Fills the built server to its quotas, and then takes its chargers away and brings some back.
 It does that without staffed hours and with them, both while the office is open and while it's shut.
-It also plays a morning on which forty hopeless trips come before one that can be helped.
+It also plays a morning on which forty hopeless trips come before one that can be helped, a full
+book of routine trips that have to give way, and days on which every car wants the chargers.
 
-No request may fail or run out of time, however many trips are at risk. This takes ten minutes.
+No request may fail or run out of time, however many trips are at risk. This takes 15 minutes.
 Usage: slow/full_fleet.py PROGRAM
 """
 import collections, datetime, http.client, json, os, random, socket, subprocess, sys, tempfile, time
@@ -175,6 +176,68 @@ def hopeless_morning(server):
     assert trip["status"] == "confirmed" and trip["car"].startswith("free"), trip
 
 
+def at(now, **later):
+    return (now + datetime.timedelta(**later)).isoformat()
+
+
+def routine_trips(server, cars, days):
+    """Has each car make a trip a day, from one charger, and then books an urgent one."""
+    manager = server.log_in("max")
+    employees = hire_all(server, manager)
+    server.call(manager, "PUT", "/chargers/bay", dict(power_w=22_000))
+    for i in range(cars):
+        battery = dict(capacity_wh=40_000, reserve_wh=4_000, wh_per_km=100, max_charge_w=22_000)
+        server.call(manager, "POST", "/cars", dict(name=f"car-{i}", charge_wh=4_001) | battery)
+
+    now = datetime.datetime.now(datetime.timezone.utc)
+    for day in range(1, days + 1):
+        trip = dict(departs=at(now, days=day), returns=at(now, days=day, hours=2), distance_km=60)
+        for token in employees[:cars]:
+            assert "trip" in server.call(token, "POST", "/trips", trip)
+
+    now = datetime.datetime.now(datetime.timezone.utc)
+    for minutes in [32, 120]:
+        times = dict(departs=at(now, minutes=minutes), returns=at(now, minutes=minutes + 90))
+        trip = times | dict(distance_km=minutes * 5 // 2)
+        reply = server.call(employees[-1], "POST", "/trips", trip)
+        assert "trip" in reply and reply["plan"]["trips_at_risk"] == [], reply
+
+
+def crowded_chargers(server, cars, chargers, hours):
+    """Books trips until the chargers are full for days, and then slows them and drains cars."""
+    manager = server.log_in("max")
+    employees = hire_all(server, manager)
+    if hours:
+        server.call(manager, "PUT", "/hours", hours)
+    for i in range(chargers):
+        power_w = random.randrange(2_000, 12_000)
+        server.call(manager, "PUT", f"/chargers/bay-{i}", dict(power_w=power_w))
+    for i in range(cars):
+        battery = dict(capacity_wh=60_000, reserve_wh=5_000, wh_per_km=250, charge_wh=6_000)
+        power = dict(max_charge_w=random.choice([3_000, 7_000, 11_000]))
+        server.call(manager, "POST", "/cars", dict(name=f"car-{i}") | battery | power)
+
+    for i in range(min(5 * cars, 1_000)):
+        book_any(server, employees[i % EMPLOYEES], 2)
+    for i in range(chargers):
+        power_w = random.randrange(1_000, 6_000)
+        server.call(manager, "PUT", f"/chargers/bay-{i}", dict(power_w=power_w))
+        server.call(manager, "POST", f"/cars/car-{i}/readings", dict(charge_wh=0))
+        book_any(server, employees[-1], 2)
+    drive_some(server, manager, employees[-1])
+    extend_some(server, manager)
+
+    # A driver is removed with a car out.
+    battery = dict(capacity_wh=9_000, reserve_wh=0, wh_per_km=100, max_charge_w=3_000)
+    server.call(manager, "PATCH", "/cars/car-0", battery)
+    server.call(manager, "POST", "/cars/car-0/readings", dict(charge_wh=9_000))
+    now = datetime.datetime.now(datetime.timezone.utc)
+    times = dict(departs=at(now), returns=at(now, minutes=1), distance_km=1)
+    if trip := server.call(employees[0], "POST", "/trips", times).get("trip"):
+        server.call(employees[0], "POST", f"/trips/{trip['id']}/depart")
+        server.call(manager, "DELETE", f"/employees/{trip['employee']}")
+
+
 def run(title, play, *sizes):
     with tempfile.TemporaryDirectory() as folder:
         server = Server(os.path.abspath(sys.argv[1]), folder)
@@ -195,3 +258,9 @@ for cars, chargers, days in [(300, 100, 10), (22, 8, 130)]:
         title = f"with {cars} cars and {chargers} chargers, staffed {when}"
         run(title, exercise, cars, chargers, days, hours)
 run("on the hopeless morning", hopeless_morning)
+for cars, days in [(5, 240), (20, 249)]:
+    run(f"with {cars * days} routine trips", routine_trips, cars, days)
+for cars, chargers in [(300, 40), (22, 3)]:
+    for hours in [None, office_hours(True)]:
+        title = f"with {cars} cars on {chargers} full chargers, {'with' if hours else 'no'} hours"
+        run(title, crowded_chargers, cars, chargers, hours)
