@@ -1,16 +1,12 @@
 # Notes
 
 ## Open questions about the spec
-- **May an extension take charge from a trip that's already at risk?** It's refused with
-  `car_needed`, just as a booking may leave no trip shorter of charge. So an overdue driver can't
-  extend into charger time that the car's next trip needs, though they'll be late all the same. The
-  alternative is to protect only confirmed trips, and list that one with its larger shortfall.
 - **What if a removed driver's car is due back by day, and is still out at closing?** The removal
-  leaves its night's charging, since staff can plug it in. Once it's late past closing, the next plan
-  takes that night away, whoever's change makes that plan, even a booking. I took that to be within
-  the exception for a removed driver. Until then the car is shown like any late one, as if it came
-  back at once. The alternative is to take the night away at the removal, which would put at risk a
-  trip that needed nobody out of hours.
+  leaves its night's charging, since staff can plug it in. Once it's late past closing, the next
+  plan takes that night away, whoever's change makes that plan, even a booking. I took that to be
+  within the exception for a removed driver. Until then the car is shown like any late one, as if it
+  came back at once. The alternative is to take the night away at the removal, which would put at
+  risk a trip that needed nobody out of hours.
 
 ## Rules that must always hold
 1. My trip is confirmed only if it, and all that car's later trips, end above the reserve charge.
@@ -19,10 +15,10 @@
 4. Projected charge is whole watt-hours, and never more than the battery holds.
 5. Somebody else's booking never puts my confirmed trip at risk. Nor does any other change, unless
    it's a reading of my trip's car, or a manager changes that car or a charger that it was to use,
-   or new hours rule out a moment at which it was to be plugged in. Wider hours put none at risk.
-   A change in the zone's own clock rules counts as new hours. Hours that haven't changed are no
-   excuse. The one other exception is that a driver who was to plug its car in out of hours has been
-   removed.
+   or new hours rule out a moment at which it was to be plugged in, or may leave another car on the
+   charger that its driver was to plug it into at night. Wider hours put none at risk. A change in
+   the zone's own clock rules counts as new hours. Hours that haven't changed are no excuse. The one
+   other exception is that a driver who was to plug its car in out of hours has been removed.
 6. My booking is never dropped. If it can't be covered any more, it's listed as at risk.
 7. Only I and a fleet manager can see or change my booking, and only a manager can change the fleet
    or the hours.
@@ -84,7 +80,8 @@
 - Charger time is first come, first served, apart from giving way. A trip at risk can't take what
   another trip relies on and can't make up.
 - A car gives way by whole minutes. It may make them up earlier, later, or on another charger, even
-  the slower one that the other car leaves. A trip takes free time first, on any car.
+  the slower one that the other car leaves. No car gives way for a trip that a spare can make on
+  free charger time.
 - A new plan moves a trip at risk to any car on which it's confirmed, so the car is only final at
   departure. If there's none, it keeps its car and gets as much charge as the free chargers can give
   and the other cars can spare before its departure time, even in sessions of a minute.
@@ -114,9 +111,19 @@
   out, and a driver who would be held up at departure always gets a search of their own. An
   extension's plan searches half as far before it, and as far again after it. With hours set, so
   does a departure's.
-- With thousands of trips and busy chargers, the search may give up on a hard booking, which then
-  gets `no_charging_time`, or a hard extension, which gets `car_needed`. It may give up on moving a
-  hard trip too, which then stays at risk.
+- When a search gives up, a booking gets `no_charging_time`, an extension gets `car_needed`, and a
+  trip at risk keeps what it has. That depends on the work, and not on how busy the chargers are:
+  - Giving way only looks at the cars in the way. One search tries about 30 stretches of charger
+    time between cars with 250 trips each, or some hundreds between cars with a dozen. All the cars
+    that could take a trip share that, as do all of a plan's trips at risk.
+  - If one car has taken the free time that another needs to give way, it's asked to move again.
+    That goes on for four cars in a row at most, and for 200 tries at most, which a few cars can use
+    up.
+  - Moving a night, or planning every car afresh, is only tried after that, and only kept if it gets
+    the trip confirmed. Planning afresh can fail over any trip in the year, and runs out at about
+    1,000 trips on five cars, or 2,000 on twenty.
+- A trip that stays at risk keeps the free time that it finds, even on a charger that's faster than
+  its car, where a car that gave way could have made up more.
 - A manager may remove any account but their own, including another manager's. Its tokens and
   password stop working at once, and its trips that haven't left are canceled. A manager returns one
   that has. A removed manager's name in `MANAGER_NAME` doesn't bring them back.

@@ -1,5 +1,7 @@
 # Reviews
 
+The owner has since decided all the cases below. README.md and NOTES.md say what holds today.
+
 ## 2027-01-07, at 802a2c3: no bug found
 
 This looked where the review below didn't. That one's six cases still wait for the owner.

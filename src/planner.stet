@@ -499,8 +499,7 @@ pub fn Fleet.replan_in_turns(edit self, turns: Turns, units: Int) -> Turns {
     budget.has_run_out()
   })
 
-  // One hard trip can use up the other searches, so those that only need free time don't wait for
-  // it.
+  // One hard trip can use up the other searches, so those that only need free time don't wait.
   if budget.has_run_out() and not budget.free_time.is_spent() {
     next.quick_search = take_turns(@troubled(), turns.quick_search, turn => {
       @rescue(turn.car, turn.trip, edit budget)
