@@ -1,47 +1,42 @@
 # Notes
 
-## Open questions about the spec
-- **What if a removed driver's car is due back by day, and is still out at closing?** The removal
-  leaves its night's charging, since staff can plug it in. Once it's late past closing, the next
-  plan takes that night away, whoever's change makes that plan, even a booking. I took that to be
-  within the exception for a removed driver. Until then the car is shown like any late one, as if it
-  came back at once. The alternative is to take the night away at the removal, which would put at
-  risk a trip that needed nobody out of hours.
+There are no open questions about the spec.
 
 ## Rules that must always hold
 1. My trip is confirmed only if it, and all that car's later trips, end above the reserve charge.
-2. A charger serves one car at a time.
+2. A charger serves one car at a time. Out of hours, it's never promised to one car while another
+   may still be on it.
 3. A car is in one place at a time: on one trip, at one charger, or parked.
-4. Projected charge is whole watt-hours, and never more than the battery holds.
-5. Somebody else's booking never puts my confirmed trip at risk. Nor does any other change, unless
-   it's a reading of my trip's car, or a manager changes that car or a charger that it was to use,
-   or new hours rule out a moment at which it was to be plugged in, or may leave another car on the
-   charger that its driver was to plug it into at night. Wider hours put none at risk. A change in
-   the zone's own clock rules counts as new hours. Hours that haven't changed are no excuse. The one
-   other exception is that a driver who was to plug its car in out of hours has been removed.
+4. A car's charge only comes from its readings and from the charger time that it had. It's projected
+   in whole watt-hours, and is never more than the battery holds.
+5. Somebody else's booking never puts my confirmed trip at risk, and nor does any other change, with
+   just these exceptions:
+   - It's a reading of my trip's car, or a manager changes that car or a charger that it was to use.
+   - New hours rule out a moment at which the car was to be plugged in, or may leave another car on
+     the charger that its driver was to plug it into at night. A change in the zone's own clock
+     rules counts as new hours. Wider hours put no trip at risk, and unchanged hours are no excuse.
+   - A driver who was to plug the car in out of hours has been removed. If the car is due back by
+     day, it keeps its night until a plan finds it still out after closing, even a booking's plan.
 6. My booking is never dropped. If it can't be covered any more, it's listed as at risk.
-7. Only I and a fleet manager can see or change my booking, and only a manager can change the fleet
-   or the hours.
-8. The plan has my trip with the times and the distance that I booked.
+7. Only I and a fleet manager can see, extend or otherwise change my booking, and only a manager can
+   change the fleet or the hours.
+8. The plan has my trip with the times and the distance that I booked. An extension changes nothing
+   in my booking but its return time, which only gets later, and a refused one changes nothing.
 9. A trip that has left keeps its car, and only ends by a return. A booking's outcome is final.
-10. A car's charge only comes from its readings and from the charger time that it had.
-11. If my trip is confirmed and its time has come, I get a car.
-12. No trip that leaves in less than 24 hours is called confirmed on a car that's 30 minutes overdue
+10. If my trip is confirmed and its time has come, I get a car.
+11. No trip that leaves in less than 24 hours is called confirmed on a car that's 30 minutes overdue
     or more.
-13. Only a manager removes an account, and no removal leaves the service without a manager, even if
+12. Only a manager removes an account, and no removal leaves the service without a manager, even if
     two try to remove each other at once.
-14. No plan lists or counts on a cable move out of hours, except that a driver unplugs their car as
+13. No plan lists or counts on a cable move out of hours, except that a driver unplugs their car as
     they leave, a driver plugs theirs into an empty charger as they return it, and a manager unplugs
-    a car as they delete it or its charger, or take it out of service.
-15. Out of hours, a charger is never promised to one car while another may still be on it.
-16. With no hours set, every moment is staffed, and the hours change no answer.
-17. Only I or a manager can extend my trip.
-18. An extension changes nothing in my booking but its return time, which only gets later.
-19. A refused extension changes nothing.
-20. Unless the search runs out, my trip isn't refused or left short for staffed charger time that
-    another car could make up in free staffed time.
-21. Giving way leaves no trip shorter of charge.
-22. No plan counts on someone who has been removed.
+    a car as they delete it or its charger, or take it out of service. No plan counts on someone who
+    has been removed.
+14. Cars give way: unless the search runs out, my trip isn't refused or left short for staffed
+    charger time that another car could make up in free staffed time. Giving way leaves no trip
+    shorter of charge. The owner accepts one limit: a trip that stays at risk keeps the free time
+    that it finds on a charger that's faster than its car, even where a car that gave way could have
+    made up more with it.
 
 ## Other rules that a user would notice
 - "Confirmed" has to stay true after the booking. If a reading leaves one trip short, that car's
@@ -56,8 +51,6 @@
   its charge isn't counted again until a plan is made after that trip is canceled, moved or missed.
 - Closing time is staffed to the second, so 19:00:00 is and 19:00:01 isn't. When the clocks change,
   a time that's shown twice is staffed twice, and one that's skipped never is.
-- Whoever reports a return is taken to be at the car, even a manager who closes someone else's trip.
-- A build in which the zone has other clock rules makes a new plan as it starts.
 - Data from an earlier release gets a new plan at the start, if a removed driver has a car out.
 - The hours are shown as they were sent, and a null in them gets 400.
 - A car charges at a steady rate, the lower of its own and the charger's, rounded down to whole
@@ -122,8 +115,6 @@
   - Moving a night, or planning every car afresh, is only tried after that, and only kept if it gets
     the trip confirmed. Planning afresh can fail over any trip in the year, and runs out at about
     1,000 trips on five cars, or 2,000 on twenty.
-- A trip that stays at risk keeps the free time that it finds, even on a charger that's faster than
-  its car, where a car that gave way could have made up more.
 - A manager may remove any account but their own, including another manager's. Its tokens and
   password stop working at once, and its trips that haven't left are canceled. A manager returns one
   that has. A removed manager's name in `MANAGER_NAME` doesn't bring them back.
