@@ -1,7 +1,7 @@
 import tasks
 import server/scenarios { TestClient, anonymous, start }
 import ./scenes {
-  book_trip, hire, make_account, open_depot, return_car, sign_in_as, take_car, with_server,
+  book_trip, hire, id_of, make_account, open_depot, return_car, sign_in_as, take_car, with_server,
 }
 
 with scenarios
@@ -34,8 +34,8 @@ test "an employee who is removed is signed out, and their coming trips are cance
     manager = open_depot([("red", 40_000)])
     id = make_account(manager, "ann")
     ann = sign_in_as("ann")
-    out = book_trip(ann, "09:00", "10:00", 10).text_at("trip.id")
-    coming = book_trip(ann, "12:00", "13:00", 10).text_at("trip.id")
+    out = id_of(book_trip(ann, "09:00", "10:00", 10))
+    coming = id_of(book_trip(ann, "12:00", "13:00", 10))
     _ = take_car(ann, out)
     expect manager.delete("/employees/{id}").status() == 200
     expect manager.get("/trips/{coming}").text_at("status") == "canceled"
@@ -59,7 +59,7 @@ fn two_managers() -> (List<TestClient>, List<Text>) {
 test "a manager who is removed loses their access for good, and their coming trips" {
   with_server(() => {
     leaver = open_depot([("red", 40_000)])
-    coming = book_trip(leaver, "12:00", "13:00", 10).text_at("trip.id")
+    coming = id_of(book_trip(leaver, "12:00", "13:00", 10))
     (managers, ids) = two_managers()
     removed = managers[1].delete("/employees/{ids[0]}")
     expect removed.status() == 200 and removed.json_at("plan.trips_at_risk") == "[]"

@@ -2,7 +2,7 @@
 import tasks
 import server/scenarios { Reply, TestClient, kill, start }
 import ./scenes {
-  add_car, book_trip, hire, keep_car, open_depot, return_car, skip_to, take_car, today, with_server,
+  add_car, book_trip, id_of, keep_car, open_office, return_car, skip_to, take_car, utc, with_server,
 }
 
 with scenarios
@@ -10,15 +10,9 @@ with scenarios
 // Plays a scene with a manager, Ann and Bo. Red is full, and the charger adds 50 Wh a minute.
 fn with_red_car(scene: fn(TestClient, TestClient, TestClient)) {
   with_server(() => {
-    manager = open_depot([("red", 40_000)])
-    expect manager.put("/chargers/bay", `{"power_w":3000}`).status() == 200
-    scene(manager, hire(manager, "ann"), hire(manager, "bo"))
+    office = open_office([("red", 40_000)])
+    scene(office.max, office.ann, office.bo)
   })
-}
-
-// Returns the trip's id.
-fn book(employee: TestClient, departs: Str, returns: Str, distance_km: Int = 50) -> Text {
-  book_trip(employee, departs, returns, distance_km).text_at("trip.id")
 }
 
 // Returns what a reply says of its trip, as in "confirmed on red until 12:00".
@@ -33,12 +27,12 @@ fn refusal(reply: Reply) -> Text { "{reply.status()} {reply.text_at("error")}" }
 
 test "a trip that's extended is only overdue from its new time, even after a restart" {
   with_red_car((_, ann, _) => {
-    id = book(ann, "09:00", "11:00")
+    id = id_of(book_trip(ann, "09:00", "11:00", 50))
     _ = take_car(ann, id)
     skip_to("10:00")
     kept = keep_car(ann, id, "12:29:30")
     expect kept.status() == 200 and summary(kept) == "under_way on red until 12:30"
-    expect kept.text_at("trip.id") == id and kept.text_at("trip.departs") == today("09:00")
+    expect id_of(kept) == id and kept.text_at("trip.departs") == utc("09:00")
     expect kept.int_at("trip.distance_km") == 50
 
     kill()
@@ -53,7 +47,8 @@ test "a trip that's extended is only overdue from its new time, even after a res
 
 test "an extension may run right up to the car's next departure" {
   with_red_car((manager, ann, bo) => {
-    (anns, bos) = (book(ann, "10:00", "11:00"), book(bo, "14:00", "16:00"))
+    (anns, bos) =
+      (id_of(book_trip(ann, "10:00", "11:00", 50)), id_of(book_trip(bo, "14:00", "16:00", 50)))
     (trip, plan) = (ann.get("/trips/{anns}"), ann.get("/plan"))
     expect refusal(keep_car(ann, anns, "14:00:01")) == "409 car_needed"
     expect ann.get("/trips/{anns}").body == trip.body and ann.get("/plan").body == plan.body
@@ -68,9 +63,9 @@ test "an extension may run right up to the car's next departure" {
 
 test "an overdue trip that's extended is under way again, and its car takes bookings" {
   with_red_car((manager, ann, bo) => {
-    anns = book(ann, "09:00", "11:00")
+    anns = id_of(book_trip(ann, "09:00", "11:00", 50))
     _ = take_car(ann, anns)
-    bos = book(bo, "14:00", "16:00")
+    bos = id_of(book_trip(bo, "14:00", "16:00", 50))
     skip_to("11:40")
     expect look_up(ann, anns) == "overdue on red until 11:00"
     expect bo.get("/trips/{bos}").text_at("risk") == "car_not_back"
@@ -86,7 +81,8 @@ test "an overdue trip that's extended is under way again, and its car takes book
 
 test "no confirmed trip changes cars to make room for an extension" {
   with_red_car((manager, ann, bo) => {
-    (anns, bos) = (book(ann, "10:00", "11:00"), book(bo, "14:00", "16:00"))
+    (anns, bos) =
+      (id_of(book_trip(ann, "10:00", "11:00", 50)), id_of(book_trip(bo, "14:00", "16:00", 50)))
     _ = add_car(manager, "blue", 40_000)
     expect refusal(keep_car(ann, anns, "15:00")) == "409 car_needed"
     expect look_up(ann, anns) == "confirmed on red until 11:00"
@@ -99,17 +95,17 @@ test "no confirmed trip changes cars to make room for an extension" {
 test "a manager may extend someone's trip, and another employee may not" {
   with_red_car((manager, ann, bo) => {
     booked = book_trip(ann, "10:00", "11:00", 50)
-    id = booked.text_at("trip.id")
+    id = id_of(booked)
     expect keep_car(bo, id, each("12:00", "10:30")).status() == 404
     expect keep_car(manager, id, "12:00").text_at("trip.employee")
       == booked.text_at("trip.employee")
-    expect ann.get("/trips").text_at("trips.0.returns") == today("12:00")
+    expect ann.get("/trips").text_at("trips.0.returns") == utc("12:00")
   })
 }
 
 test "the new return has to be later than the old, and within 366 days" {
   with_red_car((_, ann, _) => {
-    id = book(ann, "10:00", "11:00")
+    id = id_of(book_trip(ann, "10:00", "11:00", 50))
     expect keep_car(ann, id, "10:30").status() == 400 and keep_car(ann, id, "11:00").status() == 400
     path = "/trips/{id}/extend"
     expect ann.post(path, `{"returns":"2028-03-02T09:00:00Z"}`).status() == 400
@@ -121,7 +117,7 @@ test "the new return has to be later than the old, and within 366 days" {
 
 test "those limits hold to a fraction of a second" {
   with_red_car((_, ann, _) => {
-    id = book(ann, "09:00", "10:00")
+    id = id_of(book_trip(ann, "09:00", "10:00", 50))
     _ = take_car(ann, id)
     skip_to("11:00:00.500")
     expect keep_car(ann, id, "11:00:00.400").status() == 400
@@ -132,7 +128,11 @@ test "those limits hold to a fraction of a second" {
 
 test "a trip that's returned, missed or canceled can't be extended" {
   with_red_car((_, ann, _) => {
-    ids = [book(ann, "09:00", "10:00"), book(ann, "10:00", "11:00"), book(ann, "12:00", "13:00")]
+    ids = [
+      id_of(book_trip(ann, "09:00", "10:00", 50)),
+      id_of(book_trip(ann, "10:00", "11:00", 50)),
+      id_of(book_trip(ann, "12:00", "13:00", 50)),
+    ]
     _ = take_car(ann, ids[0])
     skip_to("09:30")
     _ = return_car(ann, ids[0], 35_000)
@@ -147,21 +147,22 @@ test "a trip that's returned, missed or canceled can't be extended" {
 
 test "an extension can't take the charger time that the next trip needs, even if that's at risk" {
   with_red_car((_, ann, bo) => {
-    anns = book(ann, "09:00", "10:00", 300)
+    anns = id_of(book_trip(ann, "09:00", "10:00", 300))
     _ = take_car(ann, anns)
-    bos = book(bo, "14:00", "16:00", 119)  // It needs 119 minutes.
+    bos = id_of(book_trip(bo, "14:00", "16:00", 119))  // It needs 119 minutes.
     skip_to(each("09:30", "11:00"))
     expect refusal(keep_car(ann, anns, "12:02")) == "409 car_needed"
-    expect keep_car(ann, anns, "12:01").text_at("plan.cable_moves.0.at") == today("12:01")
+    expect keep_car(ann, anns, "12:01").text_at("plan.cable_moves.0.at") == utc("12:01")
     expect look_up(bo, bos) == "confirmed on red until 16:00"
   })
 }
 
 test "a trip at risk goes to a spare for an extension, but not for one that's refused" {
   with_red_car((manager, ann, bo) => {
-    anns = book(ann, "09:00", "11:00")
+    anns = id_of(book_trip(ann, "09:00", "11:00", 50))
     _ = take_car(ann, anns)
-    (soon, later) = (book(bo, "11:30", "12:30"), book(bo, "14:00", "16:00"))
+    (soon, later) =
+      (id_of(book_trip(bo, "11:30", "12:30", 50)), id_of(book_trip(bo, "14:00", "16:00", 50)))
     _ = add_car(manager, "blue", 40_000)
     skip_to("11:10")
     expect refusal(keep_car(ann, anns, "15:00")) == "409 car_needed"
@@ -175,7 +176,8 @@ test "a trip at risk goes to a spare for an extension, but not for one that's re
 test "an extension past closing only counts on the driver to plug in once they've left" {
   with_red_car((manager, ann, bo) => {
     expect manager.put("/hours", `{"zone":"UTC","week":{"mon":["07:00","12:00"]}}`).status() == 200
-    (anns, bos) = (book(ann, "09:00", "11:00", 300), book(bo, "20:00", "21:00", 200))
+    (anns, bos) =
+      (id_of(book_trip(ann, "09:00", "11:00", 300)), id_of(book_trip(bo, "20:00", "21:00", 200)))
     expect refusal(keep_car(ann, anns, "13:00")) == "409 car_needed"
     _ = take_car(ann, anns)
     expect keep_car(ann, anns, "13:00").json_at("plan.cable_moves.0")
@@ -186,7 +188,7 @@ test "an extension past closing only counts on the driver to plug in once they'v
 
 test "of an extension and a booking that want the car at once, one gets it" {
   with_red_car((_, ann, bo) => {
-    id = book(ann, "10:00", "11:00")
+    id = id_of(book_trip(ann, "10:00", "11:00", 50))
     replies = simulate(only: [], () => tasks.map_index(2, at => {
       if at == 0 { keep_car(ann, id, "13:00") } else { book_trip(bo, "12:00", "14:00", 50) }
     }))

@@ -5,11 +5,11 @@ import tzdata
 import server/saved_state
 import server/scenarios { Reply, TestClient, kill, start }
 import ./main
-import ./office_scenes {
-  Office, book, book_morning, go_to, hours_body, is_confirmed_on, is_refused, march, moves,
-  open_office, status_of, usual_hours, weekdays,
+import ./scenes {
+  add_car, book_morning, book_trip, hire, hours_body, id_of, is_confirmed_on, is_refused, moves,
+  office_at_six, return_car, sign_in_as, skip_to, status_of, take_car, usual_hours, utc, weekdays,
+  with_server,
 }
-import ./scenes { add_car, hire, return_car, sign_in_as, take_car, with_server }
 
 with scenarios
 
@@ -86,7 +86,7 @@ test "hours that aren't a manager's, or aren't valid, change nothing" {
 
 test "one car has the charger for the night, unless the hours are removed" {
   with_server(() => {
-    office = open_office("blue", 5_000)
+    office = office_at_six("blue", 5_000)
     _ = add_car(office.max, "red", 5_000)
     anns = book_morning(office.ann, 150)
     expect is_confirmed_on(anns, "blue") and anns.int_at("trip.projected.departure_wh") == 40_000
@@ -101,7 +101,7 @@ test "one car has the charger for the night, unless the hours are removed" {
 
 test "cables are swapped at closing time" {
   with_server(() => {
-    office = open_office("blue", 5_000)
+    office = office_at_six("blue", 5_000)
     anns = book_morning(office.ann, 300)
     _ = add_car(office.max, "red", 5_001)
     expect is_refused(book_morning(office.bo, 41))
@@ -114,50 +114,50 @@ test "cables are swapped at closing time" {
 
 test "a car whose trip is canceled at night stays on its charger, and that charge counts" {
   with_server(() => {
-    office = open_office("blue", 5_000)
-    id = book_morning(office.ann, 300).text_at("trip.id")
+    office = office_at_six("blue", 5_000)
+    id = id_of(book_morning(office.ann, 300))
     _ = add_car(office.max, "red", 5_000)
 
-    go_to("01 21:00")
+    skip_to("01 21:00")
     canceled = office.ann.post("/trips/{id}/cancel", "")
     expect canceled.text_at("plan.plugged_in.bay") == "blue"
       and moves(canceled) == ["02 07:00 -blue"]
-    bos = book(office.bo, "02 05:00", "02 06:00", 200)
+    bos = book_trip(office.bo, "02 05:00", "02 06:00", 200)
     expect is_confirmed_on(bos, "blue") and moves(bos) == ["02 05:00 -blue"]
-    expect is_refused(book(office.ann, "02 05:00", "02 06:00", 20))
+    expect is_refused(book_trip(office.ann, "02 05:00", "02 06:00", 20))
   })
 }
 
 test "a plan counts on a driver to plug in at night once they've left, even if they're early" {
   with_server(() => {
-    office = open_office("red", 20_000)
-    id = book(office.ann, "01 18:00", "01 21:00", 100).text_at("trip.id")
+    office = office_at_six("red", 20_000)
+    id = id_of(book_trip(office.ann, "01 18:00", "01 21:00", 100))
     expect is_refused(book_morning(office.bo, 200))
     expect take_car(office.ann, id).status() == 200
     bos = book_morning(office.bo, 200)
     expect is_confirmed_on(bos, "red") and moves(bos) == ["01 21:00 +red", "02 07:00 -red"]
 
-    go_to("01 20:00")
+    skip_to("01 20:00")
     back = return_car(office.ann, id, 5_000)
     again = office.max.post("/plan", "")
     expect back.text_at("plan.plugged_in.bay") == "red" and again.text_at("plugged_in.bay") == "red"
     expect again.text_at("as_of") == back.text_at("plan.as_of")
-    trip = office.bo.get("/trips/{bos.text_at("trip.id")}")
+    trip = office.bo.get("/trips/{id_of(bos)}")
     expect trip.text_at("status") == "confirmed" and trip.int_at("projected.departure_wh") == 38_000
   })
 }
 
 test "a charger isn't promised at night until the car that's on it has left" {
   with_server(() => {
-    office = open_office("blue", 5_000)
-    anns = book(office.ann, "01 22:00", "02 12:00", 100).text_at("trip.id")
+    office = office_at_six("blue", 5_000)
+    anns = id_of(book_trip(office.ann, "01 22:00", "02 12:00", 100))
     _ = add_car(office.max, "red", 40_000)
-    bos = book(office.bo, "01 18:00", "01 22:30", 300).text_at("trip.id")
+    bos = id_of(book_trip(office.bo, "01 18:00", "01 22:30", 300))
     expect moves(take_car(office.bo, bos)) == ["01 18:00 +blue", "01 22:00 -blue"]
     expect is_refused(book_morning(office.max, 200))
 
     for when in ["01 22:00", "01 22:10"] {
-      go_to(when)
+      skip_to(when)
       for waiting in [office.ann.get("/plan"), office.max.post("/plan", "")] {
         expect waiting.text_at("plugged_in.bay") == "blue"
         expect moves(waiting, "cable_moves") == ["02 07:00 -blue"]
@@ -166,7 +166,7 @@ test "a charger isn't promised at night until the car that's on it has left" {
       expect is_refused(book_morning(office.max, 200))
     }
 
-    go_to("01 22:15")
+    skip_to("01 22:15")
     expect take_car(office.ann, anns).json_at("plan.plugged_in") == "\{}"
     booked = book_morning(office.max, 200)
     expect is_confirmed_on(booked, "red") and booked.int_at("trip.projected.departure_wh") == 35_500
@@ -176,8 +176,8 @@ test "a charger isn't promised at night until the car that's on it has left" {
 
 test "a departure's own plan gives the night to a trip that was waiting for it" {
   with_server(() => {
-    office = open_office("red", 40_000)
-    anns = book(office.ann, "01 18:00", "01 21:00", 100).text_at("trip.id")
+    office = office_at_six("red", 40_000)
+    anns = id_of(book_trip(office.ann, "01 18:00", "01 21:00", 100))
     bos = book_morning(office.bo, 200)
     _ = office.max.post("/cars/red/readings", `{"charge_wh":20000}`)
     expect status_of(office.bo, bos) == "at_risk"
@@ -188,7 +188,7 @@ test "a departure's own plan gives the night to a trip that was waiting for it" 
 
 test "new hours put at risk only the trip whose car can't be plugged in" {
   with_server(() => {
-    office = open_office("blue", 5_000)
+    office = office_at_six("blue", 5_000)
     _ = office.max.delete("/hours")
     anns = book_morning(office.ann, 150)
     _ = add_car(office.max, "red", 5_000)
@@ -197,9 +197,9 @@ test "new hours put at risk only the trip whose car can't be plugged in" {
 
     set = office.max.put("/hours", usual_hours())
     expect set.int_at("plan.trips_at_risk.size") == 1
-    expect set.text_at("plan.trips_at_risk.0.trip") == bos.text_at("trip.id")
-    expect office.bo.get("/trips/{bos.text_at("trip.id")}").text_at("risk") == "low_charge"
-    expect office.ann.get("/trips/{anns.text_at("trip.id")}").text_at("car") == "blue"
+    expect set.text_at("plan.trips_at_risk.0.trip") == id_of(bos)
+    expect office.bo.get("/trips/{id_of(bos)}").text_at("risk") == "low_charge"
+    expect office.ann.get("/trips/{id_of(anns)}").text_at("car") == "blue"
     expect status_of(office.ann, anns) == "confirmed" and status_of(office.bo, bos) == "at_risk"
 
     _ = office.max.delete("/hours")
@@ -226,13 +226,13 @@ fn rebuilt_server() -> u8 {
 test "a start only makes a new plan if the zone's clock rules have changed" {
   manager: List<Str> = ["MANAGER_NAME=max", "MANAGER_PASSWORD=max password"]
   scenarios.run(rebuilt_server, settings: manager, () => {
-    office = open_office("red", 40_000)
-    _ = take_car(office.ann, book(office.ann, "01 18:00", "01 19:00", 10).text_at("trip.id"))
+    office = office_at_six("red", 40_000)
+    _ = take_car(office.ann, id_of(book_trip(office.ann, "01 18:00", "01 19:00", 10)))
     bos = book_morning(office.bo, 10)
     _ = add_car(office.max, "blue", 40_000)
 
     // Any new plan would move Bo's trip off the late car.
-    go_to("01 20:00")
+    skip_to("01 20:00")
     start([])
     expect status_of(office.bo, bos) == "at_risk"
     start(["OLD_CLOCKS=1"])
@@ -242,31 +242,31 @@ test "a start only makes a new plan if the zone's clock rules have changed" {
 
 test "after the holidays, charging begins when the office opens in summer time" {
   with_server(() => {
-    go_to("25 20:00")
+    skip_to("25 20:00")
     manager = sign_in_as("max")
     ann = hire(manager, "ann")
     _ = manager.put("/chargers/bay", `{"power_w":3000}`)
     _ = manager.put("/hours", with_holidays(`["2027-03-26","2027-03-29"]`))
     _ = add_car(manager, "red", 5_001)
-    expect is_refused(book(ann, "30 07:00", "30 12:00", 41))
-    expect is_confirmed_on(book(ann, "30 07:00", "30 12:00", 40), "red")
+    expect is_refused(book_trip(ann, "30 07:00", "30 12:00", 41))
+    expect is_confirmed_on(book_trip(ann, "30 07:00", "30 12:00", 40), "red")
 
     red = manager.get("/cars/red")
     expect red.text_at("schedule.0.charger") == "bay"
-    expect red.text_at("schedule.0.starts") == march("30 06:00")
-    expect red.text_at("schedule.0.ends") == march("30 07:00")
+    expect red.text_at("schedule.0.starts") == utc("30 06:00")
+    expect red.text_at("schedule.0.ends") == utc("30 07:00")
   })
 }
 
 test "hours that leave the office shut leave the cables where they are" {
   with_server(() => {
-    office = open_office("blue", 5_000)
+    office = office_at_six("blue", 5_000)
     _ = office.max.delete("/hours")
     _ = book_morning(office.ann, 150)
     _ = add_car(office.max, "red", 5_000)
     bos = book_morning(office.bo, 150)
 
-    go_to("01 23:00")
+    skip_to("01 23:00")
     set = office.max.put("/hours", usual_hours())
     expect set.text_at("plan.plugged_in.bay") == "red" and moves(set) == ["02 07:00 -red"]
     expect set.json_at("plan.trips_at_risk") == "[]" and status_of(office.bo, bos) == "confirmed"
@@ -275,31 +275,31 @@ test "hours that leave the office shut leave the cables where they are" {
 
 test "a car whose driver never comes is on its charger until opening, even after a restart" {
   with_server(() => {
-    office = open_office("blue", 5_000)
-    anns = book(office.ann, "01 22:00", "01 23:00", 100)
-    go_to("01 22:30")
+    office = office_at_six("blue", 5_000)
+    anns = book_trip(office.ann, "01 22:00", "01 23:00", 100)
+    skip_to("01 22:30")
     if each(false, true) { _ = office.max.post("/plan", "") }
     kill()
     start([])
 
-    go_to("02 03:00")
+    skip_to("02 03:00")
     expect status_of(office.ann, anns) == "missed"
     expect office.ann.get("/plan").text_at("plugged_in.bay") == "blue"
-    go_to("02 07:00")
+    skip_to("02 07:00")
     expect moves(office.ann.get("/plan"), "cable_moves") == ["02 07:00 -blue"]
-    go_to("02 07:01")
+    skip_to("02 07:01")
     expect office.ann.get("/plan").json_at("plugged_in") == "\{}"
   })
 }
 
 test "a manager unplugs a car at night by removing it or its charger, or taking it out of service" {
   with_server(() => {
-    office = open_office("blue", 5_000)
-    id = book_morning(office.ann, 300).text_at("trip.id")
-    go_to("01 20:00")
+    office = office_at_six("blue", 5_000)
+    id = id_of(book_morning(office.ann, 300))
+    skip_to("01 20:00")
     _ = office.ann.post("/trips/{id}/cancel", "")
 
-    go_to("01 21:00")
+    skip_to("01 21:00")
     reply = match each(0..3) {
       0 => office.max.delete("/cars/blue")
       1 => office.max.delete("/chargers/bay")
@@ -318,16 +318,16 @@ test "a manager unplugs a car at night by removing it or its charger, or taking 
 
 test "of two drivers who come back late and empty at once, one is told to plug in" {
   with_server(() => {
-    office = open_office("blue", 40_000)
+    office = office_at_six("blue", 40_000)
     _ = add_car(office.max, "red", 40_000)
     drivers = [office.ann, office.bo]
-    ids = drivers.map(driver => book(driver, "01 18:00", "01 21:00", 10).text_at("trip.id"))
+    ids = drivers.map(driver => id_of(book_trip(driver, "01 18:00", "01 21:00", 10)))
     for at, driver in drivers {
       _ = book_morning(driver, 100)
       _ = take_car(driver, ids[at])
     }
 
-    go_to("01 21:20")
+    skip_to("01 21:20")
     replies =
       simulate(only: [], () => tasks.map_index(2, at => return_car(drivers[at], ids[at], 0)))
     told = replies.filter(it => it.json_at("plan.plugged_in").contains(it.text_at("trip.car")))

@@ -1,15 +1,13 @@
 // Scenes in which a driver is removed while they have a car out.
-import json
 import server/members
 import server/rules
 import server/saved_state
 import server/scenarios { Reply, kill, start }
 import ./main
-import ./office_scenes {
-  Office, book, book_morning, empty_office, go_to, is_confirmed_on, march, moves, status_of,
-  usual_hours,
+import ./scenes {
+  Office, add_car, book_morning, book_trip, id_of, is_confirmed_on, keep_car, moves, open_office,
+  return_car, skip_to, status_of, take_car, usual_hours, with_server,
 }
-import ./scenes { add_car, return_car, take_car, with_server }
 import ./state { database }
 
 with scenarios
@@ -18,11 +16,11 @@ data Evening { office: Office, anns: Reply, bos: Reply }
 
 // Ann has red until `returns`, and Bo's trip in the morning needs it charged overnight.
 fn lend_red(returns: Str) -> Evening {
-  office = empty_office()
+  office = open_office()
   expect office.max.put("/hours", usual_hours()).status() == 200
   _ = add_car(office.max, "red", 15_000)
-  anns = book(office.ann, "01 09:00", returns, 100)
-  _ = take_car(office.ann, anns.text_at("trip.id"))
+  anns = book_trip(office.ann, "01 09:00", returns, 100)
+  _ = take_car(office.ann, id_of(anns))
   bos = book_morning(office.bo, 200)
   expect is_confirmed_on(bos, "red")
   Evening { office, anns, bos }
@@ -32,25 +30,25 @@ fn Evening.remove_ann(self) -> Reply {
   @office.max.delete("/employees/{@anns.text_at("trip.employee")}")
 }
 
-fn Evening.bos_trip(self) -> Reply { @office.bo.get("/trips/{@bos.text_at("trip.id")}") }
+fn Evening.bos_trip(self) -> Reply { @office.bo.get("/trips/{id_of(@bos)}") }
 
 fn Evening.expect_uncharged(self, reply: Reply, path: Str = "plan.") {
   expect moves(reply, "{path}cable_moves") == []
   expect ["trip", "risk", "shortfall_wh"].map(it => reply.text_at("{path}trips_at_risk.0.{it}"))
-    == [@bos.text_at("trip.id"), "low_charge", "19001"]
+    == [id_of(@bos), "low_charge", "19001"]
 }
 
 test "a driver who is removed isn't counted on to plug in, but a manager who returns the car is" {
   with_server(() => {
     evening = lend_red("01 22:00")
-    go_to("01 17:00")
+    skip_to("01 17:00")
     evening.expect_uncharged(evening.remove_ann())
 
     kill()
     start([])
     evening.expect_uncharged(evening.office.max.post("/plan", ""), "")
-    go_to("01 22:00")
-    back = return_car(evening.office.max, evening.anns.text_at("trip.id"), 5_000)
+    skip_to("01 22:00")
+    back = return_car(evening.office.max, id_of(evening.anns), 5_000)
     expect back.text_at("plan.plugged_in.bay") == "red"
     expect evening.bos_trip().text_at("status") == "confirmed"
     expect evening.bos_trip().int_at("projected.departure_wh") == 32_000
@@ -60,7 +58,7 @@ test "a driver who is removed isn't counted on to plug in, but a manager who ret
 test "nor is one who is overdue already" {
   with_server(() => {
     evening = lend_red("01 22:00")
-    go_to("01 22:10")
+    skip_to("01 22:10")
     evening.expect_uncharged(evening.remove_ann())
   })
 }
@@ -69,7 +67,7 @@ test "the trip that relied on them moves to a spare" {
   with_server(() => {
     evening = lend_red("01 22:00")
     _ = add_car(evening.office.max, "green", 5_000)
-    go_to("01 17:00")
+    skip_to("01 17:00")
     expect evening.remove_ann().json_at("plan.trips_at_risk") == "[]"
     expect ["status", "car"].map(it => evening.bos_trip().text_at(it)) == ["confirmed", "green"]
   })
@@ -79,18 +77,16 @@ test "a car that's due back by day keeps its night, until it's still out at clos
   with_server(() => {
     evening = lend_red("01 18:50")
     _ = add_car(evening.office.max, "green", 5_000)
-    go_to("01 17:00")
+    skip_to("01 17:00")
     expect moves(evening.remove_ann()) == ["01 18:50 +red", "02 07:00 -red"]
-    later = json.object().put("returns", march("01 22:00")).finish()
-    expect evening.office.max.post("/trips/{evening.anns.text_at("trip.id")}/extend", later)
-        .text_at("error")
+    expect keep_car(evening.office.max, id_of(evening.anns), "01 22:00").text_at("error")
       == "car_needed"
 
-    go_to("01 19:10")
+    skip_to("01 19:10")
     expect status_of(evening.office.bo, evening.bos) == "confirmed"
     evening.expect_uncharged(
       if each(false, true) {
-        book(evening.office.bo, "01 20:00", "01 21:00", 1)
+        book_trip(evening.office.bo, "01 20:00", "01 21:00", 1)
       } else {
         add_car(evening.office.max, "white", 0)
       }
@@ -132,6 +128,6 @@ test "data that still counts on a removed driver gets a new plan at the start, a
     evening = lend_red("01 22:00")
     start(["REMOVED={evening.anns.text_at("trip.employee")}"])
     evening.expect_uncharged(evening.office.bo.get("/plan"), "")
-    expect is_confirmed_on(book(evening.office.bo, "03 09:00", "03 10:00", 10), "red")
+    expect is_confirmed_on(book_trip(evening.office.bo, "03 09:00", "03 10:00", 10), "red")
   })
 }

@@ -8,7 +8,7 @@ import server/two_worlds
 import ./office_hours { Hours }
 import ./samples { daily, hour }
 import ./scenes {
-  book_trip, hire, keep_car, open_depot, return_car, sign_in_as, take_car, with_server,
+  book_trip, hire, id_of, keep_car, open_depot, return_car, sign_in_as, take_car, with_server,
 }
 
 with scenarios
@@ -44,7 +44,7 @@ test "whatever fails, a confirmed booking is kept, and a retry doesn't book twic
 
     saved = ann.get("/trips")
     for reply in replies {
-      if reply.end is :status(201) { expect saved.contains(reply.text_at("trip.id")) }
+      if reply.end is :status(201) { expect saved.contains(id_of(reply)) }
     }
 
     expect tasks.map_index(2, i => book_with_key(ann, i)).all(reply => reply.status() == 201)
@@ -81,11 +81,11 @@ fn set_up_employee(name: Str) -> Customer {
   expect manager.put("/hours", afternoons()).status() == 200
   _ = manager.delete("/hours")
 
-  done = book_trip(employee, "09:00", "10:00", 10).text_at("trip.id")
+  done = id_of(book_trip(employee, "09:00", "10:00", 10))
   _ = take_car(employee, done)
   _ = return_car(employee, done, 5_000)
-  _ = take_car(employee, book_trip(employee, "09:00", "10:00", 10).text_at("trip.id"))
-  waiting = book_trip(employee, "09:00", "10:30", 10).text_at("trip.id")
+  _ = take_car(employee, id_of(book_trip(employee, "09:00", "10:00", 10)))
+  waiting = id_of(book_trip(employee, "09:00", "10:30", 10))
   expect keep_car(employee, waiting, "11:00").status() == 200
   _ = book_trip(employee, "15:00", "16:00", 150)
 

@@ -1,6 +1,6 @@
 // Helpers for the tests that run the real server on a simulated network, disk and clock. Each such
 // scene begins on Monday 2027-03-01, just after 09:00 UTC.
-import json
+import json { Json }
 import time
 import server/scenarios { Reply, TestClient, anonymous, as_user }
 import ./main
@@ -37,29 +37,67 @@ pub fn add_car(manager: TestClient, name: Str, charge_wh: Int) -> Reply {
   manager.post("/cars", body.finish())
 }
 
-// A time of day, such as "10:30" or "10:29:59", on the day that a scene begins.
-pub fn today(clock: Str) -> Text {
-  if clock.count(":") == 2 { "2027-03-01T{clock}Z" } else { "2027-03-01T{clock}:00Z" }
-}
-
-pub fn book_trip(employee: TestClient, departs: Str, returns: Str, distance_km: Int) -> Reply {
-  body = json.object().put("departs", today(departs)).put("returns", today(returns))
-  employee.post("/trips", body.put("distance_km", distance_km).finish())
-}
-
-// Sets up these cars and one charger, which adds 100 Wh a minute. Returns the manager.
-pub fn open_depot(cars: [(Str, Int)]) -> TestClient {
+// Sets up these cars and one charger, `bay`, which adds 100 Wh a minute by default. Returns the
+// manager.
+pub fn open_depot(cars: [(Str, Int)], power_w: Int = 6_000) -> TestClient {
   manager = sign_in_as("max")
-  expect manager.put("/chargers/bay", `{"power_w":6000}`).status() == 200
+  expect manager.put("/chargers/bay", json.object().put("power_w", power_w).finish()).status()
+    == 200
   for (name, charge_wh) in cars { expect add_car(manager, name, charge_wh).status() == 201 }
   manager
 }
 
-// Sets the clock to a time of day.
-pub fn skip_to(clock: Str) {
-  target = time.parse(today(clock)) else panic("that isn't a time of day")
+pub data Office { max: TestClient, ann: TestClient, bo: TestClient }
+
+// Sets up a depot with two employees. Its charger adds 50 Wh a minute by default.
+pub fn open_office(cars: [(Str, Int)] = [], power_w: Int = 3_000) -> Office {
+  manager = open_depot(cars, power_w)
+  Office { max: manager, ann: hire(manager, "ann"), bo: hire(manager, "bo") }
+}
+
+pub const weekdays = `{"mon":["07:00","19:00"],"tue":["07:00","19:00"],"wed":["07:00","19:00"],`
+  + `"thu":["07:00","19:00"],"fri":["07:00","19:00"]}`
+
+pub fn hours_body(week: Str, more: Str = "") -> Text {
+  `{"zone":"Europe/London","week":` + week + more + "}"
+}
+
+pub fn usual_hours() -> Text { hours_body(weekdays) }
+
+// Sets up an office with the usual hours and one car, and skips to an hour before it closes.
+pub fn office_at_six(car: Str, charge_wh: Int) -> Office {
+  office = open_office([(car, charge_wh)])
+  expect office.max.put("/hours", usual_hours()).status() == 200
+  skip_to("18:00")
+  office
+}
+
+// Spells out a time in 2027, as every helper here takes them. "10:30" and "10:29:59" are on the day
+// that a scene begins, "02 07:00" is on 2 March, and "05-31 09:00" is on 31 May.
+pub fn utc(when: Str) -> Text {
+  (day, clock) = if when.cut(' ') is (first, some(rest)) { (first, rest) } else { ("01", when) }
+  month = if day.contains("-") { "" } else { "03-" }
+  seconds = if clock.count(":") == 2 { "" } else { ":00" }
+  "2027-{month}{day}T{clock}{seconds}Z"
+}
+
+// Sets the clock.
+pub fn skip_to(when: Str) {
+  target = time.parse(utc(when)) else panic("that isn't a time")
   scenarios.move_clock(target - Moment.from_ms(scenarios.checkpoint().at))
 }
+
+pub fn book_trip(employee: TestClient, departs: Str, returns: Str, distance_km: Int) -> Reply {
+  body = json.object().put("departs", utc(departs)).put("returns", utc(returns))
+  employee.post("/trips", body.put("distance_km", distance_km).finish())
+}
+
+// Books a trip that leaves as the office opens on Tuesday.
+pub fn book_morning(employee: TestClient, distance_km: Int) -> Reply {
+  book_trip(employee, "02 07:00", "02 12:00", distance_km)
+}
+
+pub fn id_of(booked: Reply) -> Text { booked.text_at("trip.id") }
 
 pub fn take_car(employee: TestClient, trip_id: Str) -> Reply {
   employee.post("/trips/{trip_id}/depart", "")
@@ -70,5 +108,28 @@ pub fn return_car(employee: TestClient, trip_id: Str, charge_wh: Int) -> Reply {
 }
 
 pub fn keep_car(employee: TestClient, trip_id: Str, until: Str) -> Reply {
-  employee.post("/trips/{trip_id}/extend", json.object().put("returns", today(until)).finish())
+  employee.post("/trips/{trip_id}/extend", json.object().put("returns", utc(until)).finish())
+}
+
+pub fn is_refused(reply: Reply) -> Bool {
+  reply.status() == 409 and reply.text_at("error") == "no_charging_time"
+}
+
+pub fn is_confirmed_on(reply: Reply, car: Str) -> Bool {
+  reply.text_at("trip.status") == "confirmed" and reply.text_at("trip.car") == car
+}
+
+pub fn status_of(employee: TestClient, booked: Reply) -> Text {
+  employee.get("/trips/{booked.text_at("trip.id")}").text_at("status")
+}
+
+data ListedMove is Json { at: Text, unplug: Text?, plug_in: Text? }
+
+// Returns the moves of a reply's plan, each as in "01 19:00 -red +blue".
+pub fn moves(reply: Reply, path: Str = "plan.cable_moves") -> List<Text> {
+  json.decode<List<ListedMove>>(reply.json_at(path)).map(move => {
+    expect move.at.ends_with(":00Z")
+    (unplug, plug_in) = (move.unplug.map(it => " -{it}"), move.plug_in.map(it => " +{it}"))
+    "{move.at[8..16].replace("T", " ")}{unplug else ""}{plug_in else ""}"
+  })
 }

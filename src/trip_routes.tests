@@ -3,7 +3,7 @@ import server/saved_state
 import server/scenarios { TestClient }
 import ./samples { add_trip, hour, hours, parked }
 import ./scenes {
-  add_car, book_trip, hire, open_depot, return_car, skip_to, take_car, today, with_server,
+  add_car, book_trip, hire, id_of, open_depot, return_car, skip_to, take_car, utc, with_server,
 }
 
 with scenarios
@@ -14,11 +14,11 @@ test "a booking gets a car and the charger time that it needs" {
     ann = hire(manager, "ann")
     booked = book_trip(ann, "12:00", "14:00", 110)
     expect booked.status() == 201 and booked.text_at("trip.status") == "confirmed"
-    expect booked.text_at("trip.car") == "red" and booked.text_at("trip.departs") == today("12:00")
+    expect booked.text_at("trip.car") == "red" and booked.text_at("trip.departs") == utc("12:00")
     expect 4_000 < booked.int_at("trip.projected.return_wh") <= 4_100
     expect booked.text_at("plan.cable_moves.0.plug_in") == "red"
-    expect booked.text_at("plan.cable_moves.1.at") == today("10:51")
-    expect manager.get("/cars/red").text_at("schedule.1.trip") == booked.text_at("trip.id")
+    expect booked.text_at("plan.cable_moves.1.at") == utc("10:51")
+    expect manager.get("/cars/red").text_at("schedule.1.trip") == id_of(booked)
   })
 }
 
@@ -42,7 +42,7 @@ test "only its employee and a manager see a booking" {
   with_server(() => {
     manager = open_depot([("red", 40_000)])
     (ann, bo) = (hire(manager, "ann"), hire(manager, "bo"))
-    id = book_trip(ann, "10:00", "11:00", 10).text_at("trip.id")
+    id = id_of(book_trip(ann, "10:00", "11:00", 10))
     expect bo.get("/trips/{id}").status() == 404 and bo.get("/trips").int_at("trips.size") == 0
     expect manager.get("/trips").text_at("trips.0.id") == id
     expect ann.get("/trips/{id}").status() == 200
@@ -62,7 +62,7 @@ test "of three people who want the only charger at once, one gets it" {
 test "a trip leaves no earlier than it's booked, and is returned once" {
   with_server(() => {
     ann = hire(open_depot([("red", 40_000)]), "ann")
-    id = book_trip(ann, "10:00", "11:00", 10).text_at("trip.id")
+    id = id_of(book_trip(ann, "10:00", "11:00", 10))
     expect take_car(ann, id).text_at("error") == "too_early"
     expect return_car(ann, id, 39_000).text_at("message") == "the trip's status is confirmed"
     skip_to("10:00")
@@ -80,8 +80,8 @@ test "a low reading on return gives cables to move and trips at risk" {
   with_server(() => {
     manager = open_depot([("red", 40_000)])
     (ann, bo) = (hire(manager, "ann"), hire(manager, "bo"))
-    first = book_trip(ann, "09:00", "11:00", 100).text_at("trip.id")
-    second = book_trip(bo, "12:00", "15:00", 200).text_at("trip.id")
+    first = id_of(book_trip(ann, "09:00", "11:00", 100))
+    second = id_of(book_trip(bo, "12:00", "15:00", 200))
     expect take_car(ann, first).json_at("plan.cable_moves") == "[]"
 
     skip_to("11:00")
@@ -109,8 +109,8 @@ test "the next driver is told that a car is late, and gets another if there is o
   with_server(() => {
     manager = open_depot([("red", 40_000)])
     (ann, bo) = (hire(manager, "ann"), hire(manager, "bo"))
-    first = book_trip(ann, "09:00", "10:00", 10).text_at("trip.id")
-    second = book_trip(bo, "10:30", "12:00", 10).text_at("trip.id")
+    first = id_of(book_trip(ann, "09:00", "10:00", 10))
+    second = id_of(book_trip(bo, "10:30", "12:00", 10))
     _ = take_car(ann, first)
 
     skip_to("10:30")
@@ -127,8 +127,8 @@ test "for its first 30 minutes, a plan counts on an overdue car coming back at o
   with_server(() => {
     manager = open_depot([("red", 30_000)])
     ann = hire(manager, "ann")
-    first = book_trip(ann, "09:00", "10:00", 100).text_at("trip.id")
-    second = book_trip(ann, "14:00", "16:00", 300).text_at("trip.id")  // It needs 141 minutes.
+    first = id_of(book_trip(ann, "09:00", "10:00", 100))
+    second = id_of(book_trip(ann, "14:00", "16:00", 300))  // It needs 141 minutes.
     _ = take_car(ann, first)
     _ = add_car(manager, "blue", 20_000)
 
@@ -149,13 +149,11 @@ test "for its first 30 minutes, a plan counts on an overdue car coming back at o
 data LateCar { manager: TestClient, ann: TestClient, bo: TestClient, anns: Text, bos: Text }
 
 fn late_car(departs: Str, returns: Str, distance_km: Int) -> LateCar {
-  manager = open_depot([("red", 40_000)])
-  expect manager.put("/chargers/bay", `{"power_w":12000}`).status() == 200
+  manager = open_depot([("red", 40_000)], power_w: 12_000)
   (ann, bo) = (hire(manager, "ann"), hire(manager, "bo"))
-  anns = book_trip(ann, "09:00", "10:00", 10).text_at("trip.id")
+  anns = id_of(book_trip(ann, "09:00", "10:00", 10))
   expect take_car(ann, anns).status() == 200
-  body = json.object().put("departs", departs).put("returns", returns)
-  bos = bo.post("/trips", body.put("distance_km", distance_km).finish()).text_at("trip.id")
+  bos = id_of(book_trip(bo, departs, returns, distance_km))
   LateCar { manager, ann, bo, anns, bos }
 }
 
@@ -168,7 +166,7 @@ fn LateCar.told(self) -> Text {
 
 test "a car that's 30 minutes late gives up its next trip, in time to charge a spare" {
   with_server(() => {
-    late = late_car(today("16:00"), today("18:00"), 300)
+    late = late_car("16:00", "18:00", 300)
     _ = add_car(late.manager, "blue", 5_000)
     skip_to("10:29:59")
     expect late.told() == "confirmed on red"
@@ -185,7 +183,7 @@ test "a car that's 30 minutes late gives up its next trip, in time to charge a s
 
 test "a car that's less late than that keeps its next trip" {
   with_server(() => {
-    late = late_car(today("16:00"), today("18:00"), 300)
+    late = late_car("16:00", "18:00", 300)
     _ = add_car(late.manager, "blue", 5_000)
     skip_to("10:15")
     expect late.manager.post("/plan", "").status() == 200
@@ -198,7 +196,7 @@ test "a car that's less late than that keeps its next trip" {
 
 test "with no spare, a late car's trip is at risk until the car is back" {
   with_server(() => {
-    late = late_car(today("16:00"), today("18:00"), 300)
+    late = late_car("16:00", "18:00", 300)
     skip_to("10:30")
     expect late.manager.post("/plan", "").text_at("trips_at_risk.0.trip") == late.bos
     expect late.told() == "car_not_back on red"
@@ -210,7 +208,7 @@ test "with no spare, a late car's trip is at risk until the car is back" {
 
 test "a late car's trip is only at risk once it leaves in less than 24 hours" {
   with_server(() => {
-    late = late_car("2027-03-02T11:00:00Z", "2027-03-02T12:00:00Z", 10)
+    late = late_car("02 11:00", "02 12:00", 10)
     _ = add_car(late.manager, "blue", 5_000)
     skip_to("11:00:00")
     expect late.manager.post("/plan", "").status() == 200
@@ -224,15 +222,15 @@ test "a driver who comes in the second that the car is due back gets another" {
   with_server(() => {
     manager = open_depot([("red", 40_000)])
     (ann, bo) = (hire(manager, "ann"), hire(manager, "bo"))
-    first = book_trip(ann, "09:00", "10:00", 10).text_at("trip.id")
-    second = book_trip(bo, "10:00", "11:00", 10).text_at("trip.id")
+    first = id_of(book_trip(ann, "09:00", "10:00", 10))
+    second = id_of(book_trip(bo, "10:00", "11:00", 10))
     _ = take_car(ann, first)
     _ = add_car(manager, "blue", 40_000)
 
     skip_to("10:00")
     taken = take_car(bo, second)
     expect taken.status() == 200
-    expect taken.text_at("trip.car") == "blue" and taken.text_at("plan.as_of") == today("10:00")
+    expect taken.text_at("trip.car") == "blue" and taken.text_at("plan.as_of") == utc("10:00")
     expect ann.get("/trips/{first}").text_at("status") == "overdue"
   })
 }
@@ -272,7 +270,7 @@ test "a driver gets a free car, however many earlier trips are beyond help" {
 test "a trip that nobody takes is missed, and uses no charge" {
   with_server(() => {
     ann = hire(open_depot([("red", 40_000)]), "ann")
-    id = book_trip(ann, "10:00", "11:00", 300).text_at("trip.id")
+    id = id_of(book_trip(ann, "10:00", "11:00", 300))
     skip_to("11:00")
     expect take_car(ann, id).status() == 409
     expect book_trip(ann, "11:00", "12:00", 300).int_at("trip.projected.departure_wh") == 40_000
@@ -284,7 +282,7 @@ test "setting the clock back doesn't promise a car that's out" {
   with_server(() => {
     ann = hire(open_depot([("red", 40_000)]), "ann")
     skip_to("12:00")
-    id = book_trip(ann, "12:00", "13:00", 10).text_at("trip.id")
+    id = id_of(book_trip(ann, "12:00", "13:00", 10))
     _ = take_car(ann, id)
     skip_to("10:00")
     expect book_trip(ann, "10:00", "11:00", 10).text_at("error") == "no_car_free"
@@ -296,7 +294,7 @@ test "canceling a trip frees its car and its charger" {
   with_server(() => {
     manager = open_depot([("red", 4_000)])
     (ann, bo) = (hire(manager, "ann"), hire(manager, "bo"))
-    id = book_trip(ann, "12:00", "13:00", 100).text_at("trip.id")
+    id = id_of(book_trip(ann, "12:00", "13:00", 100))
     expect manager.delete("/cars/red").text_at("error") == "has_trips"
     skip_to("09:30")
     expect bo.post("/trips/{id}/cancel", "").status() == 404
@@ -313,7 +311,7 @@ test "a plan still says to unplug a car, if an earlier one was made in the same 
   with_server(() => {
     manager = open_depot([("red", 4_000)])
     ann = hire(manager, "ann")
-    id = book_trip(ann, "12:00", "13:00", 100).text_at("trip.id")
+    id = id_of(book_trip(ann, "12:00", "13:00", 100))
     skip_to("09:30")
     _ = manager.post("/cars/red/readings", `{"charge_wh":4000}`)
     canceled = ann.post("/trips/{id}/cancel", "")
@@ -326,9 +324,9 @@ test "a plan still says to unplug a car, if an earlier one was made in the same 
 test "nobody is asked to plug in a car that's still out" {
   with_server(() => {
     ann = hire(open_depot([("red", 30_000)]), "ann")
-    first = book_trip(ann, "09:00", "10:00", 100).text_at("trip.id")
+    first = id_of(book_trip(ann, "09:00", "10:00", 100))
     _ = book_trip(ann, "14:00", "16:00", 300)
-    expect take_car(ann, first).text_at("plan.cable_moves.0.at") == today("10:00")
+    expect take_car(ann, first).text_at("plan.cable_moves.0.at") == utc("10:00")
 
     skip_to(each("10:00", "10:30"))
     late = ann.get("/plan")
