@@ -1,7 +1,8 @@
 import tasks
 import server/scenarios { TestClient, anonymous, start }
 import ./scenes {
-  book_trip, hire, id_of, make_account, open_depot, return_car, sign_in_as, take_car, with_server,
+  book_trip, hire, id_of, look_up, make_account, open_depot, return_car, sign_in_as, take_car,
+  with_server,
 }
 
 with scenarios
@@ -38,7 +39,7 @@ test "an employee who is removed is signed out, and their coming trips are cance
     coming = id_of(book_trip(ann, "12:00", "13:00", 10))
     _ = take_car(ann, out)
     expect manager.delete("/employees/{id}").status() == 200
-    expect manager.get("/trips/{coming}").text_at("status") == "canceled"
+    expect look_up(manager, coming) == "canceled until 13:00"
     expect return_car(manager, out, 39_000).status() == 200
     expect ann.post("/logout", "").status() == 401
   })
@@ -63,7 +64,7 @@ test "a manager who is removed loses their access for good, and their coming tri
     (managers, ids) = two_managers()
     removed = managers[1].delete("/employees/{ids[0]}")
     expect removed.status() == 200 and removed.json_at("plan.trips_at_risk") == "[]"
-    expect managers[1].get("/trips/{coming}").text_at("status") == "canceled"
+    expect look_up(managers[1], coming) == "canceled until 13:00"
 
     login = `{"name":"max","password":"max password"}`
     expect leaver.get("/trips").status() == 401 and managers[0].get("/trips").status() == 401

@@ -2,7 +2,8 @@
 import tasks
 import server/scenarios { Reply, TestClient, kill, start }
 import ./scenes {
-  add_car, book_trip, id_of, keep_car, open_office, return_car, skip_to, take_car, utc, with_server,
+  add_car, book_trip, id_of, keep_car, look_up, open_office, refusal, return_car, skip_to, standing,
+  take_car, utc, with_server,
 }
 
 with scenarios
@@ -15,23 +16,13 @@ fn with_red_car(scene: fn(TestClient, TestClient, TestClient)) {
   })
 }
 
-// Returns what a reply says of its trip, as in "confirmed on red until 12:00".
-fn summary(reply: Reply, prefix: Str = "trip.") -> Text {
-  until = reply.text_at("{prefix}returns").trim_prefix("2027-03-01T").trim_suffix(":00Z")
-  "{reply.text_at("{prefix}status")} on {reply.text_at("{prefix}car")} until {until}"
-}
-
-fn look_up(employee: TestClient, id: Str) -> Text { summary(employee.get("/trips/{id}"), "") }
-
-fn refusal(reply: Reply) -> Text { "{reply.status()} {reply.text_at("error")}" }
-
 test "a trip that's extended is only overdue from its new time, even after a restart" {
   with_red_car((_, ann, _) => {
     id = id_of(book_trip(ann, "09:00", "11:00", 50))
     _ = take_car(ann, id)
     skip_to("10:00")
     kept = keep_car(ann, id, "12:29:30")
-    expect kept.status() == 200 and summary(kept) == "under_way on red until 12:30"
+    expect kept.status() == 200 and standing(kept) == "under_way on red until 12:30"
     expect id_of(kept) == id and kept.text_at("trip.departs") == utc("09:00")
     expect kept.int_at("trip.distance_km") == 50
 
@@ -53,8 +44,8 @@ test "an extension may run right up to the car's next departure" {
     expect refusal(keep_car(ann, anns, "14:00:01")) == "409 car_needed"
     expect ann.get("/trips/{anns}").body == trip.body and ann.get("/plan").body == plan.body
 
-    expect summary(keep_car(ann, anns, "12:00")) == "confirmed on red until 12:00"
-    expect summary(keep_car(ann, anns, "14:00")) == "confirmed on red until 14:00"
+    expect standing(keep_car(ann, anns, "12:00")) == "confirmed on red until 12:00"
+    expect standing(keep_car(ann, anns, "14:00")) == "confirmed on red until 14:00"
     expect look_up(bo, bos) == "confirmed on red until 16:00"
     expect bo.get("/trips/{bos}").int_at("projected.departure_wh") == 35_000
     expect refusal(book_trip(manager, "12:00", "13:00", 50)) == "409 no_car_free"
@@ -68,14 +59,14 @@ test "an overdue trip that's extended is under way again, and its car takes book
     bos = id_of(book_trip(bo, "14:00", "16:00", 50))
     skip_to("11:40")
     expect look_up(ann, anns) == "overdue on red until 11:00"
-    expect bo.get("/trips/{bos}").text_at("risk") == "car_not_back"
+    expect look_up(bo, bos) == "at_risk (car_not_back) on red until 16:00"
     expect keep_car(ann, anns, each("11:30", "11:40")).status() == 400
 
     kept = keep_car(ann, anns, "13:00")
-    expect summary(kept) == "under_way on red until 13:00"
+    expect standing(kept) == "under_way on red until 13:00"
     expect look_up(bo, bos) == "confirmed on red until 16:00"
     expect kept.json_at("plan.overdue_cars") == "[]" and kept.json_at("plan.trips_at_risk") == "[]"
-    expect summary(book_trip(manager, "17:00", "18:00", 50)) == "confirmed on red until 18:00"
+    expect standing(book_trip(manager, "17:00", "18:00", 50)) == "confirmed on red until 18:00"
   })
 }
 
@@ -88,7 +79,7 @@ test "no confirmed trip changes cars to make room for an extension" {
     expect look_up(ann, anns) == "confirmed on red until 11:00"
     expect look_up(bo, bos) == "confirmed on red until 16:00"
     _ = bo.post("/trips/{bos}/cancel", "")
-    expect summary(keep_car(ann, anns, "15:00")) == "confirmed on red until 15:00"
+    expect standing(keep_car(ann, anns, "15:00")) == "confirmed on red until 15:00"
   })
 }
 
@@ -138,7 +129,7 @@ test "a trip that's returned, missed or canceled can't be extended" {
     _ = return_car(ann, ids[0], 35_000)
     _ = ann.post("/trips/{ids[2]}/cancel", "")
     skip_to("11:00")
-    expect ann.get("/trips/{ids[1]}").text_at("status") == "missed"
+    expect look_up(ann, ids[1]) == "missed until 11:00"
     for id in ids {
       expect refusal(keep_car(ann, id, "14:00")) == "409 wrong_status"
     }
@@ -166,8 +157,8 @@ test "a trip at risk goes to a spare for an extension, but not for one that's re
     _ = add_car(manager, "blue", 40_000)
     skip_to("11:10")
     expect refusal(keep_car(ann, anns, "15:00")) == "409 car_needed"
-    expect look_up(bo, soon) == "at_risk on red until 12:30"
-    expect summary(keep_car(ann, anns, "13:00")) == "under_way on red until 13:00"
+    expect look_up(bo, soon) == "at_risk (car_not_back) on red until 12:30"
+    expect standing(keep_car(ann, anns, "13:00")) == "under_way on red until 13:00"
     expect look_up(bo, soon) == "confirmed on blue until 12:30"
     expect look_up(bo, later) == "confirmed on red until 16:00"
   })

@@ -6,8 +6,8 @@ import server/saved_state
 import server/scenarios { Reply, TestClient, kill, start }
 import ./main
 import ./scenes {
-  add_car, book_morning, book_trip, hire, hours_body, id_of, is_confirmed_on, is_refused, moves,
-  office_at_six, return_car, sign_in_as, skip_to, status_of, take_car, usual_hours, utc, weekdays,
+  add_car, book_morning, book_trip, hire, hours_body, id_of, is_confirmed_on, is_refused, look_up,
+  moves, office_at_six, return_car, sign_in_as, skip_to, take_car, usual_hours, utc, weekdays,
   with_server,
 }
 
@@ -95,7 +95,7 @@ test "one car has the charger for the night, unless the hours are removed" {
 
     expect office.max.delete("/hours").status() == 200
     expect is_confirmed_on(book_morning(office.bo, 150), "red")
-    expect status_of(office.ann, anns) == "confirmed"
+    expect look_up(office.ann, id_of(anns)) == "confirmed on blue until 02 12:00"
   })
 }
 
@@ -108,7 +108,7 @@ test "cables are swapped at closing time" {
     bos = book_morning(office.bo, 40)
     expect is_confirmed_on(bos, "red") and bos.int_at("trip.projected.departure_wh") == 8_001
     expect moves(bos) == ["01 18:00 +red", "01 19:00 -red +blue", "02 07:00 -blue"]
-    expect status_of(office.ann, anns) == "confirmed"
+    expect look_up(office.ann, id_of(anns)) == "confirmed on blue until 02 12:00"
   })
 }
 
@@ -180,9 +180,9 @@ test "a departure's own plan gives the night to a trip that was waiting for it" 
     anns = id_of(book_trip(office.ann, "01 18:00", "01 21:00", 100))
     bos = book_morning(office.bo, 200)
     _ = office.max.post("/cars/red/readings", `{"charge_wh":20000}`)
-    expect status_of(office.bo, bos) == "at_risk"
+    expect look_up(office.bo, id_of(bos)) == "at_risk (low_charge) on red until 02 12:00"
     expect moves(take_car(office.ann, anns)) == ["01 21:00 +red", "02 07:00 -red"]
-    expect status_of(office.bo, bos) == "confirmed"
+    expect look_up(office.bo, id_of(bos)) == "confirmed on red until 02 12:00"
   })
 }
 
@@ -198,12 +198,12 @@ test "new hours put at risk only the trip whose car can't be plugged in" {
     set = office.max.put("/hours", usual_hours())
     expect set.int_at("plan.trips_at_risk.size") == 1
     expect set.text_at("plan.trips_at_risk.0.trip") == id_of(bos)
-    expect office.bo.get("/trips/{id_of(bos)}").text_at("risk") == "low_charge"
-    expect office.ann.get("/trips/{id_of(anns)}").text_at("car") == "blue"
-    expect status_of(office.ann, anns) == "confirmed" and status_of(office.bo, bos) == "at_risk"
+    expect look_up(office.ann, id_of(anns)) == "confirmed on blue until 02 12:00"
+    expect look_up(office.bo, id_of(bos)) == "at_risk (low_charge) on red until 02 12:00"
 
     _ = office.max.delete("/hours")
-    expect status_of(office.ann, anns) == "confirmed" and status_of(office.bo, bos) == "confirmed"
+    expect look_up(office.ann, id_of(anns)) == "confirmed on blue until 02 12:00"
+    expect look_up(office.bo, id_of(bos)) == "confirmed on red until 02 12:00"
   })
 }
 
@@ -234,9 +234,9 @@ test "a start only makes a new plan if the zone's clock rules have changed" {
     // Any new plan would move Bo's trip off the late car.
     skip_to("01 20:00")
     start([])
-    expect status_of(office.bo, bos) == "at_risk"
+    expect look_up(office.bo, id_of(bos)) == "at_risk (car_not_back) on red until 02 12:00"
     start(["OLD_CLOCKS=1"])
-    expect status_of(office.bo, bos) == "confirmed"
+    expect look_up(office.bo, id_of(bos)) == "confirmed on blue until 02 12:00"
   })
 }
 
@@ -269,7 +269,8 @@ test "hours that leave the office shut leave the cables where they are" {
     skip_to("01 23:00")
     set = office.max.put("/hours", usual_hours())
     expect set.text_at("plan.plugged_in.bay") == "red" and moves(set) == ["02 07:00 -red"]
-    expect set.json_at("plan.trips_at_risk") == "[]" and status_of(office.bo, bos) == "confirmed"
+    expect set.json_at("plan.trips_at_risk") == "[]"
+    expect look_up(office.bo, id_of(bos)) == "confirmed on red until 02 12:00"
   })
 }
 
@@ -283,7 +284,7 @@ test "a car whose driver never comes is on its charger until opening, even after
     start([])
 
     skip_to("02 03:00")
-    expect status_of(office.ann, anns) == "missed"
+    expect look_up(office.ann, id_of(anns)) == "missed until 23:00"
     expect office.ann.get("/plan").text_at("plugged_in.bay") == "blue"
     skip_to("02 07:00")
     expect moves(office.ann.get("/plan"), "cable_moves") == ["02 07:00 -blue"]

@@ -5,8 +5,8 @@ import server/saved_state
 import server/scenarios { Reply, kill, start }
 import ./main
 import ./scenes {
-  Office, add_car, book_morning, book_trip, id_of, is_confirmed_on, keep_car, moves, open_office,
-  return_car, skip_to, status_of, take_car, usual_hours, with_server,
+  Office, add_car, book_morning, book_trip, id_of, is_confirmed_on, keep_car, look_up, moves,
+  open_office, return_car, skip_to, take_car, usual_hours, with_server,
 }
 import ./state { database }
 
@@ -30,8 +30,6 @@ fn Evening.remove_ann(self) -> Reply {
   @office.max.delete("/employees/{@anns.text_at("trip.employee")}")
 }
 
-fn Evening.bos_trip(self) -> Reply { @office.bo.get("/trips/{id_of(@bos)}") }
-
 fn Evening.expect_uncharged(self, reply: Reply, path: Str = "plan.") {
   expect moves(reply, "{path}cable_moves") == []
   expect ["trip", "risk", "shortfall_wh"].map(it => reply.text_at("{path}trips_at_risk.0.{it}"))
@@ -50,8 +48,9 @@ test "a driver who is removed isn't counted on to plug in, but a manager who ret
     skip_to("01 22:00")
     back = return_car(evening.office.max, id_of(evening.anns), 5_000)
     expect back.text_at("plan.plugged_in.bay") == "red"
-    expect evening.bos_trip().text_at("status") == "confirmed"
-    expect evening.bos_trip().int_at("projected.departure_wh") == 32_000
+    expect look_up(evening.office.bo, id_of(evening.bos)) == "confirmed on red until 02 12:00"
+    expect evening.office.bo.get("/trips/{id_of(evening.bos)}").int_at("projected.departure_wh")
+      == 32_000
   })
 }
 
@@ -69,7 +68,7 @@ test "the trip that relied on them moves to a spare" {
     _ = add_car(evening.office.max, "green", 5_000)
     skip_to("01 17:00")
     expect evening.remove_ann().json_at("plan.trips_at_risk") == "[]"
-    expect ["status", "car"].map(it => evening.bos_trip().text_at(it)) == ["confirmed", "green"]
+    expect look_up(evening.office.bo, id_of(evening.bos)) == "confirmed on green until 02 12:00"
   })
 }
 
@@ -83,7 +82,7 @@ test "a car that's due back by day keeps its night, until it's still out at clos
       == "car_needed"
 
     skip_to("01 19:10")
-    expect status_of(evening.office.bo, evening.bos) == "confirmed"
+    expect look_up(evening.office.bo, id_of(evening.bos)) == "confirmed on red until 02 12:00"
     evening.expect_uncharged(
       if each(false, true) {
         book_trip(evening.office.bo, "01 20:00", "01 21:00", 1)

@@ -111,16 +111,30 @@ pub fn keep_car(employee: TestClient, trip_id: Str, until: Str) -> Reply {
   employee.post("/trips/{trip_id}/extend", json.object().put("returns", utc(until)).finish())
 }
 
-pub fn is_refused(reply: Reply) -> Bool {
-  reply.status() == 409 and reply.text_at("error") == "no_charging_time"
-}
+// Returns a refusal's status and code, as in "409 car_needed".
+pub fn refusal(reply: Reply) -> Text { "{reply.status()} {reply.text_at("error")}" }
+
+pub fn is_refused(reply: Reply) -> Bool { refusal(reply) == "409 no_charging_time" }
 
 pub fn is_confirmed_on(reply: Reply, car: Str) -> Bool {
-  reply.text_at("trip.status") == "confirmed" and reply.text_at("trip.car") == car
+  standing(reply).starts_with("confirmed on {car} until ")
 }
 
-pub fn status_of(employee: TestClient, booked: Reply) -> Text {
-  employee.get("/trips/{booked.text_at("trip.id")}").text_at("status")
+data ShownTrip is Json { status: Text, risk: Text?, car: Text?, returns: Text }
+
+fn ShownTrip.standing(self) -> Text {
+  (risk, car) = (@risk.map(it => " ({it})"), @car.map(it => " on {it}"))
+  until = @returns.trim_prefix("2027-03-").trim_prefix("01T").trim_suffix(":00Z").replace("T", " ")
+  "{@status}{risk else ""}{car else ""} until {until}"
+}
+
+// Returns how the trip in a change's reply stands, as in "confirmed on red until 12:00" or
+// "at_risk (low_charge) on red until 02 12:00".
+pub fn standing(reply: Reply) -> Text { json.decode<ShownTrip>(reply.json_at("trip")).standing() }
+
+// Returns how a trip stands now, in the same words.
+pub fn look_up(viewer: TestClient, trip_id: Str) -> Text {
+  json.decode<ShownTrip>(viewer.get("/trips/{trip_id}").body).standing()
 }
 
 data ListedMove is Json { at: Text, unplug: Text?, plug_in: Text? }

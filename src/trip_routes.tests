@@ -3,7 +3,8 @@ import server/saved_state
 import server/scenarios { TestClient }
 import ./samples { add_trip, hour, hours, parked }
 import ./scenes {
-  add_car, book_trip, hire, id_of, open_depot, return_car, skip_to, take_car, utc, with_server,
+  add_car, book_trip, hire, id_of, look_up, open_depot, return_car, skip_to, take_car, utc,
+  with_server,
 }
 
 with scenarios
@@ -114,9 +115,9 @@ test "the next driver is told that a car is late, and gets another if there is o
     _ = take_car(ann, first)
 
     skip_to("10:30")
-    expect ann.get("/trips/{first}").text_at("status") == "overdue"
+    expect look_up(ann, first) == "overdue on red until 10:00"
     expect bo.get("/plan").json_at("overdue_cars") == `["red"]`
-    expect bo.get("/trips/{second}").text_at("risk") == "car_not_back"
+    expect look_up(bo, second) == "at_risk (car_not_back) on red until 12:00"
     expect take_car(bo, second).text_at("error") == "car_not_back"
     _ = add_car(manager, "blue", 40_000)
     expect take_car(bo, second).text_at("trip.car") == "blue"
@@ -133,15 +134,15 @@ test "for its first 30 minutes, a plan counts on an overdue car coming back at o
     _ = add_car(manager, "blue", 20_000)
 
     skip_to("10:29")
-    expect ann.get("/trips/{second}").text_at("risk") == "low_charge"
+    expect look_up(ann, second) == "at_risk (low_charge) on red until 16:00"
     expect manager.post("/plan", "").json_at("trips_at_risk") == "[]"
-    expect ann.get("/trips/{second}").text_at("car") == "red"
+    expect look_up(ann, second) == "confirmed on red until 16:00"
 
     // The spare then gets the charger that was kept for the late car.
     skip_to("10:30")
     moved = manager.post("/plan", "")
     expect moved.json_at("trips_at_risk") == "[]" and moved.text_at("plugged_in.bay") == "blue"
-    expect ann.get("/trips/{second}").text_at("car") == "blue"
+    expect look_up(ann, second) == "confirmed on blue until 16:00"
   })
 }
 
@@ -157,23 +158,16 @@ fn late_car(departs: Str, returns: Str, distance_km: Int) -> LateCar {
   LateCar { manager, ann, bo, anns, bos }
 }
 
-// Returns what Bo is told of that trip: its status or its risk, and its car.
-fn LateCar.told(self) -> Text {
-  trip = @bo.get("/trips/{@bos}")
-  field = if trip.text_at("status") == "at_risk" { "risk" } else { "status" }
-  "{trip.text_at(field)} on {trip.text_at("car")}"
-}
-
 test "a car that's 30 minutes late gives up its next trip, in time to charge a spare" {
   with_server(() => {
     late = late_car("16:00", "18:00", 300)
     _ = add_car(late.manager, "blue", 5_000)
     skip_to("10:29:59")
-    expect late.told() == "confirmed on red"
+    expect look_up(late.bo, late.bos) == "confirmed on red until 18:00"
     skip_to("10:30:00")
-    expect late.told() == "car_not_back on red"
+    expect look_up(late.bo, late.bos) == "at_risk (car_not_back) on red until 18:00"
     expect late.manager.post("/plan", "").text_at("plugged_in.bay") == "blue"
-    expect late.told() == "confirmed on blue"
+    expect look_up(late.bo, late.bos) == "confirmed on blue until 18:00"
 
     skip_to("16:00")
     taken = take_car(late.bo, late.bos)
@@ -187,10 +181,10 @@ test "a car that's less late than that keeps its next trip" {
     _ = add_car(late.manager, "blue", 5_000)
     skip_to("10:15")
     expect late.manager.post("/plan", "").status() == 200
-    expect late.told() == "confirmed on red"
+    expect look_up(late.bo, late.bos) == "confirmed on red until 18:00"
     skip_to("10:20")
     expect return_car(late.ann, late.anns, 39_000).status() == 200
-    expect late.told() == "confirmed on red"
+    expect look_up(late.bo, late.bos) == "confirmed on red until 18:00"
   })
 }
 
@@ -199,10 +193,10 @@ test "with no spare, a late car's trip is at risk until the car is back" {
     late = late_car("16:00", "18:00", 300)
     skip_to("10:30")
     expect late.manager.post("/plan", "").text_at("trips_at_risk.0.trip") == late.bos
-    expect late.told() == "car_not_back on red"
+    expect look_up(late.bo, late.bos) == "at_risk (car_not_back) on red until 18:00"
     skip_to("12:00")
     expect return_car(late.ann, late.anns, 39_000).status() == 200
-    expect late.told() == "confirmed on red"
+    expect look_up(late.bo, late.bos) == "confirmed on red until 18:00"
   })
 }
 
@@ -212,9 +206,9 @@ test "a late car's trip is only at risk once it leaves in less than 24 hours" {
     _ = add_car(late.manager, "blue", 5_000)
     skip_to("11:00:00")
     expect late.manager.post("/plan", "").status() == 200
-    expect late.told() == "confirmed on red"
+    expect look_up(late.bo, late.bos) == "confirmed on red until 02 12:00"
     skip_to("11:00:01")
-    expect late.told() == "car_not_back on red"
+    expect look_up(late.bo, late.bos) == "at_risk (car_not_back) on red until 02 12:00"
   })
 }
 
@@ -231,7 +225,7 @@ test "a driver who comes in the second that the car is due back gets another" {
     taken = take_car(bo, second)
     expect taken.status() == 200
     expect taken.text_at("trip.car") == "blue" and taken.text_at("plan.as_of") == utc("10:00")
-    expect ann.get("/trips/{first}").text_at("status") == "overdue"
+    expect look_up(ann, first) == "overdue on red until 10:00"
   })
 }
 
@@ -274,7 +268,7 @@ test "a trip that nobody takes is missed, and uses no charge" {
     skip_to("11:00")
     expect take_car(ann, id).status() == 409
     expect book_trip(ann, "11:00", "12:00", 300).int_at("trip.projected.departure_wh") == 40_000
-    expect ann.get("/trips/{id}").text_at("status") == "missed"
+    expect look_up(ann, id) == "missed until 11:00"
   })
 }
 

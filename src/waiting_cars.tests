@@ -1,8 +1,8 @@
 // Scenes in which the car on the charger could wait, and another can't.
 import server/scenarios { Reply, TestClient }
 import ./scenes {
-  Office, add_car, book_trip, id_of, is_confirmed_on, is_refused, keep_car, open_office, return_car,
-  skip_to, take_car, usual_hours, with_server,
+  Office, add_car, book_trip, id_of, is_confirmed_on, is_refused, keep_car, look_up, open_office,
+  return_car, skip_to, take_car, usual_hours, with_server,
 }
 
 with scenarios
@@ -17,12 +17,6 @@ fn book_blue(office: Office, driver: TestClient, departs: Str, returns: Str) -> 
   booked
 }
 
-// Returns how a booked trip stands now, as in "confirmed on red".
-fn look_up(office: Office, booked: Reply) -> Text {
-  trip = office.max.get("/trips/{id_of(booked)}")
-  "{trip.text_at("status")} on {trip.text_at("car")}"
-}
-
 fn has_no_risk(reply: Reply) -> Bool { reply.json_at("plan.trips_at_risk") == "[]" }
 
 test "after a low reading, a car that leaves on Wednesday gives up Monday morning" {
@@ -33,8 +27,11 @@ test "after a low reading, a car that leaves on Wednesday gives up Monday mornin
     first = book_trip(office.ann, "01 13:00", "04 09:00", 50)
     second = book_trip(office.ann, "04 09:00", "04 11:00", 100)
     expect has_no_risk(office.max.post("/cars/red/readings", `{"charge_wh":10000}`))
-    expect [bos, first, second].map(it => look_up(office, it))
-      == ["confirmed on blue", "confirmed on red", "confirmed on red"]
+    expect [bos, first, second].map(it => look_up(office.max, id_of(it))) == [
+      "confirmed on blue until 04 17:00",
+      "confirmed on red until 04 09:00",
+      "confirmed on red until 04 11:00",
+    ]
   })
 }
 
@@ -72,7 +69,7 @@ fn come_back_low(office: Office, blue_departs: Str, blue_returns: Str) -> (Reply
   maxs = book_blue(office, office.max, blue_departs, blue_returns)
   skip_to("01 10:00")
   back = return_car(office.ann, anns, 3_000)
-  expect look_up(office, maxs) == "confirmed on blue"
+  expect look_up(office.max, id_of(maxs)) == "confirmed on blue until {blue_returns}"
   (back, office.bo.get("/trips/{bos}"))
 }
 
