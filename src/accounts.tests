@@ -1,8 +1,8 @@
 import tasks
-import server/scenarios { TestClient, anonymous, start }
+import server/scenarios { Reply, TestClient, anonymous, start }
 import ./scenes {
-  book_trip, hire, id_of, look_up, make_account, open_depot, return_car, sign_in_as, take_car,
-  with_server,
+  book_trip, hire, id_of, look_up, make_account, open_depot, open_office, return_car, sign_in_as,
+  take_car, with_server,
 }
 
 with scenarios
@@ -17,6 +17,30 @@ test "only a manager adds employees" {
     expect manager.post("/employees", bo).status() == 201
     expect manager.post("/employees", bo).status() == 409
     expect manager.get("/employees").int_at("employees.size") == 3
+  })
+}
+
+// Returns each name on a page, and whether it's a manager's.
+fn people(page: Reply) -> List<(Text, Bool)> {
+  json.decode<List<EmployeeView>>(page.json_at("employees")).map(it => (it.name, it.is_manager))
+}
+
+test "the employees are listed in pages, each of them once" {
+  with_server(() => {
+    manager = open_office([("red", 40_000)], power_w: 6_000).max
+    first = manager.get("/employees?limit=2")
+    last = manager.get("/employees?limit=2&from={first.text_at("next").percent_encode()}")
+    expect people(first).size == 2 and not last.body.contains(`"next"`)
+    expect (people(first) + people(last)).sorted() == [("ann", false), ("bo", false), ("max", true)]
+  })
+}
+
+test "logging out ends only the session whose token is sent" {
+  with_server(() => {
+    first = open_office([("red", 40_000)], power_w: 6_000).ann
+    second = sign_in_as("ann")
+    _ = first.post("/logout", "")
+    expect first.get("/plan").status() == 401 and second.get("/plan").status() == 200
   })
 }
 

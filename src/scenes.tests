@@ -147,3 +147,10 @@ pub fn moves(reply: Reply, path: Str = "plan.cable_moves") -> List<Text> {
     "{move.at[8..16].replace("T", " ")}{unplug else ""}{plug_in else ""}"
   })
 }
+
+data ListedRisk is Json { trip: Text, risk: Text, shortfall_wh: Int }
+
+// Returns the trips at risk in a reply's plan, each as its id, its risk and its shortfall.
+pub fn risks(reply: Reply, path: Str = "plan.trips_at_risk") -> List<(Text, Text, Int)> {
+  json.decode<List<ListedRisk>>(reply.json_at(path)).map(it => (it.trip, it.risk, it.shortfall_wh))
+}

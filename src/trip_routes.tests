@@ -1,10 +1,10 @@
 import tasks
 import server/saved_state
-import server/scenarios { TestClient }
+import server/scenarios { Reply, TestClient }
 import ./samples { add_trip, hour, hours, parked }
 import ./scenes {
-  add_car, book_trip, hire, id_of, look_up, open_depot, return_car, skip_to, take_car, utc,
-  with_server,
+  add_car, book_trip, hire, id_of, is_confirmed_on, look_up, open_depot, open_office, refusal,
+  return_car, risks, skip_to, take_car, utc, with_server,
 }
 
 with scenarios
@@ -330,5 +330,70 @@ test "nobody is asked to plug in a car that's still out" {
     expect back.text_at("plan.cable_moves.0.at") == back.text_at("plan.as_of")
     expect back.text_at("plan.cable_moves.0.plug_in") == "red"
     expect back.text_at("plan.plugged_in.bay") == "red"
+  })
+}
+
+// Returns the departure of each trip on a page.
+fn departures(page: Reply) -> List<Text> {
+  List.filled_by(page.int_at("trips.size"), at => page.text_at("trips.{at}.departs"))
+}
+
+test "trips are listed in pages, with the latest booked first" {
+  with_server(() => {
+    office = open_office([("red", 40_000)], power_w: 6_000)
+    for clock in [10, 12, 14] {
+      _ = book_trip(office.ann, "{clock}:00", "{clock + 1}:00", 10)
+    }
+
+    _ = book_trip(office.bo, "16:00", "17:00", 10)
+
+    first = office.ann.get("/trips?limit=2")
+    expect departures(first) == [utc("14:00"), utc("12:00")]
+    last = office.ann.get("/trips?limit=2&from={first.text_at("next").percent_encode()}")
+    expect departures(last) == [utc("10:00")] and not last.body.contains(`"next"`)
+    expect departures(office.max.get("/trips?limit=2")) == [utc("16:00"), utc("14:00")]
+    expect [200, 0, 201].map(it => office.ann.get("/trips?limit={it}").status()) == [200, 400, 400]
+  })
+}
+
+test "a departure may be five minutes past, and no more" {
+  with_server(() => {
+    ann = open_office([("red", 40_000)], power_w: 6_000).ann
+    skip_to("09:00:00")
+    refused = book_trip(ann, "08:54:59", "10:00", 10)
+    expect refused.status() == 400 and refused.text_at("field") == "departs"
+    booked = book_trip(ann, "08:55:00", "10:00", 10)
+    expect is_confirmed_on(booked, "red") and booked.text_at("trip.departs") == utc("08:55:00")
+  })
+}
+
+test "a trip that's only at risk for a later one's sake leaves without accepting a low charge" {
+  with_server(() => {
+    office = open_office([("red", 40_000)], power_w: 6_000)
+    anns = id_of(book_trip(office.ann, "10:00", "11:00", 10))
+    bos = id_of(book_trip(office.bo, "11:00", "12:00", 300))
+    _ = office.max.delete("/chargers/bay")
+    reading = office.max.post("/cars/red/readings", `{"charge_wh":10000}`)
+    expect risks(reading) == [(anns, "later_trip_short", 0), (bos, "low_charge", 25_001)]
+    skip_to("10:00")
+    expect take_car(office.ann, anns).status() == 200
+  })
+}
+
+test "nobody leaves in a car that's out of service, until it's put back" {
+  with_server(() => {
+    office = open_office([("red", 40_000)], power_w: 6_000)
+    id = id_of(book_trip(office.ann, "10:00", "11:00", 10))
+    _ = office.max.patch("/cars/red", `{"in_service":false}`)
+    expect look_up(office.ann, id) == "at_risk (car_out_of_service) on red until 11:00"
+
+    skip_to("10:00")
+    for query in ["", "?accept_low_charge=true"] {
+      expect refusal(office.ann.post("/trips/{id}/depart{query}", "")) == "409 car_out_of_service"
+    }
+
+    _ = office.max.patch("/cars/red", `{"in_service":true}`)
+    expect look_up(office.ann, id) == "confirmed on red until 11:00"
+    expect take_car(office.ann, id).status() == 200
   })
 }
