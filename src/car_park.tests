@@ -417,16 +417,25 @@ test "that holds on a busy day too" (seed: u16, events: List<Event>) {
   play(day + events, is_rush: each(false, true))
 }
 
-// Times are in quarters of an hour here, so that things often happen just as the office shuts or
-// opens, or a trip is due.
-test "and through a night with drivers who are early, late or never come" (seed: u32) {
+// Plays ten rounds with hours set. Each has two bookings of up to `most_quarters`, a wait, and what
+// `draw_more` adds. Times are in quarters of an hour here, so that things often happen just as the
+// office shuts or opens, or a trip is due.
+fn play_night(seed: u32, most_quarters: Int, draw_more: fn(edit random.Rng, edit List<Event>)) {
   var rng = random.new(seed), day: List<Event> = [:set_hours(rng.below(3))]
   for _ in 0..10 {
     for _ in 0..2 {
-      day.push(:book(450 * rng.below(16), 899 + 900 * rng.below(6), 1 + rng.below(80)))
+      day.push(:book(450 * rng.below(16), 899 + 900 * rng.below(most_quarters), 1 + rng.below(80)))
     }
 
     day.push(:wait(900 * rng.below(4)))
+    draw_more(edit rng, edit day)
+  }
+
+  play(day, is_rush: rng.below(4) > 0)
+}
+
+test "promises hold through a night with drivers who are early, late or never come" (seed: u32) {
+  play_night(seed, most_quarters: 6, (rng, day) => {
     pick: Pick = rng.below(3)
     if rng.below(4) > 0 { day.push(:take_cars(rng.below(2) == 0)) }
     if rng.below(2) == 0 { day.push(:read(rng.below(3), rng.below(50))) }
@@ -439,44 +448,26 @@ test "and through a night with drivers who are early, late or never come" (seed:
       8 => day.push(:set_battery(pick, 8_000 + rng.below(30_000), 1 + rng.below(30_000)))
       else => {}
     }
-  }
-
-  play(day, is_rush: rng.below(4) > 0)
+  })
 }
 
-test "and through a night of meetings that run over" (seed: u32) {
-  var rng = random.new(seed), day: List<Event> = [:set_hours(rng.below(3))]
-  for _ in 0..10 {
-    for _ in 0..2 {
-      day.push(:book(450 * rng.below(16), 899 + 900 * rng.below(4), 1 + rng.below(80)))
-    }
-
-    day.push(:wait(900 * rng.below(4)))
+test "promises hold through a night of meetings that run over" (seed: u32) {
+  play_night(seed, most_quarters: 4, (rng, day) => {
     if rng.below(4) > 0 { day.push(:take_cars(rng.below(2) == 0)) }
     for _ in 0..2 { day.push(:extend(rng.below(3), 899 + 900 * rng.below(4))) }
     day.push(:read(rng.below(3), rng.below(50)))
     if rng.below(8) == 0 { day.push(:set_hours(rng.below(3))) }
-  }
-
-  play(day, is_rush: rng.below(4) > 0)
+  })
 }
 
-test "and through a night on which drivers are removed while they're out" (seed: u32) {
-  var rng = random.new(seed), day: List<Event> = [:set_hours(rng.below(3))]
-  for _ in 0..10 {
-    for _ in 0..2 {
-      day.push(:book(450 * rng.below(16), 899 + 900 * rng.below(6), 1 + rng.below(80)))
-    }
-
-    day.push(:wait(900 * rng.below(4)))
+test "promises hold through a night on which drivers are removed while they're out" (seed: u32) {
+  play_night(seed, most_quarters: 6, (rng, day) => {
     day.push(:take_cars(true))
     day.push(:remove_driver(rng.below(3)))
     if rng.below(3) == 0 { day.push(:extend(rng.below(3), 899 + 900 * rng.below(4))) }
     if rng.below(2) == 0 { day.push(:read(rng.below(3), rng.below(50))) }
     if rng.below(8) == 0 { day.push(:set_hours(rng.below(3))) }
-  }
-
-  play(day, is_rush: rng.below(4) > 0)
+  })
 }
 
 test "a battery that's enlarged just after it fills up is no fuller than it was" {

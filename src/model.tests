@@ -358,26 +358,32 @@ fn is_not_back_for(car: Car, departs: Moment, clock: Int) -> Bool {
   minutes_late >= 0 and departs < minute(clock + if minutes_late < 30 { 60 } else { 24 * 60 })
 }
 
-fn Day.act_on(edit self, pick: Pick, event: Event) {
-  edit car = @cars.get(car_names[pick]) else panic("it's one of the three")
-  next = forecast.outlooks(car, minute(@clock)).first().map(it => (copy it.trip, it.span))
-  match event {
-    :toggle_service(_) => car.in_service = not car.in_service
-    :read(_, percent) => {
-      if next is some((trip, _)) and trip.has_left {
-        car.remove_trip(trip.id)
-        _ = @open_trips.swap_remove(trip.id)
-        @just_back = car_names[pick]
-      }
+fn Day.car(self, pick: Pick) -> edit Car {
+  @cars.get(car_names[pick]) else panic("it's one of the three")
+}
 
-      car.record_reading(car.battery.capacity_wh * percent / 100, minute(@clock))
-    }
-    :set_battery(_, which) => car.set_battery(other_batteries[which], minute(@clock))
-    else => if next is some((trip, _)) and not trip.has_left {
-      car.remove_trip(trip.id)
-      _ = @open_trips.swap_remove(trip.id)
-    }
-  }
+// Ends a car's first trip, if it has one that has left or hasn't, as `has_left` says. Returns
+// whether it did.
+fn Day.end_first_trip(edit self, pick: Pick, has_left: Bool) -> Bool {
+  trip = copy (forecast.outlooks(@car(pick), minute(@clock)).first() else return false).trip
+  if trip.has_left != has_left { return false }
+  @car(pick).remove_trip(trip.id)
+  _ = @open_trips.swap_remove(trip.id)
+  true
+}
+
+fn Day.cancel(edit self, pick: Pick) { _ = @end_first_trip(pick, has_left: false) }
+
+fn Day.read(edit self, pick: Pick, percent: Percent) {
+  if @end_first_trip(pick, has_left: true) { @just_back = car_names[pick] }
+  edit car = @car(pick)
+  car.record_reading(car.battery.capacity_wh * percent / 100, minute(@clock))
+}
+
+fn Day.toggle_service(edit self, pick: Pick) { @car(pick).in_service = not @car(pick).in_service }
+
+fn Day.set_battery(edit self, pick: Pick, which: Pick) {
+  @car(pick).set_battery(other_batteries[which], minute(@clock))
 }
 
 fn cars_in(state: State) -> Map<Text, Car> { Map.of_pairs(state.cars.all().to_list()) }
@@ -555,8 +561,10 @@ fn play(percent: Percent, events: [Event]) -> Day {
       :remove_charger(is_fast) => day.chargers.retain(it => (it.0 == "fast") != is_fast)
       :depart(pick, accepts_low_charge) => day.depart(car_names[pick], accepts_low_charge)
       :extend(pick, which, quarters) => day.extend(car_names[pick], which, quarters)
-      :read(pick, _) | :cancel(pick) | :toggle_service(pick) | :set_battery(pick, _) =>
-        day.act_on(pick, event)
+      :read(pick, reading) => day.read(pick, reading)
+      :cancel(pick) => day.cancel(pick)
+      :toggle_service(pick) => day.toggle_service(pick)
+      :set_battery(pick, which) => day.set_battery(pick, which)
     }
 
     day.replan()
@@ -630,10 +638,7 @@ test "a driver is only held up if no car can go, whatever the plan has missed" (
   var day = play(40 + rng.below(60), bookings)
   for _ in 0..6 {
     pick: Pick = rng.below(3)
-    day.act_on(
-      pick,
-      if rng.below(3) == 0 { :toggle_service(pick) } else { :read(pick, rng.below(60)) },
-    )
+    if rng.below(3) == 0 { day.toggle_service(pick) } else { day.read(pick, rng.below(60)) }
     day.clock += rng.below(3) * 15
     day.cars = Fleet(day.cars, day.chargers, minute(day.clock)).cars
     for name in car_names { day.depart(name, rng.below(2) == 0) }

@@ -1,30 +1,6 @@
-import ./samples { add_trip, hour, hours, parked }
+import ./samples { add_trip, busy_fleet, hour, hours, parked }
 import ./state { Charger }
 import ./turns { Turn, Turns }
-
-// Twenty cars have 4,000 trips from tomorrow on. Forty long trips leave in an hour, and Ann's short
-// one in three. Every trip is confirmed.
-fn busy_fleet() -> State {
-  var state = State {}, anns = parked(40_000)
-  for number in 0..20 {
-    var car = parked(30_000)
-    for at in 24..224 {
-      add_trip(edit car, "later {number} {at}", hours(at, at + 1), 1)
-    }
-
-    state.cars.put("free{number.zero_pad(2)}", car)
-  }
-
-  for number in 0..40 {
-    var car = parked(40_000)
-    add_trip(edit car, "long {number}", hours(1, 9), 300)
-    state.cars.put("flat{number.zero_pad(2)}", car)
-  }
-
-  add_trip(edit anns, "short", hours(3, 4), 10)
-  state.cars.put("anns", anns)
-  state
-}
 
 fn read_as_flat(edit state: State, name: Str) {
   _ = revise(edit state, hour(0), draft => {
@@ -34,7 +10,7 @@ fn read_as_flat(edit state: State, name: Str) {
 
 test "five plans get round to a trip behind forty that can't be helped" {
   set_time_limit(120s)
-  var state = busy_fleet(), now = hour(0)
+  var state = busy_fleet(40_000, long: hours(1, 9), short: hours(3, 4)), now = hour(0)
   for number in 0..40 { read_as_flat(edit state, "flat{number.zero_pad(2)}") }
   read_as_flat(edit state, "anns")
 
@@ -53,7 +29,7 @@ test "five plans get round to a trip behind forty that can't be helped" {
 // those takes a long search, which is wasted.
 test "five plans are enough for that with a busy charger too" {
   set_time_limit(120s)
-  var state = busy_fleet()
+  var state = busy_fleet(40_000, long: hours(1, 9), short: hours(3, 4))
   state.chargers.put("bay", Charger { power_w: 12_000 })
   for name in state.cars.all().keys() {
     if not name.starts_with("free") {

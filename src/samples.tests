@@ -4,6 +4,7 @@ import ./battery { Battery, Kilometers, WattHours, Watts }
 import ./car { Car, Session, Trip }
 import ./office_hours { ClockTime, Day, Hours, Nights, Week }
 import ./staffing { Staffing }
+import ./state { State }
 import ./timeline { Span }
 
 pub const sample_battery = Battery {
@@ -34,6 +35,31 @@ pub fn add_session(edit car: Car, charger: Str, span: Span, power_w: Watts) {
   car.steps.add(span, :session(Session { charger, power_w }))
 }
 
+// A fleet that's too much for one plan's search. Twenty free cars have 4,000 trips from tomorrow
+// on. Forty cars have a long trip each, which no free car has the charge for, and Ann's has a short
+// one. Those forty-one cars hold `charge_wh`, and there are no chargers.
+pub fn busy_fleet(charge_wh: WattHours, long: Span, short: Span) -> State {
+  var state = State {}, anns = parked(charge_wh)
+  for number in 0..20 {
+    var car = parked(30_000)
+    for at in 24..224 {
+      add_trip(edit car, "later {number} {at}", hours(at, at + 1), 1)
+    }
+
+    state.cars.put("free{number.zero_pad(2)}", car)
+  }
+
+  for number in 0..40 {
+    var car = parked(charge_wh)
+    add_trip(edit car, "long {number}", long, 300)
+    state.cars.put("flat{number.zero_pad(2)}", car)
+  }
+
+  add_trip(edit anns, "short", short, 10)
+  state.cars.put("anns", anns)
+  state
+}
+
 // The same hours on every day of the week.
 pub fn daily(opens: ClockTime, closes: ClockTime, zone_name: Str = "UTC") -> Hours {
   day: Day = [opens, closes]
@@ -43,7 +69,8 @@ pub fn daily(opens: ClockTime, closes: ClockTime, zone_name: Str = "UTC") -> Hou
   }
 }
 
-// Whether a moment is staffed, in the ticket's words. It calls nothing in office_hours.stet.
+// Whether a moment is staffed, by the clock on the office's wall. It calls nothing in
+// office_hours.stet.
 pub fn is_staffed_by(staffed: Hours?, moment: Moment) -> Bool {
   Hours { zone: name, week, holidays } = staffed else return true
   wall = (tzdata.load(name) else panic("that isn't a zone")).to_local(moment)

@@ -1,7 +1,7 @@
 import tasks
 import server/saved_state
 import server/scenarios { Reply, TestClient }
-import ./samples { add_trip, hour, hours, parked }
+import ./samples { busy_fleet, hour, hours }
 import ./scenes {
   add_car, book_trip, hire, id_of, is_confirmed_on, look_up, open_depot, open_office, refusal,
   return_car, risks, skip_to, take_car, utc, with_server,
@@ -229,36 +229,12 @@ test "a driver who comes in the second that the car is due back gets another" {
   })
 }
 
-// Forty long trips are due that no car has the charge for, and twenty cars are free for a short
-// one.
-fn morning_after_a_power_cut() -> State {
-  var state = State {}
-  for number in 0..40 {
-    var car = parked(0)
-    add_trip(edit car, "long {number}", hours(0, 9), 300)
-    state.cars.put("flat-{number}", car)
-  }
-
-  for number in 0..20 {
-    var car = parked(30_000)
-    for at in 24..224 {
-      add_trip(edit car, "later {number} {at}", hours(at, at + 1), 1)
-    }
-
-    state.cars.put("free-{number}", car)
-  }
-
-  state
-}
-
 test "a driver gets a free car, however many earlier trips are beyond help" {
-  var state = morning_after_a_power_cut(), flat = parked(0)
-  add_trip(edit flat, "short", hours(1, 2), 10)
-  state.cars.put("anns", flat)
+  var state = busy_fleet(0, long: hours(0, 9), short: hours(1, 2))
   state.bookings.put("short", Private("ann", Booking { span: hours(1, 2), distance_km: 10 }))
 
   ann = access.writer_for(saved_state.fake_tx("ann", hour(1)))
-  expect start_trip(edit state, ann, "short", false, hour(1)).trip.car == "free-0"
+  expect start_trip(edit state, ann, "short", false, hour(1)).trip.car == "free00"
 }
 
 test "a trip that nobody takes is missed, and uses no charge" {
