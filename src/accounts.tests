@@ -130,7 +130,7 @@ test "of two managers who remove each other at once, exactly one succeeds and st
   })
 }
 
-test "a manager is left after that, whatever fails" {
+test "a manager is left after two remove each other at once, whatever fails" {
   with_server(() => {
     (managers, ids) = two_managers()
     replies = simulate(() => tasks.map_index(2, i => managers[i].delete("/employees/{ids[1 - i]}")))

@@ -401,7 +401,7 @@ test "a driver who is told that a trip is confirmed gets the charge for it" (eve
   play(events, is_rush: each(false, true))
 }
 
-test "that holds on a busy day too" (seed: u16, events: List<Event>) {
+test "on a busy day, each confirmed trip gets its charge" (seed: u16, events: List<Event>) {
   var rng = random.new(seed), day = List<Event>()
   for round in 0..4 {
     for _ in 0..3 {
@@ -434,7 +434,7 @@ fn play_night(seed: u32, most_quarters: Int, draw_more: fn(edit random.Rng, edit
   play(day, is_rush: rng.below(4) > 0)
 }
 
-test "promises hold through a night with drivers who are early, late or never come" (seed: u32) {
+test "confirmed trips get their charge at night, if drivers are early, late or absent" (seed: u32) {
   play_night(seed, most_quarters: 6, (rng, day) => {
     pick: Pick = rng.below(3)
     if rng.below(4) > 0 { day.push(:take_cars(rng.below(2) == 0)) }
@@ -451,7 +451,7 @@ test "promises hold through a night with drivers who are early, late or never co
   })
 }
 
-test "promises hold through a night of meetings that run over" (seed: u32) {
+test "confirmed trips get their charge through a night of meetings that run over" (seed: u32) {
   play_night(seed, most_quarters: 4, (rng, day) => {
     if rng.below(4) > 0 { day.push(:take_cars(rng.below(2) == 0)) }
     for _ in 0..2 { day.push(:extend(rng.below(3), 899 + 900 * rng.below(4))) }
@@ -460,7 +460,7 @@ test "promises hold through a night of meetings that run over" (seed: u32) {
   })
 }
 
-test "promises hold through a night on which drivers are removed while they're out" (seed: u32) {
+test "confirmed trips get their charge at night, if drivers are removed while out" (seed: u32) {
   play_night(seed, most_quarters: 6, (rng, day) => {
     day.push(:take_cars(true))
     day.push(:remove_driver(rng.below(3)))

@@ -25,7 +25,7 @@ test "a car charges as soon as it can, at the lower of its power and the charger
   expect sessions(car) == [("rapid", minutes(0, 61))]  // An hour would end exactly on the reserve.
 }
 
-test "it fits around another car's time" {
+test "a car's charging fits around another car's time" {
   var car = parked(4_001), depot = Depot([("a", 6_000)])
   give_to_another(edit depot, "a", hours(1, 2))
   add_trip(edit car, "t", hours(3, 4), 120)
@@ -33,7 +33,7 @@ test "it fits around another car's time" {
   expect sessions(car) == [("a", hours(0, 1)), ("a", hours(2, 3))]
 }
 
-test "it charges before an earlier trip when there's no time after it" {
+test "a car charges before an earlier trip when there's no time after it" {
   var car = parked(10_001)
   add_trip(edit car, "first", hours(2, 3), 60)
   add_trip(edit car, "second", hours(3, 4), 60)
@@ -49,7 +49,7 @@ test "a full battery can't be given more, however much time there is" {
   expect sessions(car) == [("a", hours(0, 1))]
 }
 
-test "it waits for one long session, unless it's told to be fastest" {
+test "a car waits for one long session, unless it's told to be fastest" {
   var car = parked(4_001), depot = Depot([("slow", 6_000), ("fast", 12_000)])
   give_to_another(edit depot, "fast", minutes(30, 300))
   add_trip(edit car, "t", hours(3, 4), 120)

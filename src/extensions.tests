@@ -94,7 +94,7 @@ test "a manager may extend someone's trip, and another employee may not" {
   })
 }
 
-test "the new return has to be later than the old, and within 366 days" {
+test "an extension's new return has to be later than the old, and within 366 days" {
   with_red_car((_, ann, _) => {
     id = id_of(book_trip(ann, "10:00", "11:00", 50))
     expect keep_car(ann, id, "10:30").status() == 400 and keep_car(ann, id, "11:00").status() == 400
@@ -106,7 +106,7 @@ test "the new return has to be later than the old, and within 366 days" {
   })
 }
 
-test "those limits hold to a fraction of a second" {
+test "the limits on an extension's new return hold to a fraction of a second" {
   with_red_car((_, ann, _) => {
     id = id_of(book_trip(ann, "09:00", "10:00", 50))
     _ = take_car(ann, id)

@@ -39,7 +39,7 @@ test "an overdue car puts the next hour's trips at risk" {
   expect standings(car, minute(61)) == [:under_way, :at_risk(:car_not_back), :confirmed]
 }
 
-test "from 30 minutes on, it puts the next 24 hours' at risk, unless it's out of service" {
+test "a car that's 30 minutes overdue puts 24 hours' trips at risk, unless it's out of service" {
   var car = parked(40_000)
   add_trip(edit car, "out", hours(0, 1), 10, has_left: true)
   add_trip(edit car, "today", hours(9, 10), 10)

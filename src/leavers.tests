@@ -54,7 +54,7 @@ test "a driver who is removed isn't counted on to plug in, but a manager who ret
   })
 }
 
-test "nor is one who is overdue already" {
+test "a driver who is removed while overdue isn't counted on to plug in" {
   with_server(() => {
     evening = lend_red("01 22:00")
     skip_to("01 22:10")
@@ -62,7 +62,7 @@ test "nor is one who is overdue already" {
   })
 }
 
-test "the trip that relied on them moves to a spare" {
+test "a trip that relied on a removed driver to plug in moves to a spare" {
   with_server(() => {
     evening = lend_red("01 22:00")
     _ = add_car(evening.office.max, "green", 5_000)
@@ -72,7 +72,7 @@ test "the trip that relied on them moves to a spare" {
   })
 }
 
-test "a car that's due back by day keeps its night, until it's still out at closing" {
+test "a removed driver's car that's due back by day keeps its night, until it's out past closing" {
   with_server(() => {
     evening = lend_red("01 18:50")
     _ = add_car(evening.office.max, "green", 5_000)
@@ -93,7 +93,7 @@ test "a car that's due back by day keeps its night, until it's still out at clos
   })
 }
 
-test "hours that are set after the removal don't count on them either" {
+test "hours that are set after a driver's removal don't count on them to plug in" {
   with_server(() => {
     evening = lend_red("01 22:00")
     _ = evening.office.max.delete("/hours")

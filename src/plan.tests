@@ -27,7 +27,7 @@ test "five plans get round to a trip behind forty that can't be helped" {
 
 // A free car could now make any one of the long trips, if the charger weren't taken. So each of
 // those takes a long search, which is wasted.
-test "five plans are enough for that with a busy charger too" {
+test "five plans get round to a trip behind forty that each waste a search on a busy charger" {
   set_time_limit(120s)
   var state = busy_fleet(40_000, long: hours(1, 9), short: hours(3, 4))
   state.chargers.put("bay", Charger { power_w: 12_000 })

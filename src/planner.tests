@@ -88,7 +88,7 @@ test "a car that leaves later gives up its charger time for an urgent trip" {
   expect fleet.find("later") == ("a", :confirmed)
 }
 
-test "but not if it would be short itself" {
+test "a car keeps its charger time from an urgent trip, if it would be short itself" {
   var fleet = fleet_of([("a", parked(4_001)), ("b", parked(4_001))])
   expect fleet.take_booking("later", hours(6, 9), 241) == "a"
   before = copy fleet.cars
@@ -367,9 +367,11 @@ test "however little a plan may search, repeated plans do all that they could fo
   check_nobody_waits(seed)
 }
 
-test "that holds if it's the rescheduling that runs out" { check_nobody_waits(12_001) }
+test "repeated plans leave no trip waiting if it's the rescheduling that runs out" {
+  check_nobody_waits(12_001)
+}
 
-test "and if it's only the search for charger time" {
+test "repeated plans charge every car if only the search for charger time runs out" {
   var state = State {}
   for number in 0..100 {
     state.chargers.put("bay-{number}", Charger { power_w: 6_000 })

@@ -219,7 +219,7 @@ test "no booking is refused for time that other cars could make up" (seed: u32) 
   expect worst_shortfall(fleet) == 0
 }
 
-test "nor is a trip left at risk" (seed: u32) {
+test "no trip is left at risk for time that other cars could make up" (seed: u32) {
   var rng = random.new(seed), board = draw_board(edit rng)
   for _ in 0..2 { _ = board.add_longest_trip(rng.below(slot_count)) }
   var fleet = board.fleet(draw_routine(edit rng))
@@ -227,7 +227,7 @@ test "nor is a trip left at risk" (seed: u32) {
   expect worst_shortfall(fleet) == 0
 }
 
-test "nor is an extension refused" (seed: u32) {
+test "no extension is refused for time that other cars could make up" (seed: u32) {
   var rng = random.new(seed), board = draw_board(edit rng)
   fleet = board.fleet(draw_routine(edit rng))
   day = copy board.rows[ours].day
@@ -242,7 +242,7 @@ test "nor is an extension refused" (seed: u32) {
   }
 }
 
-test "a trip that stays at risk gets all that they could make up, ahead of a later one" (
+test "a trip that stays at risk gets all that other cars could make up, ahead of a later one" (
   seed: u32,
 ) {
   var rng = random.new(seed), board = draw_board(edit rng)

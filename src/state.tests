@@ -482,7 +482,7 @@ test "a driver who has been removed isn't counted on" {
   expect broken_rule(before, "manager", state => lose_bo(edit state)) == someone_is_there
 }
 
-test "their removal only excuses a trip whose car they were to plug in out of hours" {
+test "a driver's removal only excuses a trip whose car they were to plug in out of hours" {
   (closes, expected) = each(("01:59", none), ("02:00", some(kept_confirmed)))
   var before = bo_on_the_road()
   before.hours = daily("00:00", closes)

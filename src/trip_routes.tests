@@ -175,7 +175,7 @@ test "a car that's 30 minutes late gives up its next trip, in time to charge a s
   })
 }
 
-test "a car that's less late than that keeps its next trip" {
+test "a car that's less than 30 minutes late keeps its next trip" {
   with_server(() => {
     late = late_car("16:00", "18:00", 300)
     _ = add_car(late.manager, "blue", 5_000)

@@ -35,7 +35,7 @@ test "after a low reading, a car that leaves on Wednesday gives up Monday mornin
   })
 }
 
-test "it does for a booking too, which can have all the time that its car is parked" {
+test "a car that can wait gives a booking all the time that the booked car is parked" {
   with_server(() => {
     office = open_office()
     _ = book_blue(office, office.bo, "03 09:00", "04 17:00")
@@ -47,7 +47,7 @@ test "it does for a booking too, which can have all the time that its car is par
   })
 }
 
-test "and for an extension" {
+test "a car that can wait gives way for an extension" {
   with_server(() => {
     office = open_office()
     _ = book_blue(office, office.bo, "03 09:00", "04 17:00")
@@ -87,7 +87,7 @@ test "a trip that stays at risk gets the charger from a car that leaves next wee
   })
 }
 
-test "it gets just the hour that a car which leaves tonight can spare" {
+test "a trip that stays at risk gets just the hour that a car which leaves tonight can spare" {
   with_server(() => {
     (_, bos) = come_back_low(open_office(), "02 00:41", "02 02:41")
     expect bos.json_at("projected") == `{"departure_wh":6000,"return_wh":0,"shortfall_wh":8001}`
