@@ -25,18 +25,6 @@ fn Offer.placed(self, car: Car, start: Span) -> Span {
 // even with `links_left` more cars giving way in turn.
 data DeadEnd { holder: Text, departs: Moment?, loss_w: Int, links_left: Int }
 
-// Rearranging is when a car that gives way has another give way to it. Even a few cars can do that
-// in endless ways, so it has an effort of its own, and each try costs extra.
-data Asking { directly: Effort, rearranging: Effort }
-
-const rearranging_cost = 10_000
-
-fn Asking.new(units: Int) -> Asking {
-  Asking { directly: Effort(units / 2), rearranging: Effort(units / 4) }
-}
-
-fn Asking.has_run_out(self) -> Bool { @directly.is_spent() or @rearranging.is_spent() }
-
 // A search for one car's sake. `owed` has the charger time that has changed hands and is still
 // being made up, and `undo` has each car as it was before each change.
 data Handover {
@@ -81,7 +69,7 @@ fn Fleet.put_for_now(
   edit handover: Handover,
   edit effort: Effort,
 ) {
-  effort.spend(3 * (car.steps.entries.size + 1) * step_cost)
+  effort.spend((car.steps.entries.size + 1) * undoable_step_cost)
   handover.undo.push((name, @car(name)))
   @put(name, car)
 }
@@ -92,30 +80,30 @@ fn Fleet.undo(edit self, count: Size, edit handover: Handover) {
 }
 
 // Gives the candidate its trip, and returns whether it could. If not, no car has changed.
-fn Fleet.make_way(edit self, candidate: Candidate, edit asking: Asking) -> Bool {
-  if @try_making_way(candidate, asks_first: false, edit asking) { return true }
+fn Fleet.make_way(edit self, candidate: Candidate, edit budget: Budget) -> Bool {
+  if @try_making_way(candidate, asks_first: false, edit budget) { return true }
 
   // A slow car wastes the free time on a fast charger, which may do more for a car that gives way.
   candidate.car.battery.max_charge_w < @depot.most_power_w()
-    and @try_making_way(candidate, asks_first: true, edit asking)
+    and @try_making_way(candidate, asks_first: true, edit budget)
 }
 
 fn Fleet.try_making_way(
   edit self,
   candidate: Candidate,
   asks_first: Bool,
-  edit asking: Asking,
+  edit budget: Budget,
 ) -> Bool {
   Candidate { name, car, goals: wanted, .. } = candidate
   var handover = Handover { needy: name }
-  @put_for_now(name, car, edit handover, edit asking.directly)
-  while first_missed(@car(name), wanted, edit asking.directly) is some(goal) {
+  @put_for_now(name, car, edit handover, edit budget.giving_way)
+  while first_missed(@car(name), wanted, edit budget.giving_way) is some(goal) {
     if asks_first {
       handover.begin_round(longest_chain: 1, leaves_free_time: true)
-      _ = @take_offers(name, goal, edit handover, edit asking.directly)
+      _ = @take_offers(name, goal, edit handover, edit budget.giving_way)
     }
 
-    if not @gather(goal, edit handover, edit asking) {
+    if not @gather(goal, edit handover, edit budget.giving_way, edit budget.rearranging) {
       @undo(0, edit handover)
       return false
     }
@@ -125,14 +113,14 @@ fn Fleet.try_making_way(
 }
 
 // Gets a trip as much of the charge that it lacks as it can, unless it has left for another car.
-fn Fleet.narrow_by_giving_way(edit self, turn: Turn, edit asking: Asking) {
-  if asking.directly.is_spent() or not @car(turn.car).in_service { return }
+fn Fleet.narrow_by_giving_way(edit self, turn: Turn, edit budget: Budget) {
+  if budget.sparing.is_spent() or not @car(turn.car).in_service { return }
   at = @car(turn.car).find_trip(turn.trip) else return
   goal = Goal { departs: @car(turn.car).steps.entries[at].span.starts, allowed_wh: 0 }
-  if lacking_wh(@car(turn.car), goal.departs, edit asking.directly) == 0 { return }
+  if lacking_wh(@car(turn.car), goal.departs, edit budget.sparing) == 0 { return }
 
   var handover = Handover { needy: turn.car }
-  _ = @gather(goal, edit handover, edit asking)
+  _ = @gather(goal, edit handover, edit budget.sparing, edit budget.rearranging_to_spare)
 }
 
 fn first_missed(car: Car, wanted: [Goal], edit effort: Effort) -> Goal? {
@@ -145,13 +133,19 @@ fn first_missed(car: Car, wanted: [Goal], edit effort: Effort) -> Goal? {
 
 // Gets the needy car as near to a goal as it can, and returns whether it's met. A longer chain
 // moves more cables, so it's only for what's still missing.
-fn Fleet.gather(edit self, goal: Goal, edit handover: Handover, edit asking: Asking) -> Bool {
+fn Fleet.gather(
+  edit self,
+  goal: Goal,
+  edit handover: Handover,
+  edit directly: Effort,
+  edit rearranging: Effort,
+) -> Bool {
   name = copy handover.needy
-  @take_free_time(name, goal, :both, edit handover, edit asking.directly)
+  @take_free_time(name, goal, :both, edit handover, edit directly)
   for longest_chain in [1, 2, 4] {
-    if asking.directly.is_spent() { break }
+    if directly.is_spent() { break }
     handover.begin_round(longest_chain)
-    edit effort = if longest_chain == 1 { asking.directly } else { asking.rearranging }
+    edit effort = if longest_chain == 1 { directly } else { rearranging }
     if @take_offers(name, goal, edit handover, edit effort) == 0 { return true }
   }
 

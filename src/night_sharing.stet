@@ -63,7 +63,7 @@ fn Fleet.share_with(
   for name in others + [candidate.name] {
     is_candidate = name == candidate.name
     var car = if is_candidate { copy candidate.car } else { copy @car(name) }
-    effort.spend(4 * (car.steps.entries.size + 1) * step_cost)
+    effort.spend((car.steps.entries.size + 1) * rebuilt_step_cost)
     for goal in if is_candidate { candidate.goals } else { goals(car, @now) } {
       sharing.queue.push((name, goal))
     }
@@ -93,7 +93,7 @@ fn Fleet.try_nights(
 ) -> Bool {
   if effort.is_spent() { return false }
   for (name, car) in sharing.cars {
-    effort.spend(2 * (car.steps.entries.size + 1) * step_cost)
+    effort.spend((car.steps.entries.size + 1) * trial_step_cost)
     @put(name, car)
   }
 
@@ -132,7 +132,7 @@ fn Fleet.top_up_by_day(
   by_night = Search { ..by_day, style: :fewest_moves, shift: :nights }
   var car = copy @car(name), nights = 0
   while not effort.is_spent() {
-    effort.spend(2 * car.steps.entries.size * step_cost)
+    effort.spend(car.steps.entries.size * trial_step_cost)
     var tried = copy car
     if nights >= least_nights
         and top_up(edit tried, goal.departs, goal.allowed_wh, by_day, edit effort) {

@@ -6,6 +6,7 @@ import time { Timestamp }
 import tzdata
 import ./cables { Positions }
 import ./car { Car }
+import ./effort { search_effort }
 import ./forecast { Outlook, Risk }
 import ./office_hours { Nights }
 import ./planner { Fleet }
@@ -145,7 +146,7 @@ pub fn revise<E>(
   edit state: State,
   now: Moment,
   change: fn(edit State) fails E,
-  units: Int = planner.search_effort,
+  units: Int = search_effort,
 ) -> PlanView {
   (before, were_away) = (positions(state, now), cars_away(state))
   change(edit state)
@@ -164,7 +165,7 @@ pub fn revise_then<E>(
   edit state: State,
   now: Moment,
   act: fn(edit Fleet) fails E,
-  units: Int = planner.search_effort,
+  units: Int = search_effort,
 ) -> PlanView {
   before = positions(state, now)
   staffing = staffing_at(state, before)
@@ -183,8 +184,8 @@ pub fn revise_around<E>(
   depart: fn(edit Fleet) fails E,
 ) -> PlanView {
   if state.hours is none { return revise_then(edit state, now, depart) }
-  _ = revise_then(edit state, now, depart, planner.search_effort / 2)
-  revise_then(edit state, now, _ => {}, planner.search_effort / 2)
+  _ = revise_then(edit state, now, depart, search_effort / 2)
+  revise_then(edit state, now, _ => {}, search_effort / 2)
 }
 
 // This doesn't fit the schedules to the hours, since a trip's own view shows them as they're saved.

@@ -8,7 +8,10 @@ import ./charging {
   Search, Style, add_slot, first_in_windows, lacking_wh, release_surplus, shortfall_at, top_up,
 }
 import ./depot { Depot }
-import ./effort { Effort, opening_cost, step_cost }
+import ./effort {
+  Budget, Effort, opening_cost, rearranging_cost, rebuilt_step_cost, round_step_cost, search_effort,
+  step_cost, trial_step_cost, undoable_step_cost,
+}
 import ./forecast { Outlook, is_true_of, levels, outlook_of, outlooks, projected_wh, standing_of }
 import ./office_hours { Shift }
 import ./staffing { Staffing }
@@ -17,9 +20,6 @@ import ./turns { Turn, Turns, take_turns }
 
 // Planning a car takes time that grows with the square of its trips.
 pub const max_trips_per_car = 250
-
-// What each of a plan's searches may spend.
-pub const search_effort = 8_000_000
 
 // The depot always holds exactly the cars' sessions, so change a car only through `put`.
 pub type Fleet {
@@ -191,36 +191,16 @@ fn Fleet.top_up(edit self, name: Str, goal: Goal, style: Style, edit effort: Eff
 
 fn Fleet.step_count(self) -> Int { @cars.map((_, car) => car.steps.entries.size + 1).sum() }
 
-// Each search has an effort of its own, so that one hard trip can't use up that of the easy ones.
-// `giving_way` is for getting a trip confirmed, and `narrowing` for one that stays at risk.
-data Budget { free_time: Effort, giving_way: Asking, narrowing: Asking, rescheduling: Effort }
-
-fn Budget.new(units: Int) -> Budget {
-  Budget {
-    free_time: Effort(units),
-    giving_way: Asking(units),
-    narrowing: Asking(units),
-    rescheduling: Effort(units),
-  }
-}
-
-fn Budget.has_run_out(self) -> Bool {
-  @free_time.is_spent()
-    or @giving_way.has_run_out()
-    or @narrowing.has_run_out()
-    or @rescheduling.is_spent()
-}
-
 fn Fleet.place(edit self, wanted: Span, trip: Trip, edit budget: Budget) {
   span = Span { starts: max(wanted.starts, @now), ends: wanted.ends }
-  candidates = @candidates(span, trip, edit budget.free_time)
+  candidates = @candidates(span, trip, edit budget.choosing_car)
   @adopt_first(candidates, edit budget)
 }
 
 // Takes the first candidate for whose goals there's charger time.
 fn Fleet.adopt_first(edit self, candidates: [Candidate], edit budget: Budget) {
   for candidate in candidates {
-    if candidate.charged(@depot, @now, edit budget.free_time) is some(car) {
+    if candidate.charged(@depot, @now, edit budget.choosing_car) is some(car) {
       return @put(candidate.name, car)
     }
   }
@@ -228,8 +208,8 @@ fn Fleet.adopt_first(edit self, candidates: [Candidate], edit budget: Budget) {
   // The free time isn't enough, but the cars in the way may be able to charge at another time.
   vacant = @depot.vacated()
   for candidate in candidates {
-    if candidate.charged(vacant, @now, edit budget.giving_way.directly) is none { continue }
-    if @make_way(candidate, edit budget.giving_way) { return }
+    if candidate.charged(vacant, @now, edit budget.giving_way) is none { continue }
+    if @make_way(candidate, edit budget) { return }
   }
 
   // There may still be room if the nights change hands, or every car's charging moves.
@@ -356,13 +336,13 @@ fn Fleet.release_all(edit self) {
 // Gives each trip at risk the free time that it lacks, and calls `help` if that isn't enough. The
 // earliest has all that it can get before the next has any, since a car that gives way to it may
 // need the free time too.
-fn Fleet.share_out(edit self, edit effort: Effort, help: fn(edit Fleet, Turn)) {
+fn Fleet.share_out(edit self, edit budget: Budget, help: fn(edit Fleet, Turn, edit Budget)) {
   for (name, outlook) in @at_risk() {
     goal = Goal { departs: outlook.span.starts, allowed_wh: 0 }
     is_charged = outlook.shortfall_wh == 0
-      or (@car(name).in_service and @top_up(name, goal, :fewest_moves, edit effort))
+      or (@car(name).in_service and @top_up(name, goal, :fewest_moves, edit budget.topping_up))
     if not is_charged or outlook.standing is :at_risk(:car_not_back | :car_out_of_service) {
-      help(edit self, turn_of(name, outlook))
+      help(edit self, turn_of(name, outlook), edit budget)
     }
   }
 }
@@ -432,7 +412,7 @@ fn Fleet.narrow_shortfalls(edit self, edit effort: Effort) {
 // Books a trip that's at risk again, on any car. If none will do, it keeps the one that it has.
 fn Fleet.rescue(edit self, name: Str, id: Str, edit budget: Budget) {
   original = copy @car(name)
-  budget.free_time.spend(4 * original.steps.entries.size * step_cost)
+  budget.choosing_car.spend(original.steps.entries.size * rebuilt_step_cost)
   outlook = outlook_of(original, id, @now) else panic("the car has that trip")
   if outlook.standing is not :at_risk(_) { return }  // Moving another trip has mended this one.
 
@@ -445,26 +425,23 @@ fn Fleet.rescue(edit self, name: Str, id: Str, edit budget: Budget) {
 
 // Gets a trip confirmed if it can, or else as much charge as the other cars can spare.
 fn Fleet.help(edit self, turn: Turn, edit budget: Budget) {
-  if not budget.free_time.is_spent() { @rescue(turn.car, turn.trip, edit budget) }
-  @narrow_by_giving_way(turn, edit budget.narrowing)
+  if not budget.choosing_car.is_spent() { @rescue(turn.car, turn.trip, edit budget) }
+  @narrow_by_giving_way(turn, edit budget)
 }
 
 fn Fleet.total_shortfall_wh(self) -> Int { @at_risk().sum(((_, outlook)) => outlook.shortfall_wh) }
 
 // Shares out the charger time again, and moves no trip. What one trip gains may free time for
 // another, so this goes on until none gains.
-fn Fleet.settle(edit self, edit sharing: Effort, edit budget: Budget) {
+fn Fleet.settle(edit self, edit budget: Budget) {
   loop {
     lacked_wh = @total_shortfall_wh()
     @release_all()
-    @share_out(
-      edit sharing,
-      (fleet, turn) => fleet.narrow_by_giving_way(turn, edit budget.narrowing),
-    )
-    @narrow_shortfalls(edit sharing)
+    @share_out(edit budget, (fleet, turn, left) => fleet.narrow_by_giving_way(turn, edit left))
+    @narrow_shortfalls(edit budget.topping_up)
     if @total_shortfall_wh() == lacked_wh { return }
-    sharing.spend(8 * @step_count() * step_cost)
-    if sharing.is_spent() { return }
+    budget.topping_up.spend(@step_count() * round_step_cost)
+    if budget.topping_up.is_spent() { return }
   }
 }
 
@@ -477,14 +454,14 @@ fn Fleet.mend(edit self, units: Int) -> Bool {
   @release_all()
   if @at_risk().is_empty() { return true }
 
-  var sharing = Effort(units), budget = Budget(units)
-  @share_out(edit sharing, (fleet, turn) => fleet.help(turn, edit budget))
+  var budget = Budget(units)
+  @share_out(edit budget, (fleet, turn, left) => fleet.help(turn, edit left))
   for turn in @troubled() {
     if turn.is_only_for_later_trip { @help(turn, edit budget) }
   }
 
-  @settle(edit sharing, edit budget)
-  not budget.has_run_out() and not sharing.is_spent()
+  @settle(edit budget)
+  not budget.has_run_out()
 }
 
 // Replans, which always begins with the same trips. If that can't try them all, this spends half as
@@ -493,26 +470,26 @@ fn Fleet.mend(edit self, units: Int) -> Bool {
 pub fn Fleet.replan_in_turns(edit self, turns: Turns, units: Int) -> Turns {
   if @mend(units) { return Turns {} }
 
-  var next = copy turns, budget = Budget(units / 2), charging = Effort(units / 2)
+  var next = copy turns, budget = Budget(units / 2)
   next.full_search = take_turns(@troubled(), turns.full_search, turn => {
     @help(turn, edit budget)
     budget.has_run_out()
   })
 
   // One hard trip can use up the other searches, so those that only need free time don't wait.
-  if budget.has_run_out() and not budget.free_time.is_spent() {
+  if budget.has_run_out() and not budget.choosing_car.is_spent() {
     next.quick_search = take_turns(@troubled(), turns.quick_search, turn => {
       @rescue(turn.car, turn.trip, edit budget)
-      budget.free_time.is_spent()
+      budget.choosing_car.is_spent()
     })
   }
 
   next.charging = take_turns(@short_cars(), turns.charging, turn => {
-    _ = @charge_faster(turn.car, edit charging)
-    charging.is_spent()
+    _ = @charge_faster(turn.car, edit budget.topping_up)
+    budget.topping_up.is_spent()
   })
 
-  if not charging.is_spent() { @settle(edit charging, edit budget) }
+  if not budget.topping_up.is_spent() { @settle(edit budget) }
   next
 }
 

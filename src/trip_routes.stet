@@ -8,6 +8,7 @@ import ./access { Viewer }
 import ./battery { Kilometers, WattHours }
 import ./car { Trip }
 import ./car_routes { Reading, check_fits }
+import ./effort { search_effort }
 import ./paging { PageQuery }
 import ./plan { PlanView, booking_horizon, plan_time }
 import ./planner { CarNeeded, Holdup, Refusal }
@@ -245,7 +246,7 @@ pub fn extend_trip(
 
   // An extension can free a charger, or a car that was overdue, so half of the planning is kept for
   // after it.
-  half = planner.search_effort / 2
+  half = search_effort / 2
   revised = plan.revise_then(edit state, now, fleet => {
     fleet.extend(id, span.ends) catch CarNeeded(_) {
       fail error.conflict("the car is needed for a later trip", code: "car_needed")
