@@ -36,7 +36,7 @@ pub fn Fleet.depart(edit self, id: Str, accepts_low_charge: Bool) {
 
     // The last plan may have spent all its effort on earlier trips, so this one gets its own.
     var budget = Budget(search_effort)
-    @rescue(@car_for(id), id, edit budget)
+    @rebook(@car_for(id), id, edit budget)
     @hand_over(id, accepts_low_charge)
   }
 }

@@ -113,7 +113,7 @@ fn Fleet.try_making_way(
 }
 
 // Gets a trip as much of the charge that it lacks as it can, unless it has left for another car.
-fn Fleet.narrow_by_giving_way(edit self, turn: Turn, edit budget: Budget) {
+fn Fleet.take_spare_time(edit self, turn: Turn, edit budget: Budget) {
   if budget.sparing.is_spent() or not @car(turn.car).in_service { return }
   at = @car(turn.car).find_trip(turn.trip) else return
   goal = Goal { departs: @car(turn.car).steps.entries[at].span.starts, allowed_wh: 0 }

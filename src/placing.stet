@@ -145,7 +145,7 @@ pub fn Fleet.extend(edit self, id: Str, ends: Moment) {
 }
 
 // Books a trip that's at risk again, on any car. If none will do, it keeps the one that it has.
-fn Fleet.rescue(edit self, name: Str, id: Str, edit budget: Budget) {
+fn Fleet.rebook(edit self, name: Str, id: Str, edit budget: Budget) {
   original = copy @car(name)
   budget.choosing_car.spend(original.steps.entries.size * rebuilt_step_cost)
   outlook = outlook_of(original, id, @now) else panic("the car has that trip")

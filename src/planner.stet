@@ -1,5 +1,23 @@
 // Chooses a car for each trip, and shares the chargers among the cars. This is a heuristic. It only
-// proposes schedules, and forecast.stet says what they're worth.
+// proposes schedules, and forecast.stet says what they're worth. Its callers load a `Fleet`, and
+// then call `book`, `extend`, `depart`, `replan` or `replan_in_turns`.
+//
+// To get one trip confirmed, placing.stet tries these in order, each on every car that could take
+// the trip, best first. The names in brackets are the efforts in `Budget` that they spend.
+// 1. Free charger time [choosing_car].
+// 2. Time that other cars can make up, by `make_way` in giving_way.stet [giving_way, rearranging].
+// 3. Moving the nights, by `share_nights` in night_sharing.stet, and then planning every car's
+//    charging afresh, by `rescheduled` [rescheduling].
+//
+// To make a new plan, replanning.stet does these in order:
+// 1. `release_all_surplus` frees the charger time that no trip needs.
+// 2. Each trip with a risk of its own, earliest first, gets these before the next gets any:
+//    a. Free time on its own car, by `top_up_each_risk` [topping_up].
+//    b. Any car on which it's confirmed, by `rebook`, which places it as above.
+//    c. As much as the other cars can spare, by `take_spare_time` [sparing, rearranging_to_spare].
+// 3. Each trip that's still at risk only because a later one is short gets 2b and 2c.
+// 4. `recharge_until_no_gain` repeats 1, 2a, 2c and a try at faster chargers [topping_up].
+// 5. If an effort ran out, `replan_in_turns` goes on from where the last plan stopped.
 part departures, fleet, giving_way, night_sharing, placing, replanning
 
 import ./battery { Watts, delivered_wh, enough_of }

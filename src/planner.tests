@@ -353,7 +353,7 @@ fn check_nobody_waits(seed: u16) {
   settled = saved_fleet(state)
   for (name, outlook) in settled.at_risk() {
     var alone = copy settled, budget = Budget(units)
-    alone.help(turn_of(name, outlook), edit budget)
+    alone.rebook_or_take_spare_time(turn_of(name, outlook), edit budget)
     expect alone.cars == settled.cars
     if outlook.shortfall_wh > 0 and settled.car(name).in_service {
       expect not alone.charge_faster(name, edit budget.topping_up)

@@ -2,8 +2,60 @@
 // can.
 part of planner
 
+// Makes a new plan, whatever has changed. It leaves no trip shorter of charge than it found it,
+// and only moves a trip that's at risk, to a car on which it's confirmed.
+pub fn Fleet.replan(edit self, units: Int = search_effort) { _ = @replan_from_earliest(units) }
+
+// Does the work of `replan`. Returns false if a search ran out of effort, so that some trip may not
+// have had its chance.
+fn Fleet.replan_from_earliest(edit self, units: Int) -> Bool {
+  @release_all_surplus()
+  if @at_risk().is_empty() { return true }
+
+  var budget = Budget(units)
+  @top_up_each_risk(
+    edit budget,
+    (fleet, turn, left) => fleet.rebook_or_take_spare_time(turn, edit left),
+  )
+  for turn in @queue_of_risks() {
+    if turn.is_only_for_later_trip { @rebook_or_take_spare_time(turn, edit budget) }
+  }
+
+  @recharge_until_no_gain(edit budget)
+  not budget.has_run_out()
+}
+
+// Replans, which always begins with the same trips. If that can't try them all, this spends half as
+// much again on the ones whose turn it is, which is less than a booking may add. Returns whose turn
+// it is next.
+pub fn Fleet.replan_in_turns(edit self, turns: Turns, units: Int) -> Turns {
+  if @replan_from_earliest(units) { return Turns {} }
+
+  var next = copy turns, budget = Budget(units / 2)
+  next.full_search = take_turns(@queue_of_risks(), turns.full_search, turn => {
+    @rebook_or_take_spare_time(turn, edit budget)
+    budget.has_run_out()
+  })
+
+  // One hard trip can use up the other searches, so those that only need free time don't wait.
+  if budget.has_run_out() and not budget.choosing_car.is_spent() {
+    next.quick_search = take_turns(@queue_of_risks(), turns.quick_search, turn => {
+      @rebook(turn.car, turn.trip, edit budget)
+      budget.choosing_car.is_spent()
+    })
+  }
+
+  next.charging = take_turns(@queue_of_short_cars(), turns.charging, turn => {
+    _ = @charge_faster(turn.car, edit budget.topping_up)
+    budget.topping_up.is_spent()
+  })
+
+  if not budget.topping_up.is_spent() { @recharge_until_no_gain(edit budget) }
+  next
+}
+
 // Frees the charger time that isn't needed.
-fn Fleet.release_all(edit self) {
+fn Fleet.release_all_surplus(edit self) {
   for name in @cars.keys() {
     var car = copy @car(name)
     if car.in_service {
@@ -16,17 +68,57 @@ fn Fleet.release_all(edit self) {
   }
 }
 
-// Gives each trip at risk the free time that it lacks, and calls `help` if that isn't enough. The
+// Gives each trip at risk the free time that it lacks, and passes it on if that isn't enough. The
 // earliest has all that it can get before the next has any, since a car that gives way to it may
 // need the free time too.
-fn Fleet.share_out(edit self, edit budget: Budget, help: fn(edit Fleet, Turn, edit Budget)) {
+fn Fleet.top_up_each_risk(
+  edit self,
+  edit budget: Budget,
+  if_still_at_risk: fn(edit Fleet, Turn, edit Budget),
+) {
   for (name, outlook) in @at_risk() {
     goal = Goal { departs: outlook.span.starts, allowed_wh: 0 }
     is_charged = outlook.shortfall_wh == 0
       or (@car(name).in_service and @top_up(name, goal, :fewest_moves, edit budget.topping_up))
     if not is_charged or outlook.standing is :at_risk(:car_not_back | :car_out_of_service) {
-      help(edit self, turn_of(name, outlook), edit budget)
+      if_still_at_risk(edit self, turn_of(name, outlook), edit budget)
     }
+  }
+}
+
+// Gets a trip confirmed if it can, or else as much charge as the other cars can spare.
+fn Fleet.rebook_or_take_spare_time(edit self, turn: Turn, edit budget: Budget) {
+  if not budget.choosing_car.is_spent() { @rebook(turn.car, turn.trip, edit budget) }
+  @take_spare_time(turn, edit budget)
+}
+
+// Plans the charging of the trips at risk again, and moves no trip. What one trip gains may free
+// time for another, so this goes on until none gains.
+fn Fleet.recharge_until_no_gain(edit self, edit budget: Budget) {
+  loop {
+    lacked_wh = @total_shortfall_wh()
+    @release_all_surplus()
+    @top_up_each_risk(edit budget, (fleet, turn, left) => fleet.take_spare_time(turn, edit left))
+    @charge_short_cars_faster(edit budget.topping_up)
+    if @total_shortfall_wh() == lacked_wh { return }
+    budget.topping_up.spend(@step_count() * round_step_cost)
+    if budget.topping_up.is_spent() { return }
+  }
+}
+
+fn Fleet.total_shortfall_wh(self) -> Int { @at_risk().sum(((_, outlook)) => outlook.shortfall_wh) }
+
+// Gets the trips that are still short as near as it can, even if that takes more cable moves. A car
+// that changes chargers may free time for another, so this goes on until none gains.
+fn Fleet.charge_short_cars_faster(edit self, edit effort: Effort) {
+  short_cars = @queue_of_short_cars()
+  loop {
+    var has_gained = false
+    for turn in short_cars {
+      if @charge_faster(turn.car, edit effort) { has_gained = true }
+    }
+
+    if not has_gained { return }
   }
 }
 
@@ -62,12 +154,12 @@ fn turn_of(name: Str, outlook: Outlook) -> Turn {
 }
 
 // Returns the trips at risk, in the order that a plan tries to move them.
-fn Fleet.troubled(self) -> List<Turn> {
+fn Fleet.queue_of_risks(self) -> List<Turn> {
   @at_risk().map(((name, outlook)) => turn_of(name, outlook)).sorted()
 }
 
 // Returns the first trip that lacks charge on each car that's in service, earliest first.
-fn Fleet.short_cars(self) -> List<Turn> {
+fn Fleet.queue_of_short_cars(self) -> List<Turn> {
   var firsts = Map<Text, Turn>()
   for (name, outlook) in @at_risk() {
     if outlook.shortfall_wh > 0 and @car(name).in_service and not firsts.has(name) {
@@ -76,88 +168,4 @@ fn Fleet.short_cars(self) -> List<Turn> {
   }
 
   firsts.values().sorted()
-}
-
-// Gets the trips that are still short as near as it can, even if that takes more cable moves. A car
-// that changes chargers may free time for another, so this goes on until none gains.
-fn Fleet.narrow_shortfalls(edit self, edit effort: Effort) {
-  short_cars = @short_cars()
-  loop {
-    var has_gained = false
-    for turn in short_cars {
-      if @charge_faster(turn.car, edit effort) { has_gained = true }
-    }
-
-    if not has_gained { return }
-  }
-}
-
-// Gets a trip confirmed if it can, or else as much charge as the other cars can spare.
-fn Fleet.help(edit self, turn: Turn, edit budget: Budget) {
-  if not budget.choosing_car.is_spent() { @rescue(turn.car, turn.trip, edit budget) }
-  @narrow_by_giving_way(turn, edit budget)
-}
-
-fn Fleet.total_shortfall_wh(self) -> Int { @at_risk().sum(((_, outlook)) => outlook.shortfall_wh) }
-
-// Shares out the charger time again, and moves no trip. What one trip gains may free time for
-// another, so this goes on until none gains.
-fn Fleet.settle(edit self, edit budget: Budget) {
-  loop {
-    lacked_wh = @total_shortfall_wh()
-    @release_all()
-    @share_out(edit budget, (fleet, turn, left) => fleet.narrow_by_giving_way(turn, edit left))
-    @narrow_shortfalls(edit budget.topping_up)
-    if @total_shortfall_wh() == lacked_wh { return }
-    budget.topping_up.spend(@step_count() * round_step_cost)
-    if budget.topping_up.is_spent() { return }
-  }
-}
-
-// Mends the plan after anything has changed. It leaves no trip shorter of charge than it found it,
-// and only moves a trip that's at risk, to a car on which it's confirmed.
-pub fn Fleet.replan(edit self, units: Int = search_effort) { _ = @mend(units) }
-
-// Returns false if a search ran out of effort, so that some trip may not have had its chance.
-fn Fleet.mend(edit self, units: Int) -> Bool {
-  @release_all()
-  if @at_risk().is_empty() { return true }
-
-  var budget = Budget(units)
-  @share_out(edit budget, (fleet, turn, left) => fleet.help(turn, edit left))
-  for turn in @troubled() {
-    if turn.is_only_for_later_trip { @help(turn, edit budget) }
-  }
-
-  @settle(edit budget)
-  not budget.has_run_out()
-}
-
-// Replans, which always begins with the same trips. If that can't try them all, this spends half as
-// much again on the ones whose turn it is, which is less than a booking may add. Returns whose turn
-// it is next.
-pub fn Fleet.replan_in_turns(edit self, turns: Turns, units: Int) -> Turns {
-  if @mend(units) { return Turns {} }
-
-  var next = copy turns, budget = Budget(units / 2)
-  next.full_search = take_turns(@troubled(), turns.full_search, turn => {
-    @help(turn, edit budget)
-    budget.has_run_out()
-  })
-
-  // One hard trip can use up the other searches, so those that only need free time don't wait.
-  if budget.has_run_out() and not budget.choosing_car.is_spent() {
-    next.quick_search = take_turns(@troubled(), turns.quick_search, turn => {
-      @rescue(turn.car, turn.trip, edit budget)
-      budget.choosing_car.is_spent()
-    })
-  }
-
-  next.charging = take_turns(@short_cars(), turns.charging, turn => {
-    _ = @charge_faster(turn.car, edit budget.topping_up)
-    budget.topping_up.is_spent()
-  })
-
-  if not budget.topping_up.is_spent() { @settle(edit budget) }
-  next
 }
