@@ -8,7 +8,8 @@ import server/rules
 import server/verbs { Verbs }
 import ./access
 import ./paging { PageQuery }
-import ./plan { PlanView, plan_time }
+import ./plan { plan_time }
+import ./plan_view { PlanView }
 import ./state { database, manager_role }
 import ./trip_routes
 

@@ -9,7 +9,8 @@ import ./access { Viewer }
 import ./battery { Battery, Watts }
 import ./car { Car }
 import ./office_hours { Hours }
-import ./plan { MoveView, PlanView }
+import ./plan
+import ./plan_view { MoveView, PlanView }
 import ./samples { is_staffed_by, short_nights }
 import ./state { Charger, State, manager_role }
 import ./trip_routes {

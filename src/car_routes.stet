@@ -8,7 +8,8 @@ import ./battery { Battery, WattHours, WattHoursPerKm, Watts }
 import ./car { Car, is_out }
 import ./forecast { projected_wh }
 import ./names { Name }
-import ./plan { PlanView, plan_time }
+import ./plan { plan_time }
+import ./plan_view { PlanView }
 import ./state { State, database }
 
 pub fn add_routes(edit router: http.Router<Text>) {

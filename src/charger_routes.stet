@@ -5,7 +5,8 @@ import server/http { Request, Response, SignedIn, Staff }
 import server/verbs { Verbs }
 import ./battery { Watts }
 import ./names { Name }
-import ./plan { PlanView, plan_time }
+import ./plan { plan_time }
+import ./plan_view { PlanView }
 import ./state { Charger, database }
 
 pub fn add_routes(edit router: http.Router<Text>) {

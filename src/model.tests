@@ -2,9 +2,11 @@
 // every car a minute at a time. The model calls none of the planner's or the forecast's arithmetic.
 import random
 import ./battery { Battery, Watts }
+import ./cable_positions
 import ./car { Car, Trip }
 import ./forecast { Risk }
-import ./plan { PlanView }
+import ./plan
+import ./plan_view { PlanView }
 import ./planner { Fleet, Holdup }
 import ./samples { add_session, minute, minutes, short_nights }
 import ./state { Charger, State }
@@ -58,7 +60,7 @@ fn Day.is_staffed(self, at: Int) -> Bool {
 
 fn Day.fleet(self) -> Fleet {
   now = minute(@clock)
-  Fleet(@cars, @chargers, now, plan.staffing_at(@saved, plan.positions(@saved, now)))
+  Fleet(@cars, @chargers, now, plan.staffing_at(@saved, cable_positions.before_plan(@saved, now)))
 }
 
 fn new_car(capacity_wh: Int, max_charge_w: Int, percent: Percent) -> Car {
@@ -386,8 +388,6 @@ fn Day.set_battery(edit self, pick: Pick, which: Pick) {
   @car(pick).set_battery(other_batteries[which], minute(@clock))
 }
 
-fn cars_in(state: State) -> Map<Text, Car> { Map.of_pairs(state.cars.all().to_list()) }
-
 // Checks the plan that's served after time has passed, when nothing has made a new one.
 fn Day.look_at_plan(self) {
   fleet = Fleet(@cars, @chargers, minute(@clock))
@@ -416,7 +416,7 @@ fn Day.replan(edit self) {
     for (name, power_w) in @chargers { draft.chargers.put(name, Charger { power_w }) }
   })
 
-  cars = cars_in(state)
+  cars = state.cars_by_name()
   after = model(cars)
   for id, due in @open_trips { expect after.has(id) or due <= now }
   for id, was in before {
@@ -546,7 +546,7 @@ fn play(percent: Percent, events: [Event]) -> Day {
         day.book("trip {number}", from, from + 15 + length * 15, distance)
       }
       :wait(quarters) => {
-        if quarters > 0 { day.followed = cars_in(day.saved) }
+        if quarters > 0 { day.followed = day.saved.cars_by_name() }
         day.clock += quarters * 15
         day.look_at_plan()
       }

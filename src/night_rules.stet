@@ -1,9 +1,9 @@
 // The tests behind the rules in `State.rules` on what happens out of hours. They call nothing of
 // the planner's or of staffing.stet's.
+import ./cable_positions
 import ./car { Car, Session, Step }
 import ./clashes { chargers_are_exclusive }
 import ./office_hours { Nights }
-import ./plan
 import ./state { State }
 import ./timeline { Span, Timeline }
 
@@ -19,7 +19,7 @@ fn stuck_on(cables: Map<Text, Text>, after: State, name: Str, car: Car) -> Text?
 }
 
 fn cables_left(before: State, nights: Nights, now: Moment) -> Map<Text, Text> {
-  if nights.is_staffed(now) { Map() } else { plan.positions(before, now).unattended }
+  if nights.is_staffed(now) { Map() } else { cable_positions.before_plan(before, now).unattended }
 }
 
 pub fn moves_are_possible(before: State, after: State, nights: Nights, now: Moment) -> Bool {

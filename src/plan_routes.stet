@@ -1,7 +1,8 @@
 // The routes that show the plan, and ask for a new one.
 import server/http { Request, Response, SignedIn, Staff }
 import server/verbs { Verbs }
-import ./plan { PlanView, plan_time }
+import ./plan { plan_time }
+import ./plan_view { PlanView }
 import ./state { database }
 
 pub fn add_routes(edit router: http.Router<Text>) {

@@ -5,7 +5,7 @@ import ./battery { delivered_wh }
 import ./car { Car, Trip }
 import ./forecast { outlooks }
 import ./office_hours { Nights }
-import ./plan
+import ./saved_hours
 import ./state { Booking, Return, State }
 import ./timeline { Span }
 
@@ -197,7 +197,7 @@ fn has_news(before: State, after: State, was: Car, new: Car?, now: Moment) -> Bo
 // New clock rules for the zone count too, but only in the change that first plans by them.
 fn has_new_hours(before: State, after: State) -> Bool {
   after.hours != before.hours
-    or (plan.has_old_clock_rules(before) and not plan.has_old_clock_rules(after))
+    or (saved_hours.has_old_clock_rules(before) and not saved_hours.has_old_clock_rules(after))
 }
 
 // Whether a car was to be plugged in out of hours. One that's out was to be as it came back.

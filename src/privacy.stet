@@ -5,7 +5,8 @@ import error
 import server/private_rows { Private }
 import ./access { Viewer }
 import ./car_routes { CarList }
-import ./plan { PlanView }
+import ./plan
+import ./plan_view { PlanView }
 import ./state { Booking, State }
 import ./trip_view { TripView, trip_view }
 

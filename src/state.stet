@@ -11,6 +11,7 @@ import ./night_rules
 import ./office_hours { ClockRules, Hours }
 import ./plan { plan_time }
 import ./plan_rules
+import ./saved_hours
 import ./timeline { Span }
 import ./turns { Turns }
 
@@ -20,6 +21,9 @@ pub const max_cars = 300
 const max_planned_trips = 5_000
 const max_upcoming_per_employee = 250
 const max_bookings_per_employee = 100_000
+
+// How far ahead a trip may end.
+pub const booking_horizon = 24h * 366
 
 pub data Charger { power_w: Watts }
 
@@ -67,6 +71,8 @@ pub type State {
 }
 
 pub State is store.Tables
+
+pub fn State.cars_by_name(self) -> Map<Text, Car> { Map.of_pairs(@cars.all().to_list()) }
 
 // Returns the name of the car that has a trip.
 pub fn State.car_for(self, trip_id: Str) -> Text? {
@@ -176,7 +182,7 @@ pub State is saved_state.Stored {
       plan_rules.lost_drivers_are_removed(before, after, id => tx.members.get(id) is none),
     )
 
-    nights = plan.nights_ahead(after, now)
+    nights = saved_hours.nights_ahead(after, now)
     if hours is not none {
       tx.guard_rule(
         "a plan only counts on cable moves that someone is there to make",

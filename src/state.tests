@@ -326,7 +326,7 @@ test "the plan that follows new clock rules is allowed, though it puts a trip at
     served = plan.revise(edit state, hour(0), _ => {})
     expect served.trips_at_risk.map(it => it.trip) == ["long"]
     expect served.plugged_in.is_empty()  // Her car's session is now in the night, but never began.
-    expect not plan.has_old_clock_rules(state)
+    expect not saved_hours.has_old_clock_rules(state)
   }) is none
 }
 

@@ -10,9 +10,10 @@ import ./car { Trip }
 import ./car_routes { Reading, check_fits }
 import ./effort { search_effort }
 import ./paging { PageQuery }
-import ./plan { PlanView, booking_horizon, plan_time }
+import ./plan { plan_time }
+import ./plan_view { PlanView }
 import ./planner { CarNeeded, Holdup, Refusal }
-import ./state { Booking, Outcome, Return, State, database }
+import ./state { Booking, Outcome, Return, State, booking_horizon, database }
 import ./timeline { Span }
 import ./trip_view { Status, TripView, trip_view }
 
