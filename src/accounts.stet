@@ -4,14 +4,13 @@ import json { Json }
 import server/account
 import server/http { Anyone, NoLimit, Request, Response, SignedIn, Staff }
 import server/members
-import server/rules
 import server/verbs { Verbs }
 import ./access
+import ./leavers
 import ./paging { PageQuery }
 import ./plan { plan_time }
 import ./plan_view { PlanView }
 import ./state { database, manager_role }
-import ./trip_routes
 
 pub fn add_routes(edit router: http.Router<Text>) {
   router.write("POST /logout", log_out)
@@ -74,22 +73,8 @@ data Removed is Json { plan: PlanView }
 fn remove_employee(caller: Staff<Text>, request: Request, id: Str) -> Response {
   database.write(request, caller, (state, tx) => {
     access.remove_account(edit tx, id)
-    revised = trip_routes.cancel_all(edit state, access.writer_for(tx), id, plan_time(tx.now))
+    (viewer, now) = (access.writer_for(tx), plan_time(tx.now))
+    revised = leavers.cancel_trips_and_lose_driver(edit state, viewer, id, now)
     http.json_of(200, Removed { plan: revised })
-  })
-}
-
-// Earlier releases went on counting on a driver who was removed with a car out. So call this before
-// serving anyone, or making any other plan.
-pub fn follow_removals() {
-  accounts = database.members()
-  if plan.cars_losing_drivers(database.state(), id => accounts.get(id) is none).is_empty() {
-    return
-  }
-
-  database.change(rules.no_caller(), (state, tx) => {
-    _ = plan.revise(edit state, plan_time(tx.now), draft => {
-      plan.lose_drivers(edit draft, id => tx.members.get(id) is none)
-    })
   })
 }

@@ -8,14 +8,13 @@ import server/saved_state
 import ./access { Viewer }
 import ./battery { Battery, Watts }
 import ./car { Car }
+import ./leavers { cancel_trips_and_lose_driver }
 import ./office_hours { Hours }
 import ./plan
 import ./plan_view { MoveView, PlanView }
 import ./samples { is_staffed_by, short_nights }
 import ./state { Charger, State, manager_role }
-import ./trip_routes {
-  NewTrip, add_booking, cancel_all, cancel_trip, end_trip, extend_trip, start_trip,
-}
+import ./trip_routes { NewTrip, add_booking, cancel_trip, end_trip, extend_trip, start_trip }
 import ./trip_view { TripView, trip_view }
 
 type Seconds = Int where 0 <= it <= 7_200
@@ -323,7 +322,9 @@ fn CarPark.act(edit self, event: Event) {
     :remove_driver(pick) => if @site.car("car-{pick}").trip is some(id) {
       driver = "driver of {id}"
       @removed.push(driver)
-      @move_cables(@change("max", (state, user) => cancel_all(edit state, user, driver, now)))
+      @move_cables(
+        @change("max", (state, user) => cancel_trips_and_lose_driver(edit state, user, driver, now))
+      )
     }
     :set_charger(pick, some(power_w)) => {
       @site.chargers["bay-{pick}"] = power_w

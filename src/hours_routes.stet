@@ -2,12 +2,10 @@
 import error
 import json { Json }
 import server/http { Request, Response, SignedIn, Staff }
-import server/rules
 import server/verbs { Verbs }
 import ./office_hours { Hours, is_zone }
 import ./plan { plan_time }
 import ./plan_view { PlanView }
-import ./saved_hours
 import ./state { database }
 
 pub fn add_routes(edit router: http.Router<Text>) {
@@ -39,14 +37,5 @@ fn set_hours(caller: Staff<Text>, request: Request, hours: Hours?) -> Response {
   database.write(request, caller, (state, tx) => {
     revised = plan.revise(edit state, plan_time(tx.now), draft => draft.hours = hours)
     http.json_of(200, HoursReply { hours, plan: revised })
-  })
-}
-
-// New clock rules for the zone are new hours, so they get a new plan too. They come with a new
-// build, so call this before serving anyone.
-pub fn follow_clock_rules() {
-  if not saved_hours.has_old_clock_rules(database.state()) { return }
-  database.change(rules.no_caller(), (state, tx) => {
-    _ = plan.revise(edit state, plan_time(tx.now), _ => {})
   })
 }

@@ -2,6 +2,7 @@ import json { Json }
 import tasks
 import time { Date }
 import tzdata
+import server/rules
 import server/saved_state
 import server/scenarios { Reply, TestClient, kill, start }
 import ./main

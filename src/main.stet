@@ -27,6 +27,7 @@ import ./plan_routes
 import ./privacy
 import ./state { database, manager_role }
 import ./trip_routes
+import ./upgrades
 
 // With the claims in access.stet, this means that a booking is only read for its employee or a
 // manager, whichever route tries. The rules read bookings too, but show them to nobody.
@@ -67,8 +68,7 @@ fn main() {
   http_config.validate(host)
   with saved_state.Store = database.open() {
     members.add_admin_from_env("MANAGER_NAME", "MANAGER_PASSWORD", database, manager_role)
-    accounts.follow_removals()
-    hours_routes.follow_clock_rules()
+    upgrades.apply_all()
     cores.each(config.core_count(port), _ => {
       http.serve(
         host,

@@ -29,23 +29,6 @@ fn cars_away(state: State) -> List<Text> {
   state.cars.all().keys().filter(name => state.cars.get(name)?.away() is not none)
 }
 
-// Returns the cars that are out with someone who has been removed, and don't say so yet.
-pub fn cars_losing_drivers(state: State, is_removed: fn(Str) -> Bool) -> List<Text> {
-  state.cars.all().keys().filter(name => {
-    state.cars.get(name) is some(car)
-      and not car.has_lost_driver()
-      and state.driver_of(car) is some(driver)
-      and is_removed(driver)
-  })
-}
-
-// Call this within `revise`.
-pub fn lose_drivers(edit state: State, is_removed: fn(Str) -> Bool) {
-  for name in cars_losing_drivers(state, is_removed) {
-    _ = state.cars.update(name, car => car.lose_driver())
-  }
-}
-
 // Returns where the cables now are.
 fn save(edit state: State, fleet: Fleet, before: Positions, returned: [Text]) -> Positions {
   claim every name, car in fleet.cars { state.cars.row(name) == car }

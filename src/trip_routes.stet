@@ -316,7 +316,7 @@ pub fn cancel_trip(edit state: State, viewer: Viewer, id: Str, now: Moment) -> T
   TripReply { trip: trip_view(state, viewer, id, now), plan: revised }
 }
 
-spec fn changes_only_own(before: State, after: State, viewer: Viewer) -> Bool {
+pub spec fn changes_only_own(before: State, after: State, viewer: Viewer) -> Bool {
   every id: Text {
     (was, new) = (before.bookings.row(id), after.bookings.row(id))
     identical(was, new)
@@ -324,18 +324,8 @@ spec fn changes_only_own(before: State, after: State, viewer: Viewer) -> Bool {
   }
 }
 
-// Cancels each of an employee's trips that hasn't left. One that has is for a manager to return,
-// and no plan counts on them to plug it in.
-pub fn cancel_all(edit state: State, viewer: Viewer, employee: Str, now: Moment) -> PlanView {
-  claim if succeeds { changes_only_own(old state, state, viewer) }
-
-  plan.revise(edit state, now, draft => {
-    cancel_each(edit draft, viewer, employee, now)
-    plan.lose_drivers(edit draft, driver => driver == employee)
-  })
-}
-
-fn cancel_each(edit state: State, viewer: Viewer, employee: Str, now: Moment) {
+// Cancels each of an employee's trips that hasn't left. Call this within `plan.revise`.
+pub fn cancel_each(edit state: State, viewer: Viewer, employee: Str, now: Moment) {
   claim if succeeds { changes_only_own(old state, state, viewer) }
 
   for id in state.upcoming(employee, now) {
