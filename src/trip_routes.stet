@@ -8,7 +8,6 @@ import ./access { Viewer }
 import ./battery { Kilometers, WattHours }
 import ./car { Trip }
 import ./car_routes { Reading, check_fits }
-import ./effort { search_effort }
 import ./paging { PageQuery }
 import ./plan { plan_time }
 import ./plan_view { PlanView }
@@ -122,7 +121,7 @@ pub fn add_booking(
   }
 
   span = checked_span(new, now)
-  revised = plan.revise_then(edit state, now, fleet => {
+  revised = plan.revise_for(edit state, now, :booking, fleet => {
     fleet.book(span, Trip { id, distance_km: new.distance_km }) catch refusal {
       fail refused(refusal)
     }
@@ -177,7 +176,7 @@ pub fn start_trip(
   }
 
   check_status(state, viewer, id, now, [:confirmed, :at_risk])
-  revised = plan.revise_around(edit state, now, fleet => {
+  revised = plan.revise_for(edit state, now, :departure, fleet => {
     fleet.depart(id, accepts_low_charge) catch holdup { fail held_up(holdup) }
   })
 
@@ -244,17 +243,11 @@ pub fn extend_trip(
   check_status(state, viewer, id, now, [:confirmed, :at_risk, :under_way, :overdue])
   (employee, booking) = access.booking(state, viewer, id)
   span = extended_span(booking.span, wanted, clock)
-
-  // An extension can free a charger, or a car that was overdue, so half of the planning is kept for
-  // after it.
-  half = search_effort / 2
-  revised = plan.revise_then(edit state, now, fleet => {
+  revised = plan.revise_for(edit state, now, :extension, fleet => {
     fleet.extend(id, span.ends) catch CarNeeded(_) {
       fail error.conflict("the car is needed for a later trip", code: "car_needed")
     }
-
-    fleet.replan(half)
-  }, half)
+  })
 
   state.bookings.put(id, Private(employee, Booking { ..booking, span }))
   TripReply { trip: trip_view(state, viewer, id, now), plan: revised }
