@@ -159,10 +159,11 @@ pub fn confirmed_are_kept(before: State, after: State, nights: Nights, now: Mome
   var promised = List<Text>(), kept = Set<Text>()
   are_hours_new = has_new_hours(before, after)
   _ = after.cars.all_changes(before.cars, (_, was, new) => {
+    // This may be the change that removes the driver, so their mark is looked for after it.
     if was is some(saved)
         and not has_news(before, after, saved, new, now)
         and not (are_hours_new and is_ruled_out(saved, nights, now))
-        and not (new?.has_lost_driver() == true and needs_driver_at_night(saved, nights, now)) {
+        and not loses_night_with_driver(saved, marked: new, nights, now) {
       for outlook in outlooks(saved.advanced(now), now) {
         if outlook.standing is :confirmed { promised.push(outlook.trip.id) }
       }
@@ -179,6 +180,39 @@ pub fn confirmed_are_kept(before: State, after: State, nights: Nights, now: Mome
   })
 
   promised.all(id => kept.has(id) or booking(after, id)?.outcome is not none)
+}
+
+// Returns the ids of the trips that are confirmed on these cars.
+pub fn confirmed_trips(cars: [Car], now: Moment) -> Set<Text> {
+  var ids = Set<Text>()
+  for car in cars {
+    for outlook in outlooks(car.advanced(now), now) {
+      if outlook.standing is :confirmed { ids.add(outlook.trip.id) }
+    }
+  }
+
+  ids
+}
+
+// Whether each trip that was confirmed before a booking is among those that are `confirmed` after
+// it. A booking brings no news, so it has only one excuse: its plan may be the first since a
+// removed driver's car was kept out past closing.
+pub fn booking_keeps_confirmed(
+  before: State,
+  confirmed: Set<Text>,
+  nights: Nights,
+  now: Moment,
+) -> Bool {
+  // A booking removes nobody, so only a mark that was there before it counts.
+  were = before.cars.all().values()
+  promised = were.filter(was => not loses_night_with_driver(was, marked: was, nights, now))
+  confirmed.has_all(confirmed_trips(promised, now))
+}
+
+// The exception for a removed driver. `was` is the car before the change, which says whether they
+// were to plug it in out of hours, and `marked` is the one that says whether they've been removed.
+fn loses_night_with_driver(was: Car, marked: Car?, nights: Nights, now: Moment) -> Bool {
+  marked?.has_lost_driver() == true and needs_driver_at_night(was, nights, now)
 }
 
 // Whether the change has a reading or new settings for a car, or for a charger that it was to use.
@@ -200,21 +234,16 @@ fn has_new_hours(before: State, after: State) -> Bool {
     or (saved_hours.has_old_clock_rules(before) and not saved_hours.has_old_clock_rules(after))
 }
 
-// Whether a car was to be plugged in out of hours. One that's out was to be as it came back.
+// Whether a car was to be plugged in out of hours, by its driver or by anyone else.
 fn is_ruled_out(was: Car, nights: Nights, now: Moment) -> Bool {
-  was.steps.entries.any(step => {
-    :session(_) = step.what else return false
-    if step.span.ends <= now { return false }
-    if was.away() is some(trip) and step.span.starts <= max(trip.ends, now) {
-      return not nights.is_staffed(max(trip.ends, now))
-    }
-
-    step.span.starts >= now and not nights.is_staffed(step.span.starts)
+  needs_driver_at_night(was, nights, now) or was.steps.entries.any(step => {
+    step.what is :session(_) and step.span.starts >= now and not nights.is_staffed(step.span.starts)
   })
 }
 
-// Whether a car that's out was to be plugged in as it came back, with no staff there.
-pub fn needs_driver_at_night(was: Car, nights: Nights, now: Moment) -> Bool {
+// Whether a car that's out was to be plugged in as it came back, with no staff there. An overdue
+// one may come back at once.
+fn needs_driver_at_night(was: Car, nights: Nights, now: Moment) -> Bool {
   back = max((was.away() else return false).ends, now)
   not nights.is_staffed(back)
     and was.steps.entries.any(

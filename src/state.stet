@@ -6,7 +6,6 @@ import ./battery { Kilometers, WattHours, Watts }
 import ./cables { Positions }
 import ./car { Car }
 import ./clashes { chargers_are_exclusive }
-import ./forecast
 import ./night_rules
 import ./office_hours { ClockRules, Hours }
 import ./plan { plan_time }
@@ -204,19 +203,13 @@ pub State is saved_state.Stored {
       return
     }
 
-    // A booking brings no news, so it has no such excuse. But its plan may be the first since a
-    // removed driver's car was kept out past closing.
-    confirmed = confirmed_trips(all_cars, now)
-    promised = before.cars.all().values().filter(car => {
-      not (car.has_lost_driver() and plan_rules.needs_driver_at_night(car, nights, now))
-    })
-
+    confirmed = plan_rules.confirmed_trips(all_cars, now)
     new_are_confirmed =
       bookings.all_changes(before.bookings, (id, was, _) => was is not none or confirmed.has(id))
     tx.guard_rule("a booking is only taken if it's confirmed", new_are_confirmed)
     tx.guard_rule(
       "a booking puts no confirmed trip at risk",
-      confirmed.has_all(confirmed_trips(promised, now)),
+      plan_rules.booking_keeps_confirmed(before, confirmed, nights, now),
     )
 
     within_quota = all_cars.sum(car => car.trip_count()) <= max_planned_trips
@@ -236,15 +229,4 @@ fn State.can_supply(self, car: Car) -> Bool {
     charger = @chargers.get(session.charger) else return false
     session.power_w <= charger.power_w and session.power_w <= car.battery.max_charge_w
   })
-}
-
-fn confirmed_trips(cars: [Car], now: Moment) -> Set<Text> {
-  var ids = Set<Text>()
-  for car in cars {
-    for outlook in forecast.outlooks(car.advanced(now), now) {
-      if outlook.standing is :confirmed { ids.add(outlook.trip.id) }
-    }
-  }
-
-  ids
 }

@@ -2,6 +2,7 @@
 // would notice if a rule were weakened or removed.
 import tzdata
 import server/members
+import ./office_hours { ClockTime }
 import ./samples { add_session, add_trip, daily, hour, hours, minute, parked }
 import ./timeline { Span }
 
@@ -482,16 +483,39 @@ test "a driver who has been removed isn't counted on" {
   expect broken_rule(before, "manager", state => lose_bo(edit state)) == someone_is_there
 }
 
+// Bo is due back at 02:00, and Ann's next trip needs his car plugged in then.
+fn relying_on_bo(closes: ClockTime) -> State {
+  var state = bo_on_the_road()
+  state.hours = daily("00:00", closes)
+  take_anns_charger_time(edit state)
+  plug_in(edit state, "car-1", "bay-1", hours(2, 24))
+  add_booking(edit state, "ann", "next", "car-1", hours(24, 25), 300)
+  state
+}
+
+fn plan_without_bo(edit state: State) {
+  lose_bo(edit state)
+  change_car(edit state, "car-1", car => car.stop_charging(hours(2, 24)))
+}
+
 test "a driver's removal only excuses a trip whose car they were to plug in out of hours" {
   (closes, expected) = each(("01:59", none), ("02:00", some(kept_confirmed)))
-  var before = bo_on_the_road()
-  before.hours = daily("00:00", closes)
-  take_anns_charger_time(edit before)
-  plug_in(edit before, "car-1", "bay-1", hours(2, 24))
-  add_booking(edit before, "ann", "next", "car-1", hours(24, 25), 300)
-  expect broken_rule(before, "manager", state => {
-    lose_bo(edit state)
-    change_car(edit state, "car-1", car => car.stop_charging(hours(2, 24)))
+  expect broken_rule(relying_on_bo(closes), "manager", it => plan_without_bo(edit it)) == expected
+}
+
+test "a booking only takes a night from a car whose driver was removed before it" {
+  refused = "a booking puts no confirmed trip at risk"
+  (closes, was_removed, expected) = each<(Str, Bool, Str?)>(
+    ("01:59", true, none),
+    ("01:59", false, refused),
+    ("02:00", true, refused),
+  )
+  var before = relying_on_bo(closes)
+  before.cars.put("car-2", parked(40_000))
+  if was_removed { lose_bo(edit before) }
+  expect broken_rule(before, "ann", state => {
+    plan_without_bo(edit state)
+    add_booking(edit state, "ann", "new", "car-2", hours(5, 6), 10)
   }) == expected
 }
 
