@@ -7,7 +7,7 @@ import ./cables { Positions }
 import ./car { Car }
 import ./clashes { chargers_are_exclusive }
 import ./night_rules
-import ./office_hours { ClockRules, Hours }
+import ./office_hours { ClockRules, Hours, Nights }
 import ./plan { plan_time }
 import ./plan_rules
 import ./saved_hours
@@ -100,127 +100,170 @@ pub const database = saved_state.Database<State>.new()
 pub State is saved_state.Stored {
   keeps_members = true
 
+  // If a change breaks several rules, the first of them decides the reply. The two that are proved
+  // of every route have to stay in this function, since the prover doesn't follow one in a helper.
   fn rules(before: State, after: State, edit tx: Tx) {
-    // A new table won't compile until it's listed here.
-    State { chargers, cars, bookings, cables_at_last_plan: _, turns: _, hours, clock_rules } = after
-
-    is_manager = tx.role >= manager_role
-    only_managers = chargers.all_changes(before.chargers, (_, _, _) => is_manager)
+    only_managers = after.chargers.all_changes(before.chargers, (_, _, _) => is_by_manager(tx))
     kept_only_managers = tx.keeps_rule("only a manager changes a charger", only_managers)
     proved require kept_only_managers
 
-    tx.guard_rule("only a manager changes the hours", is_manager or hours == before.hours)
-    tx.guard_rule(
-      "the chargers are within their quota",
-      chargers.size() <= max_chargers,
-      message: "There are too many chargers.",
-    )
-
-    tx.guard_rule(
-      "the cars are within their quota",
-      cars.size() <= max_cars,
-      message: "There are too many cars.",
-    )
-
-    same_fleet = cars.all_changes(before.cars, (_, was, new) => {
-      was?.battery == new?.battery and was?.in_service == new?.in_service
-    })
-
-    tx.guard_rule("only a manager changes the fleet", is_manager or same_fleet)
-
-    only_own = bookings.all_changes(before.bookings, (_, was, new) => {
-      owner = was?.owner else tx.user_id
-      new?.owner == owner and (is_manager or owner == tx.user_id)
-    })
-
+    guard_fleet(before, after, edit tx)
     kept_only_own = tx.keeps_rule(
       "a booking stays its employee's, and only they or a manager change it",
-      only_own,
+      changes_only_own_bookings(before, after, tx),
     )
     proved require kept_only_own
 
     // The rest look at the whole plan, so a login doesn't wait for them.
-    is_plan_unchanged = cars.all_changes(before.cars, (_, _, _) => false)
-      and chargers.all_changes(before.chargers, (_, _, _) => false)
-      and bookings.all_changes(before.bookings, (_, _, _) => false)
-      and hours == before.hours
-      and clock_rules == before.clock_rules
-    if is_plan_unchanged { return }
-
-    all_cars = cars.all().values()
-    tx.guard_rule("a charger serves one car at a time", chargers_are_exclusive(all_cars))
-    tx.guard_rule(
-      "no session counts on more power than it can get",
-      all_cars.all(car => after.can_supply(car)),
-    )
-
-    now = plan_time(tx.now)
-    tx.guard_rule("no trip is dropped from the plan", plan_rules.none_dropped(before, after, now))
-    tx.guard_rule(
-      "each planned trip has its booking's times and distance",
-      plan_rules.trips_are_as_booked(before, after, now),
-    )
-
-    tx.guard_rule(
-      "a trip leaves with its own driver, and then only ends by a return",
-      plan_rules.trips_go_in_order(before, after, tx.user_id, is_manager),
-    )
-
-    tx.guard_rule(
-      "a booking keeps its departure and distance, and its return only gets later",
-      plan_rules.bookings_only_get_longer(before, after, now),
-    )
-
-    tx.guard_rule(
-      "a car's charge only comes from its readings and its charger time",
-      plan_rules.charge_is_accounted_for(before, after, is_manager, now),
-    )
-
-    tx.guard_rule(
-      "a car only loses its driver if they've been removed, and then until it's returned",
-      plan_rules.lost_drivers_are_removed(before, after, id => tx.members.get(id) is none),
-    )
-
-    nights = saved_hours.nights_ahead(after, now)
-    if hours is not none {
-      tx.guard_rule(
-        "a plan only counts on cable moves that someone is there to make",
-        night_rules.moves_are_possible(before, after, nights, now),
-      )
-
-      tx.guard_rule(
-        "out of hours, no car is promised a charger that another may still be on",
-        night_rules.nights_are_exclusive(before, after, nights, now),
-      )
-    }
-
-    if bookings.size() == before.bookings.size() {
-      tx.guard_rule(
-        "only news of its own car or charger puts a confirmed trip at risk",
-        plan_rules.confirmed_are_kept(before, after, nights, now),
-      )
-
-      return
-    }
-
-    confirmed = plan_rules.confirmed_trips(all_cars, now)
-    new_are_confirmed =
-      bookings.all_changes(before.bookings, (id, was, _) => was is not none or confirmed.has(id))
-    tx.guard_rule("a booking is only taken if it's confirmed", new_are_confirmed)
-    tx.guard_rule(
-      "a booking puts no confirmed trip at risk",
-      plan_rules.booking_keeps_confirmed(before, confirmed, nights, now),
-    )
-
-    within_quota = all_cars.sum(car => car.trip_count()) <= max_planned_trips
-      and after.upcoming(tx.user_id, now).size <= max_upcoming_per_employee
-      and bookings.count_by(it => it.employee, tx.user_id) <= max_bookings_per_employee
-    tx.guard_rule(
-      "the bookings are within their quotas",
-      within_quota,
-      message: "There are too many bookings.",
-    )
+    if changes_plan(before, after) { guard_plan(before, after, edit tx) }
   }
+}
+
+fn is_by_manager(tx: Tx) -> Bool { tx.role >= manager_role }
+
+// Only a manager changes the hours and the cars, and the fleet stays within its quotas.
+fn guard_fleet(before: State, after: State, edit tx: Tx) {
+  is_manager = is_by_manager(tx)
+  tx.guard_rule("only a manager changes the hours", is_manager or after.hours == before.hours)
+  tx.guard_rule(
+    "the chargers are within their quota",
+    after.chargers.size() <= max_chargers,
+    message: "There are too many chargers.",
+  )
+
+  tx.guard_rule(
+    "the cars are within their quota",
+    after.cars.size() <= max_cars,
+    message: "There are too many cars.",
+  )
+
+  same_fleet = after.cars.all_changes(before.cars, (_, was, new) => {
+    was?.battery == new?.battery and was?.in_service == new?.in_service
+  })
+
+  tx.guard_rule("only a manager changes the fleet", is_manager or same_fleet)
+}
+
+fn changes_only_own_bookings(before: State, after: State, tx: Tx) -> Bool {
+  after.bookings.all_changes(before.bookings, (_, was, new) => {
+    owner = was?.owner else tx.user_id
+    new?.owner == owner and (is_by_manager(tx) or owner == tx.user_id)
+  })
+}
+
+fn changes_plan(before: State, after: State) -> Bool {
+  // A new table won't compile until it's listed here.
+  State { chargers, cars, bookings, cables_at_last_plan: _, turns: _, hours, clock_rules } = after
+
+  is_unchanged = cars.all_changes(before.cars, (_, _, _) => false)
+    and chargers.all_changes(before.chargers, (_, _, _) => false)
+    and bookings.all_changes(before.bookings, (_, _, _) => false)
+    and hours == before.hours
+    and clock_rules == before.clock_rules
+  not is_unchanged
+}
+
+fn guard_plan(before: State, after: State, edit tx: Tx) {
+  (all_cars, now) = (after.cars.all().values(), plan_time(tx.now))
+  nights = saved_hours.nights_ahead(after, now)
+  guard_charger_time(after, all_cars, edit tx)
+  guard_trips(before, after, now, edit tx)
+  if after.hours is not none { guard_nights(before, after, nights, now, edit tx) }
+  if after.bookings.size() == before.bookings.size() {
+    guard_promises(before, after, nights, now, edit tx)
+  } else {
+    guard_new_booking(before, after, all_cars, nights, now, edit tx)
+    guard_booking_quotas(after, all_cars, now, edit tx)
+  }
+}
+
+fn guard_charger_time(after: State, all_cars: [Car], edit tx: Tx) {
+  tx.guard_rule("a charger serves one car at a time", chargers_are_exclusive(all_cars))
+  tx.guard_rule(
+    "no session counts on more power than it can get",
+    all_cars.all(car => after.can_supply(car)),
+  )
+}
+
+// The schedules agree with the bookings, and with what has really happened to each trip and car.
+fn guard_trips(before: State, after: State, now: Moment, edit tx: Tx) {
+  is_manager = is_by_manager(tx)
+  tx.guard_rule("no trip is dropped from the plan", plan_rules.none_dropped(before, after, now))
+  tx.guard_rule(
+    "each planned trip has its booking's times and distance",
+    plan_rules.trips_are_as_booked(before, after, now),
+  )
+
+  tx.guard_rule(
+    "a trip leaves with its own driver, and then only ends by a return",
+    plan_rules.trips_go_in_order(before, after, tx.user_id, is_manager),
+  )
+
+  tx.guard_rule(
+    "a booking keeps its departure and distance, and its return only gets later",
+    plan_rules.bookings_only_get_longer(before, after, now),
+  )
+
+  tx.guard_rule(
+    "a car's charge only comes from its readings and its charger time",
+    plan_rules.charge_is_accounted_for(before, after, is_manager, now),
+  )
+
+  tx.guard_rule(
+    "a car only loses its driver if they've been removed, and then until it's returned",
+    plan_rules.lost_drivers_are_removed(before, after, id => tx.members.get(id) is none),
+  )
+}
+
+fn guard_nights(before: State, after: State, nights: Nights, now: Moment, edit tx: Tx) {
+  tx.guard_rule(
+    "a plan only counts on cable moves that someone is there to make",
+    night_rules.moves_are_possible(before, after, nights, now),
+  )
+
+  tx.guard_rule(
+    "out of hours, no car is promised a charger that another may still be on",
+    night_rules.nights_are_exclusive(before, after, nights, now),
+  )
+}
+
+// For any change but a new booking, which has fewer excuses.
+fn guard_promises(before: State, after: State, nights: Nights, now: Moment, edit tx: Tx) {
+  tx.guard_rule(
+    "only news of its own car or charger puts a confirmed trip at risk",
+    plan_rules.confirmed_are_kept(before, after, nights, now),
+  )
+}
+
+fn guard_new_booking(
+  before: State,
+  after: State,
+  all_cars: [Car],
+  nights: Nights,
+  now: Moment,
+  edit tx: Tx,
+) {
+  confirmed = plan_rules.confirmed_trips(all_cars, now)
+  new_are_confirmed = after.bookings.all_changes(before.bookings, (id, was, _) => {
+    was is not none or confirmed.has(id)
+  })
+
+  tx.guard_rule("a booking is only taken if it's confirmed", new_are_confirmed)
+  tx.guard_rule(
+    "a booking puts no confirmed trip at risk",
+    plan_rules.booking_keeps_confirmed(before, confirmed, nights, now),
+  )
+}
+
+fn guard_booking_quotas(after: State, all_cars: [Car], now: Moment, edit tx: Tx) {
+  within_quota = all_cars.sum(car => car.trip_count()) <= max_planned_trips
+    and after.upcoming(tx.user_id, now).size <= max_upcoming_per_employee
+    and after.bookings.count_by(it => it.employee, tx.user_id) <= max_bookings_per_employee
+  tx.guard_rule(
+    "the bookings are within their quotas",
+    within_quota,
+    message: "There are too many bookings.",
+  )
 }
 
 fn State.can_supply(self, car: Car) -> Bool {
