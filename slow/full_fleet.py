@@ -71,7 +71,9 @@ def office_hours(is_open):
 
 def extend_some(server, manager):
     """Has trips take all the time until their car's next one, and each car's last take a year."""
-    in_a_year = datetime.datetime.now(datetime.timezone.utc) + datetime.timedelta(days=366)
+    # The limit is 366 days by the server's clock, which may be a little behind this one.
+    now = datetime.datetime.now(datetime.timezone.utc)
+    in_a_year = now + datetime.timedelta(days=366, hours=-1)
     for i in random.sample(range(5, 22), 2):
         steps = server.call(manager, "GET", f"/cars/car-{i}")["schedule"]
         trips = [step for step in steps if "trip" in step]

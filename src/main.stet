@@ -4,10 +4,21 @@
 // - timeline, battery and car hold a car's schedule, and the arithmetic of its charge.
 // - forecast projects a schedule, and alone decides whether a trip is confirmed.
 // - office_hours says when someone is there, and staffing says which cable moves that allows.
-// - depot, charging, turns and planner propose schedules, and cables makes those into moves.
+// - depot knows which car has each charger when, and charging finds one car's time there.
+// - planner proposes schedules, and says in what order it tries things. Its parts are fleet,
+//   placing, giving_way, night_sharing, replanning and departures.
+// - effort bounds the planner's searches, and turns shares them among the trips at risk.
+// - cables makes schedules into moves, and clashes finds two cars on one charger.
 //
-// plan joins those to the stored data, and `State.rules` checks whatever is about to be saved, with
-// the help of plan_rules and night_rules. privacy only holds a proof.
+// The modules around the stored data:
+// - state has the tables, and `State.rules` checks whatever is about to be saved, with the help of
+//   plan_rules and night_rules.
+// - plan joins the planner to the tables, with the help of cable_positions and saved_hours.
+// - leavers takes a removed employee out of the plan, and upgrades runs at the start.
+// - plan_view and trip_view make what the replies show.
+// - access says who may see a booking or remove an account. privacy only holds a proof.
+// - accounts, car_routes, charger_routes, hours_routes, plan_routes and trip_routes have the
+//   routes, and names and paging have inputs that they share.
 
 import cores
 import settings
